@@ -1,0 +1,3 @@
+# Fair Arena Painter
+
+Paint a lopsided multiplayer map in the terminal, and see how fair it is.

@@ -1,0 +1,36 @@
+// Cells, and a rectangle that holds a value for each of them.
+
+// The top left cell is (0, 0), and y grows downward.
+pub data Cell { x: Int, y: Int }
+
+pub fn Cell.shifted(self, dx: Int, dy: Int) -> Cell { Cell { x: @x + dx, y: @y + dy } }
+
+// A width or a height.
+pub type Side = Int where 1 <= it <= 0xffff
+
+pub type Grid<T> { pub readonly width: Side, pub readonly height: Side, items: List<T> }
+  where items.size == width * height
+
+pub fn Grid.filled<T: Plain>(width: Side, height: Side, value: T) -> Grid<T> {
+  Grid { width, height, items: List.filled(width * height, value) }
+}
+
+pub fn Grid.has(self, cell: Cell) -> Bool { 0 <= cell.x < @width and 0 <= cell.y < @height }
+
+pub fn Grid.at<T: Plain>(self, cell: Cell) -> T {
+  require @has(cell)
+
+  @items[cell.y * @width + cell.x]
+}
+
+pub fn Grid.set<T: Plain>(edit self, cell: Cell, value: T) {
+  require @has(cell)
+  claim @width == old @width, @height == old @height
+  claim every other: Cell {
+    if @has(other) {
+      identical(@at(other), if other == cell { value } else { (old self).at(other) })
+    }
+  }
+
+  @items[cell.y * @width + cell.x] = value
+}

@@ -1,0 +1,44 @@
+// What the screen shows, and what each key does.
+import extra/term_ui as ui
+import extra/tui { Key }
+import ./app { App }
+import ./board
+import ./terrain { Heading, describe }
+
+// How many cells the cursor moves with Shift.
+const stride = 5
+
+// This runs again after every key, so it changes the state only inside a handler.
+pub fn show(edit app: App) {
+  ui.panel("Arena", height: :fill, () => ui.canvas((edit frame) => board.draw(edit frame, app)))
+  status_line(app)
+  painting_keys(edit app)
+  if ui.is_pressed(:char('q')) { ui.quit() }
+}
+
+fn status_line(app: App) {
+  here = describe(app.arena.terrain.at(app.cursor))
+  pen = if app.is_pen_down { "down" } else { "up" }
+  ui.label("{app.cursor.x},{app.cursor.y} {here} · brush: {describe(app.brush)}, pen {pen}")
+}
+
+table arrow(heading: Heading) -> Key {
+  :north => :up
+  :east  => :right
+  :south => :down
+  :west  => :left
+}
+
+fn painting_keys(edit app: App) {
+  for heading in Heading.all {
+    if ui.is_pressed(arrow(heading)) { app.move_cursor(heading, 1) }
+    if ui.is_pressed(arrow(heading), mods: :shift) { app.move_cursor(heading, stride) }
+  }
+
+  if ui.is_pressed(:char('g')) { app.paint(:ground) }
+  if ui.is_pressed(:char('w')) { app.paint(:wall) }
+  if ui.is_pressed(:char('m')) { app.paint(:mud) }
+  if ui.is_pressed(:char('a')) { app.paint(:water) }
+  if ui.is_pressed(:char('j')) { app.paint_pad() }
+  if ui.is_pressed(:char(' ')) { app.toggle_pen() }
+}

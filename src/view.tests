@@ -1,0 +1,52 @@
+// A Session runs the view with no terminal.
+import ./arena { Arena }
+
+const up = "\x1b[A"
+const down = "\x1b[B"
+const right = "\x1b[C"
+const left = "\x1b[D"
+const shift_right = "\x1b[1;2C"
+
+// Types the keys, and returns the text on the screen.
+fn press(edit app: App, keys: Str, size: (Int, Int) = (80, 24)) -> Text {
+  var session = ui.Session.new(size)
+  session.send_keys(keys)
+  frame = session.render((edit provider) => with ui.View = edit provider { show(edit app) })
+  frame.text()
+}
+
+fn screen_after(keys: Str) -> Text {
+  var app = App.new(Arena.new(9, 5))
+  press(edit app, keys)
+}
+
+test "each paint has a key" {
+  expect screen_after("w{right}m{right}a{right}j").contains("██░░≈≈→→")
+  expect not screen_after("wg").contains("██")
+}
+
+test "a jump pad turns when it's painted again" {
+  expect screen_after("jj").contains("↓↓") and screen_after("jjjjj").contains("→→")
+}
+
+test "the pen paints as the cursor moves, until it's lifted" {
+  screen = screen_after("m {left}{left} {left}")
+  expect screen.count("░░") == 3 and screen.contains("1,2 ground")
+}
+
+test "the cursor stops at the edges" {
+  expect screen_after(up.repeat(9) + left.repeat(9)).contains("0,0 ground")
+  expect screen_after(down.repeat(9) + shift_right).contains("8,4 ground")
+}
+
+test "a map that's larger than the screen scrolls with the cursor" {
+  var app = App.new(Arena.new(120, 60))
+  expect press(edit app, "a").contains("≈≈")
+  screen = press(edit app, shift_right.repeat(20) + "m")
+  expect screen.contains("░░") and not screen.contains("≈≈")
+}
+
+test "a screen of any size can be drawn" (columns: u8, rows: u8) {
+  var app = App.new(Arena.new(30, 20))
+  _ = press(edit app, "w", (Int(columns), Int(rows)))
+}
