@@ -23,3 +23,29 @@ pub table describe(terrain: Terrain) -> Str {
   :water  => "water"
   :pad(_) => "jump pad"
 }
+
+// The character that stands for a terrain when a map is written as text.
+pub table symbol(terrain: Terrain) -> Char {
+  :ground      => '.'
+  :wall        => '#'
+  :mud         => '%'
+  :water       => '~'
+  :pad(:north) => '^'
+  :pad(:east)  => '>'
+  :pad(:south) => 'v'
+  :pad(:west)  => '<'
+}
+
+pub table from_symbol(char: Char) -> Terrain? {
+  '.'  => :ground
+  '#'  => :wall
+  '%'  => :mud
+  '~'  => :water
+  '^'  => :pad(:north)
+  '>'  => :pad(:east)
+  'v'  => :pad(:south)
+  '<'  => :pad(:west)
+  else => none
+}
+
+claim every terrain: Terrain { from_symbol(symbol(terrain)) == terrain }
