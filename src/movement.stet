@@ -40,7 +40,11 @@ pub fn Character.pace_on(self, terrain: Terrain) -> Pace? {
 
 // Returns the ticks for a single step or jump, or none if no legal move joins the two cells.
 pub fn move_ticks(map: Grid<Terrain>, character: Character, from: Cell, to: Cell) -> Int? {
+  claim never panics
   claim if result is some(ticks) { ticks >= 1 and map.has(from) and map.has(to) }
+  claim if result is not none {
+    move_offsets.any(((dx, dy)) => to.x == from.x + dx and to.y == from.y + dy)
+  }
 
   // Nobody enters a wall, or squeezes diagonally between two that touch.
   claim if result is not none { map.at(to) != :wall }

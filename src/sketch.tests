@@ -1,6 +1,7 @@
 // Builds maps for tests from pictures of them.
+import random
 import ./arena { Arena }
-import ./grid { Cell }
+import ./grid { Cell, Side }
 import ./movement { Character }
 import ./terrain { from_symbol }
 
@@ -20,4 +21,16 @@ pub fn sketch(picture: Str) -> Arena {
   }
 
   arena
+}
+
+// A picture in which a little over half of the cells are plain ground.
+pub fn random_picture(edit rng: random.Rng, width: Side, height: Side) -> Text {
+  symbols = "..............####%%~~~^>v<"
+  var picture = ""
+  for _ in 0..height {
+    for _ in 0..width { picture.push(symbols[rng.below(symbols.size)]) }
+    picture.push(' ')
+  }
+
+  picture
 }

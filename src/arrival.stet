@@ -1,0 +1,132 @@
+// Finds how soon a character can reach each cell, from the nearest of a team's starting points.
+import ./grid { Cell, Grid }
+import ./movement { Character, move_offsets, move_ticks }
+import ./terrain { Terrain }
+
+part proofs/arrival
+
+// Whether some path of legal moves leads from a start to the cell in exactly this many ticks.
+pub spec fn can_arrive(
+  map: Grid<Terrain>,
+  character: Character,
+  starts: [Cell],
+  cell: Cell,
+  ticks: Int,
+) -> Bool {
+  decreases ticks
+
+  if ticks <= 0 { return ticks == 0 and starts.has(cell) }
+  any from: Cell {
+    move_ticks(map, character, from, cell) is some(last)
+      and last <= ticks
+      and can_arrive(map, character, starts, from, ticks - last)
+  }
+}
+
+pub type Times { ticks: Grid<Int?> }
+
+// Returns none for a cell that can't be reached.
+pub fn Times.at(self, cell: Cell) -> Int? {
+  if @ticks.has(cell) { @ticks.at(cell) } else { none }
+}
+
+// Each time is that of a real path, and no path is quicker or leads to a cell that has no time.
+pub spec fn Times.is_exact(self, map: Grid<Terrain>, character: Character, starts: [Cell]) -> Bool {
+  (every cell: Cell {
+    if @at(cell) is some(ticks) { can_arrive(map, character, starts, cell, ticks) }
+  })
+    and every cell: Cell {
+      every ticks: Int {
+        if can_arrive(map, character, starts, cell, ticks) { @is_reached_by(cell, ticks) }
+      }
+    }
+}
+
+pub spec fn Times.is_reached_by(self, cell: Cell, ticks: Int) -> Bool {
+  @at(cell) is some(best) and best <= ticks
+}
+
+data Visit { cell: Cell, ticks: Int }
+
+fn is_sooner(a: Visit, b: Visit) -> Bool { a.ticks < b.ticks }
+
+// Dijkstra's algorithm. `waiting` has the cells whose moves haven't been tried from their best
+// time.
+type Search { times: Times, waiting: Heap<Visit> }
+
+// Records a path to the cell, if it's the quickest so far.
+fn Search.offer(edit self, cell: Cell, ticks: Int) {
+  require @times.ticks.has(cell)
+  claim @times.ticks.width == old @times.ticks.width, @times.ticks.height == old @times.ticks.height
+  claim @times.is_reached_by(cell, ticks)
+  claim every other: Cell {
+    @times.at(other) == (old @times).at(other)
+      or (other == cell
+        and @times.at(cell) == ticks
+        and not (old @times).is_reached_by(cell, ticks)
+        and @is_waiting(cell))
+  }
+
+  claim every other: Cell {
+    if (old self).is_waiting(other) { @is_waiting(other) }
+  }
+
+  if @times.at(cell) is some(best) and best <= ticks { return }
+  @times.ticks.set(cell, ticks)
+  @waiting.push(Visit { cell, ticks }, is_sooner)
+}
+
+pub fn arrival_times(map: Grid<Terrain>, character: Character, starts: [Cell]) -> Times {
+  require starts.all(start => map.has(start))
+  claim result.is_exact(map, character, starts)
+
+  unreached: Int? = none
+  var search = Search {
+    times: Times { ticks: Grid.filled(map.width, map.height, unreached) },
+    waiting: Heap(),
+  }
+
+  for done, start in starts {
+    invariant search.times.is_sound(map, character, starts)
+    invariant search.times.has_starts(starts[..done])
+    invariant every cell: Cell { search.is_on_track(map, character, cell) }
+
+    search.offer(start, 0)
+  }
+
+  loop {
+    invariant search.times.is_sound(map, character, starts)
+    invariant search.times.has_starts(starts)
+    invariant every cell: Cell { search.is_on_track(map, character, cell) }
+
+    visit = search.waiting.pop(is_sooner) else break
+    if search.times.at(visit.cell) != visit.ticks { continue }  // A quicker path was found since.
+    for done, (dx, dy) in move_offsets {
+      invariant search.times.is_sound(map, character, starts)
+      invariant search.times.has_starts(starts)
+      invariant search.times.at(visit.cell) == visit.ticks
+      invariant every cell: Cell {
+        cell == visit.cell or search.is_on_track(map, character, cell)
+      }
+
+      invariant every to: Cell {
+        if move_offsets[..done].any(
+          ((x, y)) => to.x == visit.cell.x + x and to.y == visit.cell.y + y
+        ) {
+          search.times.is_tried(map, character, visit.cell, to)
+        }
+      }
+
+      next = visit.cell.shifted(dx, dy)
+      if move_ticks(map, character, visit.cell, next) is some(ticks) {
+        search.offer(next, visit.ticks + ticks)
+      }
+    }
+  }
+
+  prove search.times.is_exact(map, character, starts) by {
+    finished_search_is_exact(search.times, map, character, starts)
+  }
+
+  search.times
+}

@@ -1,0 +1,91 @@
+// Why the search's times are exact.
+part of arrival
+
+// Every time so far is that of a real path.
+spec fn Times.is_sound(self, map: Grid<Terrain>, character: Character, starts: [Cell]) -> Bool {
+  @ticks.width == map.width and @ticks.height == map.height and every cell: Cell {
+    if @at(cell) is some(ticks) { can_arrive(map, character, starts, cell, ticks) }
+  }
+}
+
+spec fn Times.has_starts(self, starts: [Cell]) -> Bool {
+  every start in starts { @is_reached_by(start, 0) }
+}
+
+// This move can't improve on the time at its end.
+spec fn Times.is_tried(
+  self,
+  map: Grid<Terrain>,
+  character: Character,
+  from: Cell,
+  to: Cell,
+) -> Bool {
+  if @at(from) is some(ticks) and move_ticks(map, character, from, to) is some(more) {
+    @is_reached_by(to, ticks + more)
+  } else {
+    true
+  }
+}
+
+spec fn Search.is_waiting(self, cell: Cell) -> Bool {
+  any visit in @waiting.items() { visit.cell == cell and @times.at(cell) == visit.ticks }
+}
+
+// All of the cell's moves have been tried, or will be.
+spec fn Search.is_on_track(self, map: Grid<Terrain>, character: Character, cell: Cell) -> Bool {
+  @is_waiting(cell) or every to: Cell { @times.is_tried(map, character, cell, to) }
+}
+
+proof fn finished_search_is_exact(
+  times: Times,
+  map: Grid<Terrain>,
+  character: Character,
+  starts: [Cell],
+) {
+  require times.is_sound(map, character, starts), times.has_starts(starts)
+  require every from: Cell {
+    every to: Cell { times.is_tried(map, character, from, to) }
+  }
+
+  claim times.is_exact(map, character, starts)
+
+  prove every cell: Cell {
+    every ticks: Int {
+      if can_arrive(map, character, starts, cell, ticks) { times.is_reached_by(cell, ticks) }
+    }
+  } by {
+    no_path_is_quicker(times, map, character, starts, cell, ticks)
+  }
+}
+
+// By induction on the path's ticks.
+proof fn no_path_is_quicker(
+  times: Times,
+  map: Grid<Terrain>,
+  character: Character,
+  starts: [Cell],
+  cell: Cell,
+  ticks: Int,
+) {
+  require times.has_starts(starts)
+  require every from: Cell {
+    every to: Cell { times.is_tried(map, character, from, to) }
+  }
+
+  claim if can_arrive(map, character, starts, cell, ticks) { times.is_reached_by(cell, ticks) }
+  decreases ticks
+
+  prove every from: Cell {
+    if move_ticks(map, character, from, cell) is some(last)
+        and last <= ticks
+        and can_arrive(map, character, starts, from, ticks - last) {
+      times.is_reached_by(cell, ticks)
+    }
+  } by {
+    if move_ticks(map, character, from, cell) is some(step) and step <= ticks {
+      no_path_is_quicker(times, map, character, starts, from, ticks - step)
+    }
+
+    prove times.is_tried(map, character, from, cell)
+  }
+}
