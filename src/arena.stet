@@ -1,15 +1,78 @@
-// The map that the designer paints.
+// The map that the designer paints, with its starting points and prizes.
 import ./grid { Cell, Grid, Side }
 import ./terrain { Terrain }
 
-pub type Arena { pub readonly terrain: Grid<Terrain> }
-
-pub fn Arena.new(width: Side, height: Side) -> Arena {
-  Arena { terrain: Grid.filled(width, height, Terrain.ground) }
+pub table Team | title: Str {
+  red          | "Red"
+  blue         | "Blue"
 }
 
+pub type Marker = start(Team) | prize(name: Text)
+
+pub data Prize { name: Text, cell: Cell }
+
+// Why an edit can't be made.
+pub table Refusal | message: Str {
+  off_the_map     | "that's off the map"
+  in_a_wall       | "a start or a prize can't be in a wall"
+  occupied        | "there's already a start or a prize there"
+}
+
+pub type Arena { pub readonly terrain: Grid<Terrain>, pub readonly markers: Map<Cell, Marker> }
+  claim every cell, _ in @markers { @terrain.has(cell) and @terrain.at(cell) != :wall }
+
+pub fn Arena.new(width: Side, height: Side) -> Arena {
+  Arena { terrain: Grid.filled(width, height, Terrain.ground), markers: Map() }
+}
+
+// The pen passes over markers all the time, so a wall is refused there and doesn't bury them.
 pub fn Arena.paint(edit self, cell: Cell, paint: Terrain) {
   require @terrain.has(cell)
 
+  if paint is :wall and @markers.has(cell) { fail Refusal.in_a_wall }
   @terrain.set(cell, paint)
 }
+
+// Says why a marker can't be put on the cell, or returns none if it can.
+pub fn Arena.obstacle(self, cell: Cell) -> Refusal? {
+  if not @terrain.has(cell) { return :off_the_map }
+  if @terrain.at(cell) is :wall { return :in_a_wall }
+  if @markers.has(cell) { :occupied } else { none }
+}
+
+pub fn Arena.place(edit self, cell: Cell, take marker: Marker) {
+  if @obstacle(cell) is some(refusal) { fail refusal }
+  @markers[cell] = marker
+}
+
+pub fn Arena.remove_marker(edit self, cell: Cell) { @markers.retain((at, _) => at != cell) }
+
+pub fn Arena.starts(self, team: Team) -> List<Cell> {
+  claim every cell: Cell { result.has(cell) == (@markers.get(cell) == :start(team)) }
+
+  @markers.keys().filter(cell => @markers.get(cell) == :start(team))
+}
+
+// In the order A to Z, then AA and so on.
+pub fn Arena.prizes(self) -> List<Prize> {
+  prizes = @markers.filter_map((cell, marker) => {
+    if marker is :prize(name) { Prize { name, cell } } else { none }
+  })
+
+  prizes.sorted_by(prize => (prize.name.size, prize.name[..]))
+}
+
+pub fn Arena.unused_prize_name(self) -> Text {
+  used = Set.of(@prizes().map(prize => prize.name))
+  var number = 0
+  while used.has(letters(number)) { number += 1 }
+  letters(number)
+}
+
+// Counts as a spreadsheet's columns do.
+fn letters(number: Size) -> Text {
+  last = Char(u8('A' + number % 26))
+  if number < 26 { "{last}" } else { "{letters(number / 26 - 1)}{last}" }
+}
+
+expect [0, 25, 26, 701, 702].map(letters) == ["A", "Z", "AA", "ZZ", "AAA"]

@@ -10,13 +10,19 @@ pub const swimmer = Character { name: "Swimmer", ground: 10, mud: 25, water: 3 }
 
 pub fn cell(x: Int, y: Int) -> Cell { Cell { x, y } }
 
-// The picture has a word for each row, in the terrain's symbols.
+// The picture has a word for each row, in the terrain's symbols. R and B are the teams' starts,
+// and any other capital is a prize.
 pub fn sketch(picture: Str) -> Arena {
   rows = picture.words().list()
   var arena = Arena.new(rows[0].size, rows.size)
   for y, row in rows {
     for x, char in row.char_list() {
-      arena.paint(cell(x, y), from_symbol(char) else panic("unknown symbol"))
+      match char {
+        'R' => arena.place(cell(x, y), :start(:red))
+        'B' => arena.place(cell(x, y), :start(:blue))
+        'A'..='Z' => arena.place(cell(x, y), :prize("{char}"))
+        else => arena.paint(cell(x, y), from_symbol(char) else panic("unknown symbol"))
+      }
     }
   }
 

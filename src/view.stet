@@ -1,6 +1,6 @@
 // What the screen shows, and what each key does.
 import extra/term_ui as ui
-import extra/tui { Key }
+import extra/tui { Key, Style }
 import ./app { App }
 import ./board
 import ./terrain { Heading, describe }
@@ -10,13 +10,20 @@ const stride = 5
 
 // This runs again after every key, so it changes the state only inside a handler.
 pub fn show(edit app: App) {
+  ui.intercept_keys(_ => {
+    app.notice.clear()
+    false
+  })
+
   ui.panel("Arena", height: :fill, () => ui.canvas((edit frame) => board.draw(edit frame, app)))
   status_line(app)
   painting_keys(edit app)
+  marker_keys(edit app)
   if ui.is_pressed(:char('q')) { ui.quit() }
 }
 
 fn status_line(app: App) {
+  if not app.notice.is_empty() { return ui.label(app.notice, style: Style { bold: true }) }
   here = describe(app.arena.terrain.at(app.cursor))
   pen = if app.is_pen_down { "down" } else { "up" }
   ui.label("{app.cursor.x},{app.cursor.y} {here} · brush: {describe(app.brush)}, pen {pen}")
@@ -41,4 +48,11 @@ fn painting_keys(edit app: App) {
   if ui.is_pressed(:char('a')) { app.paint(:water) }
   if ui.is_pressed(:char('j')) { app.paint_pad() }
   if ui.is_pressed(:char(' ')) { app.toggle_pen() }
+}
+
+fn marker_keys(edit app: App) {
+  if ui.is_pressed(:char('r')) { app.place_start(:red) }
+  if ui.is_pressed(:char('b')) { app.place_start(:blue) }
+  if ui.is_pressed(:char('p')) { app.place_prize() }
+  if ui.is_pressed(:char('x')) { app.remove_marker() }
 }

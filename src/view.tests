@@ -50,3 +50,20 @@ test "a screen of any size can be drawn" (columns: u8, rows: u8) {
   var app = App.new(Arena.new(30, 20))
   _ = press(edit app, "w", (Int(columns), Int(rows)))
 }
+
+test "starts and prizes can be placed and removed" {
+  expect screen_after("r{right}b{right}p{right}mp").contains("R⚑B⚑A B░")
+  expect not screen_after("rx").contains("R⚑")
+}
+
+test "a new prize takes the first name that's free" {
+  expect screen_after("p{right}p{left}x{right}{right}p").contains("B A ")
+}
+
+test "a marker never shares a cell with a wall or another marker" {
+  screen = screen_after(each("wp", "pw"))
+  expect screen.contains("can't be in a wall")
+  expect screen_after("rb").contains("already a start") and screen_after("rb").contains("R⚑")
+}
+
+test "the next key clears a notice" { expect screen_after("rb{up}").contains("4,1 ground") }
