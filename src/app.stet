@@ -1,10 +1,13 @@
 // The editor's state, and what the designer can do to it. It knows nothing about the screen.
 import ./arena { Arena, Marker, Refusal, Team }
 import ./grid { Cell }
+import ./survey { Report, Survey }
 import ./terrain { Heading, Terrain, clockwise }
 
 pub type App {
-  pub readonly arena: Arena,
+  // The state is copied at every key, so what's large is shared.
+  pub readonly survey: Frozen<Survey>,
+  pub readonly character_index: Size = 0,
   pub readonly cursor: Cell,
   pub readonly brush: Terrain = :wall,
   // While the pen is down, the cursor paints each cell that it moves onto.
@@ -15,25 +18,33 @@ pub type App {
 
 pub fn App.new(take arena: Arena) -> App {
   cursor = Cell { x: arena.terrain.width / 2, y: arena.terrain.height / 2 }
-  App { arena, cursor }
+  App { survey: Frozen.of(Survey.of(arena)), cursor }
+}
+
+// The results for the selected character.
+pub fn App.report(self) -> read Report { @survey.reports[@character_index] }
+
+// Selects the character that's this many places further on, going around at the ends.
+pub fn App.select_character(edit self, places: Int) {
+  @character_index = (@character_index + places).floor_mod(@survey.reports.size)
 }
 
 // Every edit to the map goes through here.
 fn App.change(edit self, apply: fn(edit Arena) fails Refusal) {
-  var edited = @arena
+  var edited = @survey.arena
   apply(edit edited) catch refusal {
     @notice = "Not changed: {refusal.message}."
     return
   }
 
-  @arena = edited
+  if edited != @survey.arena { @survey = Frozen.of(Survey.of(edited)) }
 }
 
 // The cursor stops at the edge of the map.
 pub fn App.move_cursor(edit self, heading: Heading, distance: Size) {
   for _ in 0..distance {
     next = @cursor.shifted(heading.dx, heading.dy)
-    if not @arena.terrain.has(next) { return }
+    if not @survey.arena.terrain.has(next) { return }
     @cursor = next
     if @is_pen_down { @paint(@brush) }
   }
@@ -48,7 +59,12 @@ pub fn App.paint(edit self, brush: Terrain) {
 
 // Paints a jump pad, or turns the one that's there.
 pub fn App.paint_pad(edit self) {
-  heading = if @arena.terrain.at(@cursor) is :pad(current) { clockwise(current) } else { :east }
+  heading = if @survey.arena.terrain.at(@cursor) is :pad(current) {
+    clockwise(current)
+  } else {
+    :east
+  }
+
   @paint(:pad(heading))
 }
 
@@ -59,7 +75,7 @@ pub fn App.toggle_pen(edit self) {
 
 pub fn App.place_start(edit self, team: Team) { @place(:start(team)) }
 
-pub fn App.place_prize(edit self) { @place(:prize(@arena.unused_prize_name())) }
+pub fn App.place_prize(edit self) { @place(:prize(@survey.arena.unused_prize_name())) }
 
 fn App.place(edit self, marker: Marker) {
   cell = @cursor

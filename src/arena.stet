@@ -1,5 +1,6 @@
 // The map that the designer paints, with its starting points and prizes.
 import ./grid { Cell, Grid, Side }
+import ./movement { Character }
 import ./terrain { Terrain }
 
 pub table Team | title: Str {
@@ -18,7 +19,20 @@ pub table Refusal | message: Str {
   occupied        | "there's already a start or a prize there"
 }
 
-pub type Arena { pub readonly terrain: Grid<Terrain>, pub readonly markers: Map<Cell, Marker> }
+pub type Cast = List<Character> where it.size > 0, "needs at least one character"
+
+const default_cast: Cast = [
+  Character { name: "Soldier", ground: 10, mud: 20, water: 30 },
+  Character { name: "Scout", ground: 6, mud: 24, water: 18 },
+  Character { name: "Tank", ground: 15, mud: 18, water: none },
+  Character { name: "Diver", ground: 12, mud: 20, water: 5 },
+]
+
+pub type Arena {
+  pub readonly terrain: Grid<Terrain>,
+  pub readonly markers: Map<Cell, Marker>,
+  pub characters: Cast = default_cast,
+}
   claim every cell, _ in @markers { @terrain.has(cell) and @terrain.at(cell) != :wall }
 
 pub fn Arena.new(width: Side, height: Side) -> Arena {

@@ -3,13 +3,17 @@ import extra/tui { Color, Frame, Run, Style }
 import ./app { App }
 import ./arena { Marker, Team }
 import ./grid { Cell }
+import ./race { Outcome }
 import ./terrain { Terrain }
 
 pub const cell_columns = 2
 
+// Reversed, so that it also shows without color.
+const cursor_style = Style { color: :numbered(231), background: :numbered(16), reverse: true }
+
 // Draws as much of the map as fits, around the cursor.
 pub fn draw(edit frame: Frame, app: App) {
-  terrain = app.arena.terrain
+  terrain = app.survey.arena.terrain
   columns = min(frame.columns / cell_columns, terrain.width)
   rows = min(frame.rows, terrain.height)
   corner = Cell {
@@ -19,16 +23,29 @@ pub fn draw(edit frame: Frame, app: App) {
 
   for row in 0..rows {
     for column in 0..columns {
-      cell = corner.shifted(column, row)
-      left = column * cell_columns
-      style = Style { color: ink(terrain.at(cell)), reverse: cell == app.cursor }
-      frame.put(left, row, texture(terrain.at(cell)), style)
-      if app.arena.markers.get(cell) is some(marker) {
-        badge = badge_for(marker)
-        frame.put(left, row, badge.text, Style { ..badge.style, reverse: cell == app.cursor })
-      }
+      draw_cell(edit frame, column * cell_columns, row, app, corner.shifted(column, row))
     }
   }
+}
+
+fn draw_cell(edit frame: Frame, column: Int, row: Int, app: App, cell: Cell) {
+  for layer in layers(app, cell) {
+    frame.put(column, row, layer.text, if cell == app.cursor { cursor_style } else { layer.style })
+  }
+}
+
+// What a cell shows, from the bottom up. A layer that's one column wide leaves the other showing.
+fn layers(app: App, cell: Cell) -> List<Run> {
+  terrain = app.survey.arena.terrain.at(cell)
+  outcome = app.report().race.at(cell).outcome()
+  var runs: List<Run> = [floor(terrain, outcome)]
+  if app.survey.arena.markers.get(cell) is some(marker) { runs.push(badge_for(marker)) }
+  runs
+}
+
+fn floor(terrain: Terrain, outcome: Outcome) -> Run {
+  style = Style { color: ink(terrain, outcome), background: shade(outcome) }
+  Run { text: texture(terrain, outcome), style }
 }
 
 // Keeps the cursor in the middle of the window, except near the map's edges.
@@ -36,7 +53,6 @@ fn first_visible(cursor: Int, visible: Int, total: Int) -> Int {
   (cursor - visible / 2).clamp(0, total - visible)
 }
 
-// A prize's badge is usually one letter, which leaves the terrain showing beside it.
 fn badge_for(marker: Marker) -> Run {
   match marker {
     :start(:red) => Run { text: "R⚑", style: badge_style(team_color(:red)) }
@@ -56,21 +72,34 @@ pub table team_color(team: Team) -> Color {
   :blue => :numbered(75)
 }
 
-table texture(terrain: Terrain) -> Str {
-  :ground      => "  "
-  :wall        => "██"
-  :mud         => "░░"
-  :water       => "≈≈"
-  :pad(:north) => "↑↑"
-  :pad(:east)  => "→→"
-  :pad(:south) => "↓↓"
-  :pad(:west)  => "←←"
+table shade(outcome: Outcome) -> Color {
+  :unreached  => :numbered(233)
+  :tie        => :numbered(53)
+  :won(:red)  => :numbered(52)
+  :won(:blue) => :numbered(17)
 }
 
-table ink(terrain: Terrain) -> Color {
-  :ground => :numbered(250)
-  :wall   => :numbered(244)
-  :mud    => :numbered(178)
-  :water  => :numbered(51)
-  :pad(_) => :numbered(118)
+// The ground has a grain for each outcome, so that the sides can be told apart without color.
+table texture(terrain: Terrain, outcome: Outcome) -> Str {
+  :ground      | :unreached  => "  "
+  :ground      | :tie        => "= "
+  :ground      | :won(:red)  => "· "
+  :ground      | :won(:blue) => "- "
+  :wall        | _           => "██"
+  :mud         | _           => "░░"
+  :water       | _           => "≈≈"
+  :pad(:north) | _           => "↑↑"
+  :pad(:east)  | _           => "→→"
+  :pad(:south) | _           => "↓↓"
+  :pad(:west)  | _           => "←←"
+}
+
+table ink(terrain: Terrain, outcome: Outcome) -> Color {
+  :ground | :won(:red)  => :numbered(131)
+  :ground | :won(:blue) => :numbered(61)
+  :ground | _           => :numbered(133)
+  :wall   | _           => :numbered(244)
+  :mud    | _           => :numbered(178)
+  :water  | _           => :numbered(51)
+  :pad(_) | _           => :numbered(118)
 }

@@ -15,18 +15,32 @@ pub fn show(edit app: App) {
     false
   })
 
-  ui.panel("Arena", height: :fill, () => ui.canvas((edit frame) => board.draw(edit frame, app)))
+  ui.panel(
+    app.report().character.name,
+    height: :fill,
+    () => ui.canvas((edit frame) => board.draw(edit frame, app)),
+  )
   status_line(app)
   painting_keys(edit app)
   marker_keys(edit app)
+  if ui.is_pressed(:char('c')) { app.select_character(1) }
+  if ui.is_pressed(:char('C')) { app.select_character(-1) }
   if ui.is_pressed(:char('q')) { ui.quit() }
 }
 
 fn status_line(app: App) {
   if not app.notice.is_empty() { return ui.label(app.notice, style: Style { bold: true }) }
-  here = describe(app.arena.terrain.at(app.cursor))
+  here = describe(app.survey.arena.terrain.at(app.cursor))
   pen = if app.is_pen_down { "down" } else { "up" }
-  ui.label("{app.cursor.x},{app.cursor.y} {here} · brush: {describe(app.brush)}, pen {pen}")
+  arrivals = app.report().race.at(app.cursor)
+  times = "Red {ticks_text(arrivals.red)}, Blue {ticks_text(arrivals.blue)}"
+  ui.label(
+    "{app.cursor.x},{app.cursor.y} {here} · {times} · brush: {describe(app.brush)}, pen {pen}"
+  )
+}
+
+fn ticks_text(ticks: Int?) -> Text {
+  if ticks is some(count) { "{count}" } else { "never" }
 }
 
 table arrow(heading: Heading) -> Key {

@@ -1,5 +1,6 @@
 // A Session runs the view with no terminal.
 import ./arena { Arena }
+import ./sketch { sketch }
 
 const up = "\x1b[A"
 const down = "\x1b[B"
@@ -67,3 +68,17 @@ test "a marker never shares a cell with a wall or another marker" {
 }
 
 test "the next key clears a notice" { expect screen_after("rb{up}").contains("4,1 ground") }
+
+test "the ground is shaded by who arrives first, and follows each edit" {
+  var app = App.new(sketch("R.....B"))
+  expect press(edit app, "").contains("R⚑· · = - - B⚑")
+  expect press(edit app, "{left}{left}m").contains("R⚑░░· - - - B⚑")
+}
+
+test "each character has their own times" {
+  var app = App.new(sketch("R~..B"))
+  expect press(edit app, "").contains("Red 40, Blue 20")
+  expect press(edit app, "cc").contains("Red never, Blue 30")
+  screen = press(edit app, "CCC")
+  expect screen.contains("Diver") and screen.contains("Red 17, Blue 24")
+}

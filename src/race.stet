@@ -1,0 +1,43 @@
+// One character's race: both teams set out at once, and each cell goes to whichever is there first.
+import ./arena { Arena, Team }
+import ./arrival { Times, arrival_times }
+import ./grid { Cell }
+import ./movement { Character }
+
+// When each team reaches one cell, if it can.
+pub data Arrivals { red: Int?, blue: Int? }
+
+pub type Outcome = unreached | tie | won(Team)
+
+pub fn Arrivals.outcome(self) -> Outcome {
+  match (@red, @blue) {
+    (none, none) => :unreached
+    (some(_), none) => :won(:red)
+    (none, some(_)) => :won(:blue)
+    (some(red), some(blue)) if red == blue => :tie
+    (some(red), some(blue)) => :won(if red < blue { :red } else { :blue })
+  }
+}
+
+// The ticks between the two arrivals, or none unless both teams arrive.
+pub fn Arrivals.gap(self) -> Int? { ((try @red) - (try @blue)).abs() }
+
+pub type Race { pub readonly red: Times, pub readonly blue: Times }
+
+pub spec fn Race.is_exact(self, arena: Arena, character: Character) -> Bool {
+  @red.is_exact(arena.terrain, character, arena.starts(:red))
+    and @blue.is_exact(arena.terrain, character, arena.starts(:blue))
+}
+
+pub fn Race.run(arena: Arena, character: Character) -> Race {
+  claim result.is_exact(arena, character)
+
+  Race {
+    red: arrival_times(arena.terrain, character, arena.starts(:red)),
+    blue: arrival_times(arena.terrain, character, arena.starts(:blue)),
+  }
+}
+
+pub fn Race.at(self, cell: Cell) -> Arrivals {
+  Arrivals { red: @red.at(cell), blue: @blue.at(cell) }
+}

@@ -1,0 +1,29 @@
+// A map together with what's been worked out from it. Neither can change without the other, so the
+// results are never out of date.
+import ./arena { Arena }
+import ./movement { Character }
+import ./race { Race }
+
+pub data Report { character: Character, race: Race }
+
+pub spec fn Report.is_about(self, arena: Arena, character: Character) -> Bool {
+  @character == character and @race.is_exact(arena, character)
+}
+
+fn Report.of(arena: Arena, character: Character) -> Report {
+  claim result.is_about(arena, character)
+
+  Report { character, race: Race.run(arena, character) }
+}
+
+// There's a report for each of the arena's characters, in the same order.
+pub type Survey { pub readonly arena: Arena, pub readonly reports: List<Report> }
+  claim @reports.size == @arena.characters.size
+  claim every i, report in @reports { report.is_about(@arena, @arena.characters[i]) }
+
+pub fn Survey.of(take arena: Arena) -> Survey {
+  claim identical(result.arena, arena)
+
+  reports = arena.characters.map(character => Report.of(arena, character))
+  Survey { arena, reports }
+}
