@@ -2,6 +2,7 @@
 import extra/tui { Color, Frame, Run, Style }
 import ./app { App }
 import ./arena { Marker, Team }
+import ./front { is_on_line }
 import ./grid { Cell }
 import ./race { Outcome }
 import ./terrain { Terrain }
@@ -10,6 +11,8 @@ pub const cell_columns = 2
 
 // Reversed, so that it also shows without color.
 const cursor_style = Style { color: :numbered(231), background: :numbered(16), reverse: true }
+
+const meeting_style = Style { color: :numbered(231), background: :numbered(163), bold: true }
 
 // Draws as much of the map as fits, around the cursor.
 pub fn draw(edit frame: Frame, app: App) {
@@ -37,8 +40,16 @@ fn draw_cell(edit frame: Frame, column: Int, row: Int, app: App, cell: Cell) {
 // What a cell shows, from the bottom up. A layer that's one column wide leaves the other showing.
 fn layers(app: App, cell: Cell) -> List<Run> {
   terrain = app.survey.arena.terrain.at(cell)
-  outcome = app.report().race.at(cell).outcome()
+  report = app.report()
+  outcome = report.race.at(cell).outcome()
   var runs: List<Run> = [floor(terrain, outcome)]
+  line_style = Style { color: :numbered(231), background: shade(outcome), bold: true }
+  if report.meeting is some(meeting) and meeting.cells.has(cell) {
+    runs.push(Run { text: "✕", style: meeting_style })
+  } else if is_on_line(report.race, cell) {
+    runs.push(Run { text: "●", style: line_style })
+  }
+
   if app.survey.arena.markers.get(cell) is some(marker) { runs.push(badge_for(marker)) }
   runs
 }

@@ -34,3 +34,8 @@ pub fn Grid.set<T: Plain>(edit self, cell: Cell, value: T) {
 
   @items[cell.y * @width + cell.x] = value
 }
+
+// Every cell, in reading order.
+pub fn Grid.cells(self) -> List<Cell> {
+  List.filled_by(@width * @height, index => Cell { x: index % @width, y: index / @width })
+}

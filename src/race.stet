@@ -22,6 +22,12 @@ pub fn Arrivals.outcome(self) -> Outcome {
 // The ticks between the two arrivals, or none unless both teams arrive.
 pub fn Arrivals.gap(self) -> Int? { ((try @red) - (try @blue)).abs() }
 
+// A race that only one team finishes is further from even than any that both do.
+pub fn Arrivals.is_closer_than(self, other: Arrivals) -> Bool {
+  gap = @gap() else return false
+  if other.gap() is some(other_gap) { gap < other_gap } else { true }
+}
+
 pub type Race { pub readonly red: Times, pub readonly blue: Times }
 
 pub spec fn Race.is_exact(self, arena: Arena, character: Character) -> Bool {

@@ -1,10 +1,11 @@
 // A map together with what's been worked out from it. Neither can change without the other, so the
 // results are never out of date.
 import ./arena { Arena }
+import ./front { Meeting, first_meeting }
 import ./movement { Character }
 import ./race { Race }
 
-pub data Report { character: Character, race: Race }
+pub data Report { character: Character, race: Race, meeting: Meeting? }
 
 pub spec fn Report.is_about(self, arena: Arena, character: Character) -> Bool {
   @character == character and @race.is_exact(arena, character)
@@ -13,7 +14,8 @@ pub spec fn Report.is_about(self, arena: Arena, character: Character) -> Bool {
 fn Report.of(arena: Arena, character: Character) -> Report {
   claim result.is_about(arena, character)
 
-  Report { character, race: Race.run(arena, character) }
+  race = Race.run(arena, character)
+  Report { character, meeting: first_meeting(race, arena.terrain.cells()), race }
 }
 
 // There's a report for each of the arena's characters, in the same order.

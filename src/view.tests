@@ -71,8 +71,8 @@ test "the next key clears a notice" { expect screen_after("rb{up}").contains("4,
 
 test "the ground is shaded by who arrives first, and follows each edit" {
   var app = App.new(sketch("R.....B"))
-  expect press(edit app, "").contains("R⚑· · = - - B⚑")
-  expect press(edit app, "{left}{left}m").contains("R⚑░░· - - - B⚑")
+  expect press(edit app, "").contains("R⚑· · ✕ - - B⚑")
+  expect press(edit app, "{left}{left}m").contains("R⚑░░✕ ✕ - - B⚑")
 }
 
 test "each character has their own times" {
@@ -81,4 +81,10 @@ test "each character has their own times" {
   expect press(edit app, "cc").contains("Red never, Blue 30")
   screen = press(edit app, "CCC")
   expect screen.contains("Diver") and screen.contains("Red 17, Blue 24")
+}
+
+test "the line is drawn where the teams meet" {
+  var app = App.new(sketch("R...B ..... ..%.."))
+  screen = press(edit app, "")
+  expect screen.contains("R⚑· ✕ - B⚑") and screen.contains("· · ● - - ") and screen.contains("●░")
 }
