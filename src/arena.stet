@@ -67,6 +67,10 @@ pub fn Arena.starts(self, team: Team) -> List<Cell> {
   @markers.keys().filter(cell => @markers.get(cell) == :start(team))
 }
 
+pub fn Arena.prize_cells(self) -> List<Cell> {
+  @markers.keys().filter(cell => @markers.get(cell) is some(:prize(_)))
+}
+
 // In the order A to Z, then AA and so on.
 pub fn Arena.prizes(self) -> List<Prize> {
   prizes = @markers.filter_map((cell, marker) => {

@@ -4,18 +4,24 @@ import ./arena { Arena }
 import ./front { Meeting, first_meeting }
 import ./movement { Character }
 import ./race { Race }
+import ./score { Score }
 
-pub data Report { character: Character, race: Race, meeting: Meeting? }
+pub data Report { character: Character, race: Race, meeting: Meeting?, score: Score }
 
 pub spec fn Report.is_about(self, arena: Arena, character: Character) -> Bool {
-  @character == character and @race.is_exact(arena, character)
+  @character == character and @race.is_exact(arena, character) and @score == Score.of(arena, @race)
 }
 
 fn Report.of(arena: Arena, character: Character) -> Report {
   claim result.is_about(arena, character)
 
   race = Race.run(arena, character)
-  Report { character, meeting: first_meeting(race, arena.terrain.cells()), race }
+  Report {
+    character,
+    meeting: first_meeting(race, arena.terrain.cells()),
+    score: Score.of(arena, race),
+    race,
+  }
 }
 
 // There's a report for each of the arena's characters, in the same order.

@@ -3,6 +3,7 @@ import extra/term_ui as ui
 import extra/tui { Key, Style }
 import ./app { App }
 import ./board
+import ./sidebar { ticks_text }
 import ./terrain { Heading, describe }
 
 // How many cells the cursor moves with Shift.
@@ -15,11 +16,15 @@ pub fn show(edit app: App) {
     false
   })
 
-  ui.panel(
-    app.report().character.name,
-    height: :fill,
-    () => ui.canvas((edit frame) => board.draw(edit frame, app)),
-  )
+  ui.row(height: :fill, () => {
+    ui.panel(
+      app.report().character.name,
+      width: :fill,
+      () => ui.canvas((edit frame) => board.draw(edit frame, app)),
+    )
+    sidebar.show(app)
+  })
+
   status_line(app)
   painting_keys(edit app)
   marker_keys(edit app)
@@ -37,10 +42,6 @@ fn status_line(app: App) {
   ui.label(
     "{app.cursor.x},{app.cursor.y} {here} · {times} · brush: {describe(app.brush)}, pen {pen}"
   )
-}
-
-fn ticks_text(ticks: Int?) -> Text {
-  if ticks is some(count) { "{count}" } else { "never" }
 }
 
 table arrow(heading: Heading) -> Key {

@@ -88,3 +88,13 @@ test "the line is drawn where the teams meet" {
   screen = press(edit app, "")
   expect screen.contains("R⚑· ✕ - B⚑") and screen.contains("· · ● - - ") and screen.contains("●░")
 }
+
+test "the sidebar scores every character, and times every prize" {
+  var app = App.new(sketch("CR~A..B"))
+  screen = press(edit app, "")
+  expect screen.contains("▸A      40    30  Blue +10")
+    and screen.contains(" C      10    80  Red +70")
+  expect screen.contains("▸Soldier      split") and screen.contains(" Tank         Blue ahead")
+  expect screen.contains("Ground       Blue +14.2%") and screen.contains("Prizes       Red +31.7%")
+  expect screen.contains("First meet   at tick 40")
+}

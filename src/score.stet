@@ -1,0 +1,57 @@
+// How fair a map is for one character.
+import ./arena { Arena, Team }
+import ./grid { Cell }
+import ./race { Arrivals, Race }
+
+// A tilt is in tenths of a percent. It's positive if it favors Red, and negative if it favors Blue.
+pub const full_tilt = 1000
+const largest_even_tilt = 30
+
+pub data Score {
+  // The difference between the teams' shares of the ground that anyone reaches.
+  ground: Int,
+  // The average tilt of the prizes that anyone reaches.
+  prizes: Int,
+}
+
+// A map is split if the ground favors one team and the prizes favor the other.
+pub type Verdict = even | favors(Team) | split
+
+pub fn Score.of(arena: Arena, race: Race) -> Score {
+  Score {
+    ground: average_tilt(race, arena.terrain.cells(), :ground),
+    prizes: average_tilt(race, arena.prize_cells(), :prize),
+  }
+}
+
+pub type Stake = ground | prize
+
+pub fn average_tilt(race: Race, cells: [Cell], stake: Stake) -> Int {
+  reached = cells.count(cell => race.at(cell).outcome() != :unreached)
+  if reached == 0 { 0 } else { cells.sum(cell => tilt(race.at(cell), stake)) / reached }
+}
+
+// Ground counts in full for whoever is first. A prize counts by the gap's share of the two times
+// together, so ten ticks matter more in a short race than in a long one.
+pub fn tilt(arrivals: Arrivals, stake: Stake) -> Int {
+  if stake is :prize and arrivals.red is some(red) and arrivals.blue is some(blue) and red != blue {
+    return full_tilt * (blue - red) / (blue + red)
+  }
+
+  match arrivals.outcome() {
+    :won(:red) => full_tilt
+    :won(:blue) => -full_tilt
+    :tie | :unreached => 0
+  }
+}
+
+pub fn Score.verdict(self) -> Verdict {
+  favors_red = max(@ground, @prizes) > largest_even_tilt
+  favors_blue = min(@ground, @prizes) < -largest_even_tilt
+  match (favors_red, favors_blue) {
+    (false, false) => :even
+    (true, false) => :favors(:red)
+    (false, true) => :favors(:blue)
+    (true, true) => :split
+  }
+}

@@ -1,0 +1,35 @@
+import ./sketch { sketch, walker }
+
+fn score_of(picture: Str) -> Score {
+  arena = sketch(picture)
+  Score.of(arena, Race.run(arena, walker))
+}
+
+test "the ground's tilt leaves out what nobody reaches" {
+  expect score_of("..R.B#....").ground == 400  // Three cells to one, out of five.
+  expect score_of("..B.R#....").ground == -400
+}
+
+test "a prize tilts by its gap's share of the two times" {
+  expect score_of("RA..B").prizes == 500  // 10 ticks against 30.
+  expect score_of("R.A.B").prizes == 0
+  expect score_of("RAC.B#D").prizes == 250
+}
+
+test "a prize that only one team reaches tilts all the way" {
+  expect score_of("R#A.B").prizes == -full_tilt
+}
+
+test "a map with one team favors it, and one with none is even" {
+  expect score_of("R.A").verdict() == :favors(:red) and score_of("..A").verdict() == :even
+}
+
+test "a map is even up to 3% either way" {
+  expect Score { ground: 30, prizes: -30 }.verdict() == :even
+  expect Score { ground: 31, prizes: -30 }.verdict() == :favors(:red)
+  expect Score { ground: 0, prizes: -31 }.verdict() == :favors(:blue)
+}
+
+test "more ground doesn't make up for losing the prizes" {
+  expect score_of("....R..AB").verdict() == :split
+}

@@ -1,0 +1,97 @@
+// The numbers beside the map.
+import extra/term_ui as ui
+import extra/tui { Run, Style }
+import ./app { App }
+import ./arena { Team }
+import ./board { team_color }
+import ./race { Arrivals }
+import ./score { Verdict }
+
+const width = 30
+const name_width = 12
+const heading_style = Style { dim: true }
+
+pub fn show(app: App) {
+  ui.column(width: :fixed(width), () => {
+    ui.panel("Fairness", height: :fit, () => {
+      characters(app)
+      ui.separator()
+      summary(app)
+    })
+
+    ui.panel("Prizes", height: :fill, () => prizes(app))
+  })
+}
+
+fn characters(app: App) {
+  for index, report in app.survey.reports {
+    name = list_entry(report.character.name, name_width, index == app.character_index)
+    line([name, verdict_run(report.score.verdict())])
+  }
+}
+
+fn summary(app: App) {
+  report = app.report()
+  meeting = if report.meeting is some(first) { "at tick {first.ticks}" } else { "never" }
+  line([caption("Ground"), tilt_run(report.score.ground)])
+  line([caption("Prizes"), tilt_run(report.score.prizes)])
+  line([caption("First meet"), Run { text: meeting }])
+}
+
+fn prizes(app: App) {
+  all = app.survey.arena.prizes()
+  if all.is_empty() {
+    return ui.text("Place starts with r and b, and prizes with p.", style: heading_style)
+  }
+
+  ui.label("       Red  Blue  First", style: heading_style)
+  for prize in all {
+    arrivals = app.report().race.at(prize.cell)
+    line([list_entry(prize.name, 3, prize.cell == app.cursor)] + arrival_runs(arrivals))
+  }
+}
+
+fn arrival_runs(arrivals: Arrivals) -> List<Run> {
+  times = "{ticks_text(arrivals.red).pad_start(5)} {ticks_text(arrivals.blue).pad_start(5)}  "
+  lead = match arrivals.outcome() {
+    :unreached => Run { text: "nobody", style: heading_style }
+    :tie => Run { text: "tie", style: Style { color: :green } }
+    :won(team) => team_run(team, if arrivals.gap() is some(gap) { "+{gap}" } else { "only" })
+  }
+
+  [Run { text: times }, lead]
+}
+
+pub fn ticks_text(ticks: Int?) -> Text {
+  if ticks is some(count) { "{count}" } else { "never" }
+}
+
+fn verdict_run(verdict: Verdict) -> Run {
+  match verdict {
+    :even => Run { text: "even", style: Style { color: :green, bold: true } }
+    :favors(team) => team_run(team, "ahead")
+    :split => Run { text: "split", style: Style { color: :yellow } }
+  }
+}
+
+fn tilt_run(tilt: Int) -> Run {
+  if tilt == 0 { return Run { text: "level" } }
+  team_run(if tilt > 0 { :red } else { :blue }, "+{tilt.abs() / 10}.{tilt.abs() % 10}%")
+}
+
+fn team_run(team: Team, detail: Str) -> Run {
+  Run { text: "{team.title} {detail}", style: Style { color: team_color(team) } }
+}
+
+fn list_entry(name: Str, columns: Size, is_selected: Bool) -> Run {
+  shown = tui.truncate(name, columns)
+  padding = " ".repeat(columns - tui.display_width(shown))
+  pointer = if is_selected { "▸" } else { " " }
+  Run { text: "{pointer}{shown}{padding} ", style: Style { bold: is_selected } }
+}
+
+fn caption(text: Str) -> Run {
+  Run { text: " {text.pad_end(name_width)} ", style: heading_style }
+}
+
+fn line(take runs: List<Run>) { ui.styled_text(runs, wraps: false) }
