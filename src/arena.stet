@@ -68,6 +68,9 @@ pub fn Arena.starts(self, team: Team) -> List<Cell> {
 }
 
 pub fn Arena.prize_cells(self) -> List<Cell> {
+  claim result.all_distinct(cell => cell)
+  claim every cell: Cell { result.has(cell) == (@markers.get(cell) is some(:prize(_))) }
+
   @markers.keys().filter(cell => @markers.get(cell) is some(:prize(_)))
 }
 

@@ -23,10 +23,13 @@ pub spec fn can_arrive(
   }
 }
 
-pub type Times { ticks: Grid<Int?> }
+// A quickest path visits each of under 2^32 cells once at most, and a move takes under 2^17 ticks.
+pub type Ticks = Int where 0 <= it <= 1 << 50
+
+pub type Times { ticks: Grid<Ticks?> }
 
 // Returns none for a cell that can't be reached.
-pub fn Times.at(self, cell: Cell) -> Int? {
+pub fn Times.at(self, cell: Cell) -> Ticks? {
   if @ticks.has(cell) { @ticks.at(cell) } else { none }
 }
 
@@ -46,7 +49,7 @@ pub spec fn Times.is_reached_by(self, cell: Cell, ticks: Int) -> Bool {
   @at(cell) is some(best) and best <= ticks
 }
 
-data Visit { cell: Cell, ticks: Int }
+data Visit { cell: Cell, ticks: Ticks }
 
 fn is_sooner(a: Visit, b: Visit) -> Bool { a.ticks < b.ticks }
 
@@ -55,7 +58,7 @@ fn is_sooner(a: Visit, b: Visit) -> Bool { a.ticks < b.ticks }
 type Search { times: Times, waiting: Heap<Visit> }
 
 // Records a path to the cell, if it's the quickest so far.
-fn Search.offer(edit self, cell: Cell, ticks: Int) {
+fn Search.offer(edit self, cell: Cell, ticks: Ticks) {
   require @times.ticks.has(cell)
   claim @times.ticks.width == old @times.ticks.width, @times.ticks.height == old @times.ticks.height
   claim @times.is_reached_by(cell, ticks)
@@ -80,7 +83,7 @@ pub fn arrival_times(map: Grid<Terrain>, character: Character, starts: [Cell]) -
   require starts.all(start => map.has(start))
   claim result.is_exact(map, character, starts)
 
-  unreached: Int? = none
+  unreached: Ticks? = none
   var search = Search {
     times: Times { ticks: Grid.filled(map.width, map.height, unreached) },
     waiting: Heap(),

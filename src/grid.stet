@@ -37,5 +37,13 @@ pub fn Grid.set<T: Plain>(edit self, cell: Cell, value: T) {
 
 // Every cell, in reading order.
 pub fn Grid.cells(self) -> List<Cell> {
-  List.filled_by(@width * @height, index => Cell { x: index % @width, y: index / @width })
+  claim result.all_distinct(cell => cell)
+  claim every cell: Cell { result.has(cell) == @has(cell) }
+
+  cells = List.filled_by(@width * @height, index => Cell { x: index % @width, y: index / @width })
+  prove every cell: Cell {
+    if @has(cell) { cells[cell.y * @width + cell.x] == cell }
+  }
+
+  cells
 }

@@ -1,11 +1,11 @@
 // One character's race: both teams set out at once, and each cell goes to whichever is there first.
 import ./arena { Arena, Team }
-import ./arrival { Times, arrival_times }
+import ./arrival { Ticks, Times, arrival_times }
 import ./grid { Cell }
 import ./movement { Character }
 
 // When each team reaches one cell, if it can.
-pub data Arrivals { red: Int?, blue: Int? }
+pub data Arrivals { red: Ticks?, blue: Ticks? }
 
 pub type Outcome = unreached | tie | won(Team)
 

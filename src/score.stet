@@ -18,6 +18,8 @@ pub data Score {
 pub type Verdict = even | favors(Team) | split
 
 pub fn Score.of(arena: Arena, race: Race) -> Score {
+  claim never panics
+
   Score {
     ground: average_tilt(race, arena.terrain.cells(), :ground),
     prizes: average_tilt(race, arena.prize_cells(), :prize),
@@ -27,6 +29,8 @@ pub fn Score.of(arena: Arena, race: Race) -> Score {
 pub type Stake = ground | prize
 
 pub fn average_tilt(race: Race, cells: [Cell], stake: Stake) -> Int {
+  claim never panics
+
   reached = cells.count(cell => race.at(cell).outcome() != :unreached)
   if reached == 0 { 0 } else { cells.sum(cell => tilt(race.at(cell), stake)) / reached }
 }
@@ -34,6 +38,9 @@ pub fn average_tilt(race: Race, cells: [Cell], stake: Stake) -> Int {
 // Ground counts in full for whoever is first. A prize counts by the gap's share of the two times
 // together, so ten ticks matter more in a short race than in a long one.
 pub fn tilt(arrivals: Arrivals, stake: Stake) -> Int {
+  claim never panics
+  claim -full_tilt <= result <= full_tilt
+
   if stake is :prize and arrivals.red is some(red) and arrivals.blue is some(blue) and red != blue {
     return full_tilt * (blue - red) / (blue + red)
   }
