@@ -1,7 +1,8 @@
 // The editor's state, and what the designer can do to it. It knows nothing about the screen.
 import ./arena { Arena, Marker, Refusal, Team }
 import ./grid { Cell }
-import ./survey { Report, Survey }
+import ./suggest { narrows_gap, suggestions }
+import ./survey { Report, Survey, same_times }
 import ./terrain { Heading, Terrain, clockwise }
 
 pub type App {
@@ -29,7 +30,7 @@ pub fn App.select_character(edit self, places: Int) {
   @character_index = (@character_index + places).floor_mod(@survey.reports.size)
 }
 
-// Every edit to the map goes through here.
+// Tries an edit, and says why if it's refused.
 fn App.change(edit self, apply: fn(edit Arena) fails Refusal) {
   var edited = @survey.arena
   apply(edit edited) catch refusal {
@@ -37,8 +38,11 @@ fn App.change(edit self, apply: fn(edit Arena) fails Refusal) {
     return
   }
 
-  if edited != @survey.arena { @survey = Frozen.of(Survey.of(edited)) }
+  if edited != @survey.arena { @keep(edited) }
 }
+
+// Every edit to the map ends here.
+fn App.keep(edit self, take edited: Arena) { @survey = Frozen.of(Survey.of(edited)) }
 
 // The cursor stops at the edge of the map.
 pub fn App.move_cursor(edit self, heading: Heading, distance: Size) {
@@ -85,4 +89,36 @@ fn App.place(edit self, marker: Marker) {
 pub fn App.remove_marker(edit self) {
   cell = @cursor
   @change((edit arena) => arena.remove_marker(cell))
+}
+
+// Moves the cursor to the prize after the one that it's on, or else to the first.
+pub fn App.visit_next_prize(edit self) {
+  prizes = @survey.arena.prizes()
+  if prizes.is_empty() { return }
+  next = if prizes.find_where(prize => prize.cell == @cursor) is some(at) { at + 1 } else { 0 }
+  @cursor = prizes[next % prizes.size].cell
+  @is_pen_down = false
+}
+
+// Better spots for the prize under the cursor, for the selected character.
+pub fn App.suggestions(self) -> List<Cell> {
+  if @survey.arena.markers.get(@cursor) is not some(:prize(_)) { return [] }
+  suggestions(@survey.arena, @report().race, @cursor)
+}
+
+// Moves the prize under the cursor to one of its suggested spots, and the cursor with it.
+pub fn App.take_suggestion(edit self, index: Size) {
+  // The prize's gap on the new map is narrower than it was on the old one.
+  claim if index < (old self).suggestions().size {
+    @survey.arena.markers.get(@cursor) == (old @survey).arena.markers.get(old @cursor)
+      and narrows_gap((old self).report().race.at(old @cursor), @report().race.at(@cursor))
+  }
+
+  spot = @suggestions().get(index) else return
+  spec before = @survey.value
+  var edited = @survey.arena
+  edited.move_marker(@cursor, spot)
+  @keep(edited)
+  proof same_times(before, @survey.value, @character_index, spot)
+  @cursor = spot
 }

@@ -59,7 +59,13 @@ pub fn Arena.place(edit self, cell: Cell, take marker: Marker) {
   @markers[cell] = marker
 }
 
-pub fn Arena.remove_marker(edit self, cell: Cell) { @markers.retain((at, _) => at != cell) }
+pub fn Arena.remove_marker(edit self, cell: Cell) { _ = @markers.swap_remove(cell) }
+
+pub fn Arena.move_marker(edit self, from: Cell, to: Cell) {
+  require @markers.has(from), @obstacle(to) is none
+
+  @markers[to] = @markers.swap_remove(from) else panic("there's a marker to move")
+}
 
 pub fn Arena.starts(self, team: Team) -> List<Cell> {
   claim every cell: Cell { result.has(cell) == (@markers.get(cell) == :start(team)) }

@@ -14,6 +14,8 @@ const cursor_style = Style { color: :numbered(231), background: :numbered(16), r
 
 const meeting_style = Style { color: :numbered(231), background: :numbered(163), bold: true }
 
+pub const suggestion_style = badge_style(:numbered(120))
+
 // Draws as much of the map as fits, around the cursor.
 pub fn draw(edit frame: Frame, app: App) {
   terrain = app.survey.arena.terrain
@@ -28,6 +30,15 @@ pub fn draw(edit frame: Frame, app: App) {
     for column in 0..columns {
       draw_cell(edit frame, column * cell_columns, row, app, corner.shifted(column, row))
     }
+  }
+
+  for index, spot in app.suggestions() {
+    frame.put(
+      (spot.x - corner.x) * cell_columns,
+      spot.y - corner.y,
+      "{index + 1}",
+      suggestion_style,
+    )
   }
 }
 
@@ -59,8 +70,8 @@ fn floor(terrain: Terrain, outcome: Outcome) -> Run {
   Run { text: texture(terrain, outcome), style }
 }
 
-// Keeps the cursor in the middle of the window, except near the map's edges.
-fn first_visible(cursor: Int, visible: Int, total: Int) -> Int {
+// Scrolls to keep the cursor in the middle of the window, except near either end.
+pub fn first_visible(cursor: Int, visible: Int, total: Int) -> Int {
   (cursor - visible / 2).clamp(0, total - visible)
 }
 

@@ -1,14 +1,15 @@
 // The numbers beside the map.
 import extra/term_ui as ui
-import extra/tui { Run, Style }
+import extra/tui { Frame, Run, Style }
 import ./app { App }
 import ./arena { Team }
-import ./board { team_color }
+import ./board { first_visible, suggestion_style, team_color }
 import ./race { Arrivals }
 import ./score { Verdict }
 
 const width = 30
 const name_width = 12
+const max_character_rows = 5
 const heading_style = Style { dim: true }
 
 pub fn show(app: App) {
@@ -24,10 +25,17 @@ pub fn show(app: App) {
 }
 
 fn characters(app: App) {
+  var lines = List<List<Run>>()
   for index, report in app.survey.reports {
     name = list_entry(report.character.name, name_width, index == app.character_index)
-    line([name, verdict_run(report.score.verdict())])
+    lines.push([name, verdict_run(report.score.verdict())])
   }
+
+  rows = min(lines.size, max_character_rows)
+  ui.canvas(
+    height: :fixed(rows),
+    (edit frame) => put_scrolled(edit frame, lines, app.character_index),
+  )
 }
 
 fn summary(app: App) {
@@ -45,10 +53,43 @@ fn prizes(app: App) {
   }
 
   ui.label("       Red  Blue  First", style: heading_style)
+  var lines = List<List<Run>>(), focus = 0
   for prize in all {
-    arrivals = app.report().race.at(prize.cell)
-    line([list_entry(prize.name, 3, prize.cell == app.cursor)] + arrival_runs(arrivals))
+    is_selected = prize.cell == app.cursor
+    lines.push(
+      [list_entry(prize.name, 3, is_selected)] + arrival_runs(app.report().race.at(prize.cell))
+    )
+    if is_selected {
+      focus = lines.size + 1  // Among its suggestions, so that they're in view too.
+      lines.append(suggestion_lines(app))
+    }
   }
+
+  ui.canvas((edit frame) => put_scrolled(edit frame, lines, focus))
+}
+
+fn suggestion_lines(app: App) -> List<List<Run>> {
+  var lines = List<List<Run>>()
+  for index, spot in app.suggestions() {
+    key: List<Run> = [
+      Run { text: "  →" },
+      Run { text: "{index + 1}", style: suggestion_style },
+      Run { text: " " },
+    ]
+    lines.push(key + arrival_runs(app.report().race.at(spot)))
+  }
+
+  if lines.is_empty() {
+    [[Run { text: "  No better spot nearby.", style: heading_style }]]
+  } else {
+    lines
+  }
+}
+
+fn put_scrolled(edit frame: Frame, lines: [List<Run>], focus: Int) {
+  rows = min(frame.rows, lines.size)
+  first = first_visible(focus, rows, lines.size)
+  for row in 0..rows { frame.put_row(0, row, lines[first + row]) }
 }
 
 fn arrival_runs(arrivals: Arrivals) -> List<Run> {

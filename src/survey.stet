@@ -1,7 +1,9 @@
 // A map together with what's been worked out from it. Neither can change without the other, so the
 // results are never out of date.
-import ./arena { Arena }
+import ./arena { Arena, Team }
+import ./arrival { exact_times_agree }
 import ./front { Meeting, first_meeting }
+import ./grid { Cell }
 import ./movement { Character }
 import ./race { Race }
 import ./score { Score }
@@ -34,4 +36,40 @@ pub fn Survey.of(take arena: Arena) -> Survey {
 
   reports = arena.characters.map(character => Report.of(arena, character))
   Survey { arena, reports }
+}
+
+// Prizes are in nobody's way, so moving one changes no times.
+pub proof fn same_times(a: Survey, b: Survey, index: Size, cell: Cell) {
+  require identical(a.arena.terrain, b.arena.terrain), a.arena.characters == b.arena.characters
+  require every at: Cell {
+    every team: Team {
+      (a.arena.markers.get(at) == :start(team)) == (b.arena.markers.get(at) == :start(team))
+    }
+  }
+
+  require index < a.reports.size
+  claim a.reports[index].race.at(cell) == b.reports[index].race.at(cell)
+
+  first = a.reports[index].race
+  second = b.reports[index].race
+  map = a.arena.terrain
+  character = a.arena.characters[index]
+  exact_times_agree(
+    first.red,
+    second.red,
+    map,
+    character,
+    a.arena.starts(:red),
+    b.arena.starts(:red),
+    cell,
+  )
+  exact_times_agree(
+    first.blue,
+    second.blue,
+    map,
+    character,
+    a.arena.starts(:blue),
+    b.arena.starts(:blue),
+    cell,
+  )
 }

@@ -70,4 +70,8 @@ fn marker_keys(edit app: App) {
   if ui.is_pressed(:char('b')) { app.place_start(:blue) }
   if ui.is_pressed(:char('p')) { app.place_prize() }
   if ui.is_pressed(:char('x')) { app.remove_marker() }
+  if ui.is_pressed(:tab) { app.visit_next_prize() }
+  for index, digit in "123".char_list() {
+    if ui.is_pressed(:char(digit)) { app.take_suggestion(index) }
+  }
 }

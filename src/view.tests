@@ -1,6 +1,7 @@
 // A Session runs the view with no terminal.
+import random
 import ./arena { Arena }
-import ./sketch { sketch }
+import ./sketch { cell, random_picture, sketch }
 
 const up = "\x1b[A"
 const down = "\x1b[B"
@@ -97,4 +98,38 @@ test "the sidebar scores every character, and times every prize" {
   expect screen.contains("▸Soldier      split") and screen.contains(" Tank         Blue ahead")
   expect screen.contains("Ground       Blue +14.2%") and screen.contains("Prizes       Red +31.7%")
   expect screen.contains("First meet   at tick 40")
+}
+
+test "Tab goes to each prize in turn, and shows its suggestions" {
+  var app = App.new(sketch("RA......B#C"))
+  screen = press(edit app, "\t")
+  expect screen.contains("R⚑A · 2 1 3 - - B⚑") and screen.contains("→1    40    40  tie")
+  expect press(edit app, "\t").contains("No better spot") and app.cursor == cell(10, 0)
+  expect press(edit app, "\t").contains("▸A")
+}
+
+test "a digit takes a suggestion, and does nothing if there isn't one" {
+  var app = App.new(sketch("RA......B"))
+  expect press(edit app, "1\t2").contains("▸A      30    50  Red +20")
+  expect press(edit app, "31").contains("▸A      40    40  tie")
+}
+
+test "a long list of prizes scrolls to the one that's selected" {
+  var app = App.new(Arena.new(80, 1))
+  screen = press(edit app, "p{right}".repeat(30) + "\t".repeat(28))
+  expect screen.contains("▸AB ") and not screen.contains("│ A ")
+}
+
+test "taking a suggestion narrows the gap" (seed: u64) {
+  var rng = random.new(seed)
+  var rows = random_picture(edit rng, 9, 9).words().map(row => copy row.bytes)
+  for y, marker in "RAB".bytes { rows[3 * y + rng.below(3)][rng.below(9)] = marker }
+  var app = App.new(sketch(rows.map(row => row.utf8_lossy()).join(" ")))
+  _ = press(edit app, "c".repeat(rng.below(4)) + "\t")
+  while not app.suggestions().is_empty() {
+    before = app.report().race.at(app.cursor).gap()
+    _ = press(edit app, "{1 + rng.below(app.suggestions().size)}")
+    after = app.report().race.at(app.survey.arena.prizes()[0].cell).gap()
+    expect after is some(gap) and gap < (before else Int.max_value())
+  }
 }

@@ -89,3 +89,54 @@ proof fn no_path_is_quicker(
     prove times.is_tried(map, character, from, cell)
   }
 }
+
+// There's only one exact answer, whatever order the starts are in.
+pub proof fn exact_times_agree(
+  a: Times,
+  b: Times,
+  map: Grid<Terrain>,
+  character: Character,
+  a_starts: [Cell],
+  b_starts: [Cell],
+  cell: Cell,
+) {
+  require a.is_exact(map, character, a_starts), b.is_exact(map, character, b_starts)
+  require every start: Cell { a_starts.has(start) == b_starts.has(start) }
+  claim a.at(cell) == b.at(cell)
+
+  if a.at(cell) is some(ticks) {
+    path_is_kept(map, character, a_starts, b_starts, cell, ticks)
+  }
+
+  if b.at(cell) is some(ticks) {
+    path_is_kept(map, character, b_starts, a_starts, cell, ticks)
+  }
+}
+
+proof fn path_is_kept(
+  map: Grid<Terrain>,
+  character: Character,
+  starts: [Cell],
+  more_starts: [Cell],
+  cell: Cell,
+  ticks: Int,
+) {
+  require every start in starts { more_starts.has(start) }
+  claim if can_arrive(map, character, starts, cell, ticks) {
+    can_arrive(map, character, more_starts, cell, ticks)
+  }
+
+  decreases ticks
+
+  prove every from: Cell {
+    if move_ticks(map, character, from, cell) is some(last)
+        and last <= ticks
+        and can_arrive(map, character, starts, from, ticks - last) {
+      can_arrive(map, character, more_starts, from, ticks - last)
+    }
+  } by {
+    if move_ticks(map, character, from, cell) is some(step) and step <= ticks {
+      path_is_kept(map, character, starts, more_starts, from, ticks - step)
+    }
+  }
+}

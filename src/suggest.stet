@@ -1,0 +1,65 @@
+// Finds nearby spots where a prize would be more evenly contested.
+import ./arena { Arena }
+import ./grid { Cell }
+import ./race { Arrivals, Race }
+
+// A spot is nearby if it's at most this many columns and rows away.
+pub const reach = 4
+pub const max_suggestions = 3
+
+// Both teams arrive afterward, and before they were further apart or only one of them arrived.
+pub spec fn narrows_gap(before: Arrivals, after: Arrivals) -> Bool {
+  (some(red), some(blue)) = (after.red, after.blue) else return false
+  match (before.red, before.blue) {
+    (some(old_red), some(old_blue)) =>
+      max(red - blue, blue - red) < max(old_red - old_blue, old_blue - old_red)
+    (none, none) => false
+    else => true
+  }
+}
+
+spec fn is_candidate(arena: Arena, race: Race, prize: Cell, spot: Cell) -> Bool {
+  -reach <= spot.x - prize.x <= reach
+    and -reach <= spot.y - prize.y <= reach
+    and arena.obstacle(spot) is none
+    and narrows_gap(race.at(prize), race.at(spot))
+}
+
+// The most even spots come first, and among equals the nearest.
+pub fn suggestions(arena: Arena, race: Race, prize: Cell) -> List<Cell> {
+  require arena.terrain.has(prize)
+  claim every spot in result { is_candidate(arena, race, prize, spot) }
+  claim every spot: Cell {
+    if is_candidate(arena, race, prize, spot) { result.size > 0 }
+  }
+
+  current = race.at(prize)
+  if current.outcome() is :unreached { return [] }  // There's no gap to narrow.
+  var spots = nearby(prize)
+    .filter(spot => arena.obstacle(spot) is none and race.at(spot).is_closer_than(current))
+  spots.sort_by(
+    spot => (race.at(spot).gap() else panic("both teams reach it"), squared_distance(prize, spot))
+  )
+  spots.truncate(max_suggestions)
+  spots
+}
+
+fn nearby(center: Cell) -> List<Cell> {
+  claim every cell: Cell {
+    result.has(cell)
+      == (-reach <= cell.x - center.x <= reach and -reach <= cell.y - center.y <= reach)
+  }
+
+  side = 2 * reach + 1
+  cells =
+    List.filled_by(side * side, index => center.shifted(index % side - reach, index / side - reach))
+  prove every cell: Cell {
+    if -reach <= cell.x - center.x <= reach and -reach <= cell.y - center.y <= reach {
+      cells[(cell.y - center.y + reach) * side + cell.x - center.x + reach] == cell
+    }
+  }
+
+  cells
+}
+
+fn squared_distance(a: Cell, b: Cell) -> Int { (a.x - b.x).pow(2) + (a.y - b.y).pow(2) }
