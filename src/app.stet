@@ -13,6 +13,9 @@ pub type App {
   pub readonly brush: Terrain = :wall,
   // While the pen is down, the cursor paints each cell that it moves onto.
   pub readonly is_pen_down: Bool = false,
+  // The maps that undo and redo lead to, with the nearest last.
+  past: List<Frozen<Arena>> = [],
+  future: List<Frozen<Arena>> = [],
   // What came of the last key, such as why it did nothing.
   pub notice: Text = "",
 }
@@ -42,7 +45,33 @@ fn App.change(edit self, apply: fn(edit Arena) fails Refusal) {
 }
 
 // Every edit to the map ends here.
-fn App.keep(edit self, take edited: Arena) { @survey = Frozen.of(Survey.of(edited)) }
+fn App.keep(edit self, take edited: Arena) {
+  @past.push(@swap_arena(edited))
+  @future.clear()
+}
+
+// Surveys the new map, and returns the old one.
+fn App.swap_arena(edit self, take arena: Arena) -> Frozen<Arena> {
+  previous = Frozen.of(@survey.arena)
+  @survey = Frozen.of(Survey.of(arena))
+  previous
+}
+
+pub fn App.undo(edit self) {
+  if @past.pop() is some(earlier) {
+    @future.push(@swap_arena(earlier.value))
+  } else {
+    @notice = "Nothing to undo."
+  }
+}
+
+pub fn App.redo(edit self) {
+  if @future.pop() is some(later) {
+    @past.push(@swap_arena(later.value))
+  } else {
+    @notice = "Nothing to redo."
+  }
+}
 
 // The cursor stops at the edge of the map.
 pub fn App.move_cursor(edit self, heading: Heading, distance: Size) {

@@ -30,6 +30,8 @@ pub fn show(edit app: App) {
   marker_keys(edit app)
   if ui.is_pressed(:char('c')) { app.select_character(1) }
   if ui.is_pressed(:char('C')) { app.select_character(-1) }
+  if ui.is_pressed(:char('u')) { app.undo() }
+  if ui.is_pressed(:char('U')) { app.redo() }
   if ui.is_pressed(:char('q')) { ui.quit() }
 }
 

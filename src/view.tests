@@ -133,3 +133,17 @@ test "taking a suggestion narrows the gap" (seed: u64) {
     expect after is some(gap) and gap < (before else Int.max_value())
   }
 }
+
+test "undo and redo bring back the map and its times" {
+  var app = App.new(sketch("RA......B"))
+  first = press(edit app, "")
+  painted = press(edit app, "w")
+  expect painted != first and press(edit app, "u") == first and press(edit app, "U") == painted
+  expect press(edit app, "u\t1u").contains(" A      10    70  Red +60")
+}
+
+test "a key that changes nothing isn't a step to undo, and an edit ends redo" {
+  expect not screen_after("wwxu").contains("██")
+  expect screen_after("gu").contains("Nothing to undo")
+  expect screen_after("wumU").contains("Nothing to redo")
+}
