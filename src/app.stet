@@ -1,9 +1,13 @@
 // The editor's state, and what the designer can do to it. It knows nothing about the screen.
 import ./arena { Arena, Marker, Refusal, Team }
 import ./grid { Cell }
+import ./movement { Footing }
 import ./suggest { narrows_gap, suggestions }
 import ./survey { Report, Survey, same_times }
 import ./terrain { Heading, Terrain, clockwise }
+
+// A dialog that's open over the map.
+pub type Dialog = paces(selected: Footing)
 
 pub type App {
   // The state is copied at every key, so what's large is shared.
@@ -16,6 +20,7 @@ pub type App {
   // The maps that undo and redo lead to, with the nearest last.
   past: List<Frozen<Arena>> = [],
   future: List<Frozen<Arena>> = [],
+  pub dialog: Dialog? = none,
   // What came of the last key, such as why it did nothing.
   pub notice: Text = "",
 }
@@ -31,6 +36,11 @@ pub fn App.report(self) -> read Report { @survey.reports[@character_index] }
 // Selects the character that's this many places further on, going around at the ends.
 pub fn App.select_character(edit self, places: Int) {
   @character_index = (@character_index + places).floor_mod(@survey.reports.size)
+}
+
+pub fn App.adjust_pace(edit self, footing: Footing, ticks: Int) {
+  index = @character_index
+  @change((edit arena) => arena.characters[index].adjust_pace(footing, ticks))
 }
 
 // Tries an edit, and says why if it's refused.

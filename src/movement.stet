@@ -38,6 +38,29 @@ pub fn Character.pace_on(self, terrain: Terrain) -> Pace? {
   }
 }
 
+// The terrains that a character has a pace for.
+pub type Footing = ground | mud | water
+
+pub fn Character.pace(self, footing: Footing) -> Pace? {
+  match footing {
+    :ground => @ground
+    :mud => @mud
+    :water => @water
+  }
+}
+
+// A pace that would leave its range stays as it is, except that 0 in water means not swimming.
+pub fn Character.adjust_pace(edit self, footing: Footing, ticks: Int) {
+  wanted = (@pace(footing) else 0) + ticks
+  if footing is :water and wanted == 0 { @water = none }
+  pace = Pace.of(wanted) else return
+  match footing {
+    :ground => @ground = pace
+    :mud => @mud = pace
+    :water => @water = pace
+  }
+}
+
 // Returns the ticks for a single step or jump, or none if no legal move joins the two cells.
 pub fn move_ticks(map: Grid<Terrain>, character: Character, from: Cell, to: Cell) -> Int? {
   claim never panics

@@ -3,6 +3,7 @@ import extra/term_ui as ui
 import extra/tui { Key, Style }
 import ./app { App }
 import ./board
+import ./dialogs
 import ./sidebar { ticks_text }
 import ./terrain { Heading, describe }
 
@@ -30,9 +31,11 @@ pub fn show(edit app: App) {
   marker_keys(edit app)
   if ui.is_pressed(:char('c')) { app.select_character(1) }
   if ui.is_pressed(:char('C')) { app.select_character(-1) }
+  if ui.is_pressed(:char('e')) { app.dialog = :paces(:ground) }
   if ui.is_pressed(:char('u')) { app.undo() }
   if ui.is_pressed(:char('U')) { app.redo() }
   if ui.is_pressed(:char('q')) { ui.quit() }
+  dialogs.show(edit app)
 }
 
 fn status_line(app: App) {

@@ -147,3 +147,16 @@ test "a key that changes nothing isn't a step to undo, and an edit ends redo" {
   expect screen_after("gu").contains("Nothing to undo")
   expect screen_after("wumU").contains("Nothing to redo")
 }
+
+test "a character's paces can be changed, and the times follow" {
+  var app = App.new(sketch("RA%~B"))
+  expect press(edit app, "e{right}{right}{down}{left}\r").contains(" A      12    61")
+  expect press(edit app, "uuu").contains(" A      10    60")
+}
+
+test "no pace goes below one tick, but a character can stop swimming and start again" {
+  var app = App.new(sketch("RA%~B"))
+  expect press(edit app, "e" + left.repeat(20) + "\r").contains(" A       1    51")
+  expect press(edit app, "e{up}" + left.repeat(40) + "\r").contains(" A       1 never")
+  expect press(edit app, "e{up}{right}\r").contains(" A       1    22")
+}
