@@ -1,4 +1,5 @@
 // The moves that a character may make, and how many ticks each one takes.
+import json { Json }
 import ./grid { Cell, Grid }
 import ./terrain { Terrain }
 
@@ -7,6 +8,8 @@ pub type Pace = Int where 1 <= it <= 0xffff
 
 // A character with no pace for water can't swim.
 pub data Character { name: Text, ground: Pace, mud: Pace, water: Pace? }
+
+pub Character is Json { writes_null = true }
 
 // A jump pad throws every character this many cells, in this many ticks.
 pub const jump_cells = 4

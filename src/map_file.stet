@@ -1,0 +1,122 @@
+// The saved form of a map, which is JSON with a line for each row, marker and arrival time.
+import json { Json }
+import ./arena { Arena, Cast, Marker, Prize, Team }
+import ./grid { Cell, Side }
+import ./survey { Report, Survey }
+import ./terrain { from_symbol, symbol }
+
+data MapFile {
+  terrain: List<Text>,
+  starts: List<StartRow>,
+  prizes: List<PrizeRow>,
+  characters: Cast,
+  // This is for whoever reads the file. It's worked out again when the map is opened.
+  arrival_times: List<TimeRow> = [],
+}
+
+data StartRow { team: Team, x: Int, y: Int }
+data PrizeRow { name: Text, x: Int, y: Int }
+data TimeRow { character: Text, prize: Text, red: Int?, blue: Int? }
+
+MapFile is Json { is_saved = true }
+StartRow is Json
+PrizeRow is Json
+TimeRow is Json { writes_null = true }
+
+pub data Invalid { reason: Text }
+
+pub fn encode(survey: Survey) -> Text {
+  arena = survey.arena
+  prizes = arena.prizes()
+  sections = [
+    section("terrain", terrain_rows(arena)),
+    section("starts", start_rows(arena)),
+    section("prizes", prizes.map(prize => PrizeRow {
+      name: prize.name,
+      x: prize.cell.x,
+      y: prize.cell.y,
+    })),
+    section("characters", arena.characters),
+    section(
+      "arrival_times",
+      survey.reports.flat_map(report => prizes.map(prize => time_row(report, prize))),
+    ),
+  ]
+
+  "\{\n{sections.join(",\n")}\n}\n"
+}
+
+// `json.pretty` would give each field a line, and the table would no longer look like one.
+fn section<T: Json>(name: Str, rows: [T]) -> Text {
+  lines = rows.map(row => "\n    {json.encode(row)}")
+  "  {json.quote(name)}: [{lines.join(",")}\n  ]"
+}
+
+fn terrain_rows(arena: Arena) -> List<Text> {
+  List.filled_by(arena.terrain.height, y => {
+    var row = ""
+    for x in 0..arena.terrain.width { row.push_char(symbol(arena.terrain.at(Cell { x, y }))) }
+    row
+  })
+}
+
+fn start_rows(arena: Arena) -> List<StartRow> {
+  rows = Team.all.flat_map(team => arena.starts(team)
+    .map(cell => StartRow { team, x: cell.x, y: cell.y }))
+  rows.sorted_by(row => (Int(row.team), row.y, row.x))
+}
+
+fn time_row(report: Report, prize: Prize) -> TimeRow {
+  arrivals = report.race.at(prize.cell)
+  TimeRow {
+    character: report.character.name,
+    prize: prize.name,
+    red: arrivals.red,
+    blue: arrivals.blue,
+  }
+}
+
+// An unknown field is refused, since the next save would drop it.
+pub fn decode(bytes: [u8]) -> Arena {
+  file = json.decode_strict<MapFile>(bytes) catch e { fail Invalid { reason: "{e}" } }
+  check_names("prize", file.prizes.map(prize => prize.name))
+  check_names("character", file.characters.map(character => character.name))
+
+  var arena = painted_arena(file.terrain)
+  for start in file.starts { place(edit arena, start.x, start.y, :start(start.team)) }
+  for prize in file.prizes { place(edit arena, prize.x, prize.y, :prize(prize.name)) }
+  arena.characters = file.characters
+  arena
+}
+
+// The table of times tells its rows apart by these names.
+fn check_names(kind: Str, names: [Text]) {
+  if names.any(name => name.is_blank()) or Set.of(names).size < names.size {
+    fail Invalid { reason: "each {kind} needs a name of its own" }
+  }
+}
+
+fn painted_arena(rows: [Text]) -> Arena {
+  bad_size = Invalid { reason: "the terrain needs 1 to 65535 rows and columns" }
+  height = Side.of(rows.size) else fail bad_size
+  width = Side.of(rows[0].char_count()) else fail bad_size
+  if rows.find_where(row => row.char_count() != width) is some(y) {
+    fail Invalid { reason: "row {y} of the terrain isn't as long as row 0" }
+  }
+
+  var arena = Arena.new(width, height)
+  for y, row in rows {
+    for x, char in row.char_list() {
+      terrain = from_symbol(char) else fail Invalid { reason: "at {x},{y}: unknown terrain" }
+      arena.paint(Cell { x, y }, terrain) catch _ { panic("no marker is in the way yet") }
+    }
+  }
+
+  arena
+}
+
+fn place(edit arena: Arena, x: Int, y: Int, marker: Marker) {
+  arena.place(Cell { x, y }, marker) catch refusal {
+    fail Invalid { reason: "at {x},{y}: {refusal.message}" }
+  }
+}

@@ -1,0 +1,91 @@
+import random
+import ./movement { Character }
+import ./sketch { cell, random_picture, sketch, swimmer, walker }
+
+const saved = """
+  \{
+    "terrain": [
+      "..~..",
+      ">v#^<"
+    ],
+    "starts": [
+      \{"team":"red","x":0,"y":0},
+      \{"team":"blue","x":4,"y":0}
+    ],
+    "prizes": [
+      \{"name":"A","x":1,"y":0}
+    ],
+    "characters": [
+      \{"name":"Walker","ground":10,"mud":25,"water":null},
+      \{"name":"Swimmer","ground":10,"mud":25,"water":3}
+    ],
+    "arrival_times": [
+      \{"character":"Walker","prize":"A","red":10,"blue":36},
+      \{"character":"Swimmer","prize":"A","red":10,"blue":23}
+    ]
+  }
+
+  """
+
+fn example() -> Arena {
+  var arena = sketch("RA~.B >v#^<")
+  arena.characters = [walker, swimmer]
+  arena
+}
+
+test "a map is saved with its table of arrival times" {
+  expect encode(Survey.of(example())) == saved
+}
+
+test "a team that never arrives has a null time" {
+  expect encode(Survey.of(sketch("RA#B"))).contains(`"prize":"A","red":10,"blue":null`)
+}
+
+test "the table in a file is never trusted" {
+  expect encode(Survey.of(decode(saved.replace("36", "99")))) == saved
+}
+
+test "a saved map reads back the same" (seed: u64, name: Text, character: Character) {
+  var rng = random.new(seed)
+  (width, height) = (1 + rng.below(6), 1 + rng.below(6))
+  var arena = sketch(random_picture(edit rng, width, height))
+  arena.characters.push(Character { ..character, name: "new {character.name}" })
+  for index in 0..rng.below(9) {
+    markers: [Marker; 3] = [:start(:red), :start(:blue), :prize("{index} {name}")]
+    spot = cell(rng.below(width), rng.below(height))
+    if arena.obstacle(spot) is none { arena.place(spot, markers[rng.below(3)]) }
+  }
+
+  expect decode(encode(Survey.of(arena))) == arena
+}
+
+test "a file that isn't a valid map is refused with the reason" {
+  (from, to, expected) = each(
+    ("..~..", "..?..", "at 2,0: unknown terrain"),
+    ("..~..", "..~.", "row 1 of the terrain"),
+    ("..~..", "", "1 to 65535"),
+    ("..~..", ".#~..", "at 1,0: a start or a prize can't be in a wall"),
+    (`"x":4`, `"x":5`, "at 5,0: that's off the map"),
+    (`"x":4`, `"x":-9223372036854775808`, "off the map"),
+    (`"x":4`, `"x":1`, "at 1,0: there's already"),
+    (`"name":"A"`, `"name":" "`, "each prize needs a name"),
+    ("Swimmer", "Walker", "each character needs a name"),
+    (`"water":3`, `"water":0`, "water"),
+    (`"water":3`, `"watr":3`, "watr"),
+  )
+
+  expect decode(saved.replace(from, to)) fails Invalid { reason } and reason.contains(expected)
+}
+
+test "a file needs terrain and a character" {
+  expect decode(`{"terrain":["."],"starts":[],"prizes":[],"characters":[]}`) fails Invalid { .. }
+  expect decode(saved.replace("\"..~..\",\n    \">v#^<\"", "")) fails Invalid {
+    reason: "the terrain needs 1 to 65535 rows and columns",
+  }
+}
+
+test "a damaged file never causes a panic" (at: u16, byte: u8) {
+  var bytes = copy saved.bytes
+  bytes[at % bytes.size] = byte
+  _ = Survey.of(decode(bytes) catch _ { return })
+}
