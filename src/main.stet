@@ -1,4 +1,4 @@
-// fair-arena
+// fair-arena FILE [--width N] [--height N]
 //
 // Paints a multiplayer map, and shows which team reaches each part of it first.
 import cli
@@ -8,20 +8,37 @@ import terminal
 import extra/term_ui as ui
 import ./app { App }
 import ./arena { Arena }
+import ./document { Document, save_rescue_copy }
+import ./grid { Side }
+import ./map_file
+import ./saving { Saving }
 import ./view
 
-// Paints a multiplayer map, and shows how fair it is.
-data Options is cli.Cli {}
+// Paints the multiplayer map in FILE, or a new one, and shows how fair it is.
+data Options {
+  file: cli.File,
+  width: Side?,   // columns in a new map (default: 24)
+  height: Side?,  // rows in a new map (default: 19)
+}
+
+Options is cli.Cli { file as "FILE" }
+
+// This is what fits on a terminal of 80 by 24.
+const default_width = 24
+const default_height = 19
 
 // How long the program has to finish after a signal such as SIGTERM.
 const time_to_stop = 5s
 
+type State { app: App, saving: Saving }
+
 // Takes over the terminal, runs the view until it ends, and then puts the terminal back.
-fn run_on_screen(edit app: App) -> ui.Ending {
+fn run_on_screen(edit state: State) -> ui.Ending {
   (ending, received) = terminal.full_screen(time_to_stop, screen => with ScreenIo = screen.io() {
     options = ui.Options { uses_mouse: false, uses_alt: false }
-    ui.run(edit app, options, (edit draft, edit provider) => with ui.View = edit provider {
-      view.show(edit draft)
+    ui.run(edit state, options, (edit draft, edit provider) => with ui.View = edit provider {
+      view.show(edit draft.app, draft.saving.title(draft.app))
+      draft.saving.show(edit draft.app)
     })
   })
 
@@ -30,15 +47,41 @@ fn run_on_screen(edit app: App) -> ui.Ending {
   ending
 }
 
+// There's no chance to ask after Ctrl-C or a hangup, so neither version of the map is given up.
+fn rescue(state: State) {
+  survey = state.app.survey.value
+  if state.saving.document.holds(survey.arena) { return }
+  name = save_rescue_copy(survey) catch e {
+    Log.line("fair-arena: can't keep your unsaved map, so it's printed instead: {e}")
+    Console.print(map_file.encode(survey))
+    return
+  }
+
+  Log.line("fair-arena: your unsaved map is in {name}")
+}
+
 fn main() -> u8 {
-  _ = cli.read<Options>("fair-arena") catch e { return cli.report(e) }
-  var app = App.new(Arena.new(24, 18))
-  ending = run_on_screen(edit app) catch e {
+  options = cli.read<Options>("fair-arena") catch e { return cli.report(e) }
+  blank = Arena.new(options.width else default_width, options.height else default_height)
+  document = Document.open(options.file.path(), blank) catch e {
+    return match e {
+      io.Error(problem) => io.report(1, "fair-arena: {problem}")
+      map_file.Invalid(invalid) =>
+        io.report(1, "fair-arena: that file isn't a valid map: {invalid.reason}")
+    }
+  }
+
+  if not document.is_new() and (options.width is not none or options.height is not none) {
+    return cli.report(cli.invalid("fair-arena", "--width and --height are only for a new map"))
+  }
+
+  var state = State { app: App.new(document.arena()), saving: Saving.new(document) }
+  ending = run_on_screen(edit state) catch e {
+    rescue(state)
     return io.report(1, "fair-arena: can't use the terminal: {e}")
   }
 
-  match ending {
-    :quit => 0
-    :interrupted => 130  // as a shell reports Ctrl-C
-  }
+  if ending is :quit { return 0 }
+  rescue(state)
+  130  // as a shell reports Ctrl-C
 }

@@ -1,38 +1,121 @@
-// These tests run the real main on a fake terminal. Time is simulated, so waiting takes no time.
-import sockets { FakeSignals }
-import system { FakeEnv, FakeLog, FakeStdin, FakeStdout }
-import unix { FakeTerminal }
+// These tests run the real main on a simulated machine with a terminal.
+import extra/tui
+import server/scenarios {
+  HostProcess, becomes_true, read_file, run_command, start_command, write_file,
+}
+import ./sketch { sketch }
+import ./survey { Survey }
 
-with Env = FakeEnv.new(),
-  Log = FakeLog.new(),
-  Signals = FakeSignals.new(),
-  Stdin = FakeStdin { input: [], stays_open: true },
-  Stdout, Console = FakeStdout.new(),
-  Terminal = FakeTerminal.new()
-
-test "q quits, and the terminal is put back" {
-  // If the q were lost, the program would rightly keep running.
-  run_as_written()
-  Stdin.after(1s, "w")
-  Stdin.after(2s, "q")
-  expect main() == 0 and Terminal.mode is :normal
-  expect Stdout.out.contains("brush: wall")
+fn screen(editor: HostProcess) -> Text {
+  var pane = tui.Pane.new(80, 24, 0)
+  _ = pane.push(editor.terminal_output().bytes)
+  pane.frame(0).text()
 }
 
-test "Ctrl-C isn't a success" {
-  run_as_written()
-  Stdin.after(1s, "\x03")
-  expect main() == 130
+// Types the keys, and waits for the screen to show the text.
+fn press(editor: HostProcess, keys: Str, expected: Str) {
+  editor.type_text(keys)
+  expect becomes_true(1s, () => screen(editor).contains(expected))
 }
 
-test "the terminal is put back after SIGTERM" {
-  run_as_written()  // If the signal were lost, the program would rightly keep running.
-  Signals.after(1s, :term)
-  _ = main()
-  expect Terminal.mode is :normal and Signals.exit_signal == :term
+fn start(arguments: Str = "arena.json") -> HostProcess {
+  editor = start_command(arguments, has_terminal: true)
+  press(editor, "", "arena.json")
+  editor
 }
 
-test "it says so if there's no terminal" {
-  Terminal.attached = false
-  expect main() == 1 and Log.lines.any(line => line.contains("can't use the terminal"))
+fn exit_after(editor: HostProcess, keys: Str) -> Int? {
+  editor.type_text(keys)
+  editor.wait_for_exit(1s)
+}
+
+fn file_for(picture: Str) -> Text { map_file.encode(Survey.of(sketch(picture))) }
+
+test "a new map is saved, and opens again" with scenarios {
+  scenarios.run(main, autostart: false, () => {
+    first = start("arena.json --width 3 --height 1")
+    press(first, "p\x1b[Dr\x1b[C\x1b[Cb", "(unsaved)")
+    press(first, "s", "Saved")
+    expect exit_after(first, "q") == 0 and read_file("arena.json") == file_for("RAB")
+    press(start(), "", "10    10  tie")
+  })
+}
+
+test "quitting asks about unsaved changes" with scenarios {
+  (keys, kept) = each(("y", "R#B"), ("n", "R.B"))
+  scenarios.run(main, autostart: false, () => {
+    write_file("arena.json", file_for("R.B"))
+    editor = start()
+    press(editor, "wq", "Save your changes?")
+    press(editor, "\x1bp", "can't be in a wall")
+    expect exit_after(editor, "q{keys}") == 0 and read_file("arena.json") == file_for(kept)
+  })
+}
+
+test "two editors don't overwrite each other without asking" with scenarios {
+  scenarios.run(main, autostart: false, () => {
+    write_file("arena.json", file_for("R.B"))
+    (first, second) = (start(), start())
+    first.type_text("ws")
+    second.type_text("ms")
+    expect becomes_true(
+      5s,
+      () => [screen(first), screen(second)].any(text => text.contains("Something else")),
+    )
+    (late, kept, replacement) = if screen(first).contains("Saved") {
+      (second, "R#B", "R%B")
+    } else {
+      (first, "R%B", "R#B")
+    }
+
+    expect read_file("arena.json") == file_for(kept)
+    press(late, "o", "Saved")
+    expect read_file("arena.json") == file_for(replacement)
+  })
+}
+
+test "a save that fails says so, and doesn't quit" with scenarios {
+  scenarios.run(main, autostart: false, () => {
+    editor = start("missing/arena.json")
+    press(editor, "wqy", "Not saved")
+    expect screen(editor).contains("(unsaved)") and editor.wait_for_exit(1s) is none
+  })
+}
+
+test "Ctrl-C or a signal keeps unsaved work in a file of its own" with scenarios {
+  uses_signal = each(false, true)
+  scenarios.run(main, autostart: false, () => {
+    write_file("arena.json", file_for("R.B"))
+    write_file("unsaved-arena-1.json", "older work")
+    editor = start()
+    press(editor, "w", "(unsaved)")
+    if uses_signal { editor.signal(:term) } else { editor.type_text("\x03") }
+    expect editor.wait_for_exit(5s) == if uses_signal { 143 } else { 130 }
+    expect read_file("unsaved-arena-2.json") == file_for("R#B")
+    expect read_file("arena.json") == file_for("R.B")
+      and read_file("unsaved-arena-1.json") == "older work"
+  })
+}
+
+test "Ctrl-C with nothing unsaved leaves no file" with scenarios {
+  scenarios.run(main, autostart: false, () => {
+    expect exit_after(start(), "\x03") == 130
+    expect read_file("unsaved-arena-1.json") is none and read_file("arena.json") is none
+  })
+}
+
+test "it says why it can't start" with scenarios {
+  (arguments, exit_code, reason) = each(
+    ("arena.json", 1, "can't use the terminal"),
+    ("notes.txt", 1, "isn't a valid map"),
+    ("arena.json --width 9", 2, "only for a new map"),
+    ("new.json --height 0", 2, "--height"),
+  )
+
+  scenarios.run(main, autostart: false, () => {
+    write_file("arena.json", file_for("R.B"))
+    write_file("notes.txt", "milk")
+    outcome = run_command(arguments)
+    expect outcome.exit_code == exit_code and outcome.stderr.contains(reason)
+  })
 }

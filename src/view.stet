@@ -11,18 +11,14 @@ import ./terrain { Heading, describe }
 const stride = 5
 
 // This runs again after every key, so it changes the state only inside a handler.
-pub fn show(edit app: App) {
+pub fn show(edit app: App, title: Str) {
   ui.intercept_keys(_ => {
     app.notice.clear()
     false
   })
 
   ui.row(height: :fill, () => {
-    ui.panel(
-      app.report().character.name,
-      width: :fill,
-      () => ui.canvas((edit frame) => board.draw(edit frame, app)),
-    )
+    ui.panel(title, width: :fill, () => ui.canvas((edit frame) => board.draw(edit frame, app)))
     sidebar.show(app)
   })
 
@@ -34,7 +30,6 @@ pub fn show(edit app: App) {
   if ui.is_pressed(:char('e')) { app.dialog = :paces(:ground) }
   if ui.is_pressed(:char('u')) { app.undo() }
   if ui.is_pressed(:char('U')) { app.redo() }
-  if ui.is_pressed(:char('q')) { ui.quit() }
   dialogs.show(edit app)
 }
 

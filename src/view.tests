@@ -13,7 +13,8 @@ const shift_right = "\x1b[1;2C"
 fn press(edit app: App, keys: Str, size: (Int, Int) = (80, 24)) -> Text {
   var session = ui.Session.new(size)
   session.send_keys(keys)
-  frame = session.render((edit provider) => with ui.View = edit provider { show(edit app) })
+  frame =
+    session.render((edit provider) => with ui.View = edit provider { show(edit app, "arena.json") })
   frame.text()
 }
 
@@ -81,7 +82,7 @@ test "each character has their own times" {
   expect press(edit app, "").contains("Red 40, Blue 20")
   expect press(edit app, "cc").contains("Red never, Blue 30")
   screen = press(edit app, "CCC")
-  expect screen.contains("Diver") and screen.contains("Red 17, Blue 24")
+  expect screen.contains("▸Diver") and screen.contains("Red 17, Blue 24")
 }
 
 test "the line is drawn where the teams meet" {

@@ -1,0 +1,59 @@
+// The file that's being edited.
+import io
+import ./arena { Arena }
+import ./map_file
+import ./survey { Survey }
+
+pub type Document {
+  pub readonly path: Path,
+  // What the file held when it was last read or written, or none if there was no file.
+  contents: Frozen<List<u8>>?,
+  saved_arena: Frozen<Arena>,
+}
+
+pub data ChangedOnDisk {}
+
+// Starts from `blank` if there's no such file yet.
+pub fn Document.open(take path: Path, take blank: Arena) -> Document {
+  contents = io.read(path) catch io.Error { reason: :missing, .. } {
+    return Document { path, contents: none, saved_arena: Frozen.of(blank) }
+  }
+
+  Document {
+    path,
+    saved_arena: Frozen.of(map_file.decode(contents)),
+    contents: Frozen.of(contents),
+  }
+}
+
+pub fn Document.is_new(self) -> Bool { @contents is none }
+
+pub fn Document.arena(self) -> Arena { @saved_arena.value }
+
+pub fn Document.holds(self, arena: Arena) -> Bool { @saved_arena.value == arena }
+
+// Unless `overwrites` is set, this refuses to replace what someone else has put in the file.
+pub fn Document.save(edit self, survey: Survey, overwrites: Bool) {
+  contents = map_file.encode(survey).into_bytes()
+  known = @contents
+  io.update(@path, found => {
+    is_foreign = found is some(bytes) and not (known is some(ours) and bytes == ours.value)
+    if is_foreign and not overwrites { fail ChangedOnDisk {} }
+    contents
+  })
+
+  @contents = Frozen.of(contents)
+  @saved_arena = Frozen.of(survey.arena)
+}
+
+// Saves the map under a new name in the working folder, and returns that name.
+pub fn save_rescue_copy(survey: Survey) -> Text {
+  contents = map_file.encode(survey)
+  var number = 0
+  loop {
+    number += 1
+    name = "unsaved-arena-{number}.json"
+    io.save_new("./{name}", contents) catch io.Error { reason: :exists, .. } { continue }
+    return name
+  }
+}

@@ -1,0 +1,67 @@
+// The keys that save and quit, and the questions that they may ask first.
+import io
+import extra/term_ui as ui
+import ./app { App }
+import ./document { ChangedOnDisk, Document }
+
+type Question = save_before_quitting | overwrite
+
+pub type Saving { pub readonly document: Document, question: Question? = none }
+
+pub fn Saving.new(take document: Document) -> Saving { Saving { document } }
+
+pub fn Saving.title(self, app: App) -> Text {
+  mark = if @document.holds(app.survey.arena) { "" } else { " (unsaved)" }
+  path = @document.path.display()
+  (whole, after_slash) = path.cut_last('/')
+  "{after_slash else whole}{mark}"
+}
+
+pub fn Saving.show(edit self, edit app: App) {
+  if ui.is_pressed(:char('s')) { _ = @try_save(edit app, overwrites: false) }
+  if ui.is_pressed(:char('q')) {
+    if @document.holds(app.survey.arena) { ui.quit() } else { @question = :save_before_quitting }
+  }
+
+  match @question {
+    none => {}
+    some(:save_before_quitting) => @ask_before_quitting(edit app)
+    some(:overwrite) => @ask_before_overwriting(edit app)
+  }
+}
+
+fn Saving.ask_before_quitting(edit self, edit app: App) {
+  ui.dialog("quit", "Save your changes?", () => {
+    if ui.is_pressed(:char('y'), help: "save and quit") and @try_save(edit app, overwrites: false) {
+      ui.quit()
+    }
+
+    if ui.is_pressed(:char('n'), help: "discard") { ui.quit() }
+    if ui.is_pressed(:escape, help: "stay") { @question = none }
+    ui.key_help()
+  })
+}
+
+fn Saving.ask_before_overwriting(edit self, edit app: App) {
+  ui.dialog("overwrite", "Something else has changed the file", () => {
+    if ui.is_pressed(:char('o'), help: "overwrite it") { _ = @try_save(edit app, overwrites: true) }
+    if ui.is_pressed(:escape, help: "leave it") { @question = none }
+    ui.key_help()
+  })
+}
+
+// Returns true if the map was saved. Otherwise it tells the designer why not.
+fn Saving.try_save(edit self, edit app: App, overwrites: Bool) -> Bool {
+  @question = none
+  @document.save(app.survey.value, overwrites) catch e {
+    match e {
+      ChangedOnDisk(_) => @question = :overwrite
+      io.Error(problem) => app.notice = "Not saved: {problem}"
+    }
+
+    return false
+  }
+
+  app.notice = "Saved, with the table of arrival times."
+  true
+}
