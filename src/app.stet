@@ -7,7 +7,7 @@ import ./survey { Report, Survey, same_times }
 import ./terrain { Heading, Terrain, clockwise }
 
 // A dialog that's open over the map.
-pub type Dialog = paces(selected: Footing)
+pub type Dialog = help | paces(selected: Footing)
 
 pub type App {
   // The state is copied at every key, so what's large is shared.

@@ -7,12 +7,19 @@ import ./grid { Cell }
 import ./race { Outcome }
 import ./terrain { Terrain }
 
-pub const cell_columns = 2
+const cell_columns = 2
 
-// Reversed, so that it also shows without color.
-const cursor_style = Style { color: :numbered(231), background: :numbered(16), reverse: true }
+const black = Color.numbered(16)
+const white = Color.numbered(231)
+const gold = Color.numbered(220)
 
-const meeting_style = Style { color: :numbered(231), background: :numbered(163), bold: true }
+// The cursor is reversed so that it also shows without color. A wall's glyph fills its cell, and
+// would turn the whole cursor black.
+fn cursor_style(terrain: Terrain) -> Style {
+  Style { color: white, background: if terrain is :wall { white } else { black }, reverse: true }
+}
+
+const meeting_style = Style { color: white, background: :numbered(163), bold: true }
 
 pub const suggestion_style = badge_style(:numbered(120))
 
@@ -44,7 +51,16 @@ pub fn draw(edit frame: Frame, app: App) {
 
 fn draw_cell(edit frame: Frame, column: Int, row: Int, app: App, cell: Cell) {
   for layer in layers(app, cell) {
-    frame.put(column, row, layer.text, if cell == app.cursor { cursor_style } else { layer.style })
+    frame.put(
+      column,
+      row,
+      layer.text,
+      if cell == app.cursor {
+        cursor_style(app.survey.arena.terrain.at(cell))
+      } else {
+        layer.style
+      },
+    )
   }
 }
 
@@ -54,7 +70,7 @@ fn layers(app: App, cell: Cell) -> List<Run> {
   report = app.report()
   outcome = report.race.at(cell).outcome()
   var runs: List<Run> = [floor(terrain, outcome)]
-  line_style = Style { color: :numbered(231), background: shade(outcome), bold: true }
+  line_style = Style { color: white, background: shade(outcome), bold: true }
   if report.meeting is some(meeting) and meeting.cells.has(cell) {
     runs.push(Run { text: "✕", style: meeting_style })
   } else if is_on_line(report.race, cell) {
@@ -83,11 +99,7 @@ fn badge_for(marker: Marker) -> Run {
   }
 }
 
-fn badge_style(background: Color) -> Style {
-  Style { color: :numbered(16), background, bold: true }
-}
-
-const gold = Color.numbered(220)
+fn badge_style(background: Color) -> Style { Style { color: black, background, bold: true } }
 
 pub table team_color(team: Team) -> Color {
   :red  => :numbered(203)

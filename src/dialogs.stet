@@ -7,8 +7,39 @@ import ./movement { Footing }
 pub fn show(edit app: App) {
   match app.dialog {
     none => {}
+    some(:help) => help(edit app)
     some(:paces(selected)) => paces(edit app, selected)
   }
+}
+
+const help_text = """
+  arrows      move the cursor, five cells with Shift
+  g w m a     paint ground, wall ██, mud ░░ or water ≈≈
+  j           paint a jump pad →→, or turn it
+  Space       lower or lift the pen, which paints as you move
+  r b p       place a Red start, a Blue start or a prize
+  x           remove a start or a prize
+  Tab         go to the next prize, and see fairer spots for it
+  1 2 3       move that prize to a suggested spot
+  c C         select the next or previous character
+  e           edit that character's speed
+  u U         undo or redo
+  s q         save or quit
+
+  ·  Red is first      -  Blue is first      =  a tie
+  ●  the line where the teams meet           ✕  the first meeting
+
+  Times are in ticks. A map is even if neither the ground nor the
+  prizes tilt by over 3%, and split if they tilt opposite ways.
+  """
+
+fn help(edit app: App) {
+  ui.dialog("help", "Help (Esc closes it)", width: :fixed(70), () => {
+    for line in help_text.lines() { ui.label(line) }
+    if ui.is_pressed(:escape) or ui.is_pressed(:enter) or ui.is_pressed(:char('?')) {
+      app.dialog = none
+    }
+  })
 }
 
 fn paces(edit app: App, selected: Footing) {

@@ -1,6 +1,6 @@
 // What the screen shows, and what each key does.
 import extra/term_ui as ui
-import extra/tui { Key, Style }
+import extra/tui { Key, Run, Style }
 import ./app { App }
 import ./board
 import ./dialogs
@@ -23,11 +23,14 @@ pub fn show(edit app: App, title: Str) {
   })
 
   status_line(app)
+  hint_line(painting_hints)
+  hint_line(other_hints)
   painting_keys(edit app)
   marker_keys(edit app)
   if ui.is_pressed(:char('c')) { app.select_character(1) }
   if ui.is_pressed(:char('C')) { app.select_character(-1) }
   if ui.is_pressed(:char('e')) { app.dialog = :paces(:ground) }
+  if ui.is_pressed(:char('?')) { app.dialog = :help }
   if ui.is_pressed(:char('u')) { app.undo() }
   if ui.is_pressed(:char('U')) { app.redo() }
   dialogs.show(edit app)
@@ -42,6 +45,26 @@ fn status_line(app: App) {
   ui.label(
     "{app.cursor.x},{app.cursor.y} {here} · {times} · brush: {describe(app.brush)}, pen {pen}"
   )
+}
+
+// The key that each hint is about is in brackets.
+const painting_hints =
+  "[g]round [w]all [m]ud w[a]ter [j]ump  [Space] pen  [r]ed [b]lue [p]rize  [x] remove"
+
+const other_hints =
+  "[Tab] next prize  [123] move it  [c]haracter  sp[e]ed  [u]ndo  [s]ave  [q]uit  [?] help"
+
+fn hint_line(hints: Str) {
+  var runs = List<Run>()
+  for index, piece in hints.split_in(ascii_set("[]")).list() {
+    is_key = index % 2 == 1
+    runs.push(Run {
+      text: piece,
+      style: Style { bold: is_key, underline: is_key, dim: not is_key },
+    })
+  }
+
+  ui.styled_text(runs, wraps: false)
 }
 
 table arrow(heading: Heading) -> Key {

@@ -161,3 +161,19 @@ test "no pace goes below one tick, but a character can stop swimming and start a
   expect press(edit app, "e{up}" + left.repeat(40) + "\r").contains(" A       1 never")
   expect press(edit app, "e{up}{right}\r").contains(" A       1    22")
 }
+
+test "the hints and the help fit on a small terminal" {
+  expect screen_after("").contains("x remove") and screen_after("").contains("? help")
+  expect screen_after("?").contains("opposite ways.") and not screen_after("?").contains("…")
+  expect not screen_after("?w\r").contains("██")
+}
+
+test "no keys break the editor" (choices: List<u8>) {
+  var app = App.new(sketch("R.A~. .#%>B")), session = ui.Session.new((80, 24))
+  for choice in choices.first_items(60) {
+    _ = session.render((edit provider) => with ui.View = edit provider { show(edit app, "") })
+    events = session.active_events()
+    session.send_event(events[choice % events.size])
+    expect app.survey.arena.terrain.has(app.cursor)
+  }
+}
