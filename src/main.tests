@@ -76,8 +76,9 @@ test "two editors don't overwrite each other without asking" with scenarios {
 
 test "a save that fails says so, and doesn't quit" with scenarios {
   scenarios.run(main, autostart: false, () => {
-    editor = start("missing/arena.json")
+    editor = start("{"missing/".repeat(8)}arena.json")
     press(editor, "wqy", "Not saved")
+    expect screen(editor).contains("such file or folder")
     expect screen(editor).contains("(unsaved)") and editor.wait_for_exit(1s) is none
   })
 }

@@ -37,7 +37,7 @@ pub fn show(edit app: App, title: Str) {
 }
 
 fn status_line(app: App) {
-  if not app.notice.is_empty() { return ui.label(app.notice, style: Style { bold: true }) }
+  if not app.notice.is_empty() { return ui.text(app.notice, style: Style { bold: true }) }
   here = describe(app.survey.arena.terrain.at(app.cursor))
   pen = if app.is_pen_down { "down" } else { "up" }
   arrivals = app.report().race.at(app.cursor)
