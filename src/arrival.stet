@@ -89,24 +89,22 @@ pub fn arrival_times(map: Grid<Terrain>, character: Character, starts: [Cell]) -
     waiting: Heap(),
   }
 
-  for done, start in starts {
-    invariant search.times.is_sound(map, character, starts)
-    invariant search.times.has_starts(starts[..done])
+  for start in starts {
     invariant every cell: Cell { search.is_on_track(map, character, cell) }
 
     search.offer(start, 0)
   }
 
   loop {
-    invariant search.times.is_sound(map, character, starts)
-    invariant search.times.has_starts(starts)
+    // Every time is that of a real path, and every cell's moves have been tried or will be. So once
+    // nothing is waiting, no path can improve on any time.
+    invariant search.times.is_sound(map, character, starts) and search.times.has_starts(starts)
     invariant every cell: Cell { search.is_on_track(map, character, cell) }
 
     visit = search.waiting.pop(is_sooner) else break
     if search.times.at(visit.cell) != visit.ticks { continue }  // A quicker path was found since.
     for done, (dx, dy) in move_offsets {
       invariant search.times.is_sound(map, character, starts)
-      invariant search.times.has_starts(starts)
       invariant search.times.at(visit.cell) == visit.ticks
       invariant every cell: Cell {
         cell == visit.cell or search.is_on_track(map, character, cell)

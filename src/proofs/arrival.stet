@@ -85,8 +85,6 @@ proof fn no_path_is_quicker(
     if move_ticks(map, character, from, cell) is some(step) and step <= ticks {
       no_path_is_quicker(times, map, character, starts, from, ticks - step)
     }
-
-    prove times.is_tried(map, character, from, cell)
   }
 }
 

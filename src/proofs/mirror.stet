@@ -17,9 +17,7 @@ proof fn move_is_mirrored(
 ) {
   require mirror.fixes_terrain(map)
   claim move_ticks(map, character, mirror.image(map, from), mirror.image(map, to))
-      == move_ticks(map, character, from, to) by {
-    cases mirror
-  }
+    == move_ticks(map, character, from, to)
 
   image_is_undone(mirror, map, from)
   image_is_undone(mirror, map, to)
@@ -144,7 +142,6 @@ proof fn images_cancel(
     distinct_without(ours, 0, cell => cell)
     distinct_without(theirs, at, cell => cell)
     sum_without(ours, 0, value)
-    sum_without(theirs, at, value)
     images_cancel(mirror, map, ours.without(0), theirs.without(at), value)
   }
 }
