@@ -13,3 +13,31 @@
 4. A perfectly mirrored map always scores as even.
 5. The times that I see and save belong to the map as it is now, and not as it was before my last edit.
 6. A saved map opens just as I left it, and my work isn't thrown away or written over without asking.
+
+## Other rules
+Moving
+- There are two teams. Each may have any number of starts, and arrives from the nearest.
+- A character steps in eight directions. A step takes their pace for the cell that it enters, and a diagonal takes 1.4 times that, rounded up. A pad is walked on like ground.
+- A jump takes 12 ticks for everyone, and needs a landing that the character can stand on.
+- Water is a wall to a character who can't swim, so they can't slip through a diagonal river. They can climb out of a start that's in it.
+- A diagonal step doesn't pay for the cells beside it, so a diagonal line of mud that's one cell thick slows nobody.
+- Starts and prizes are in nobody's way.
+
+Meeting and scoring
+- The first meeting is the earliest tick at which both teams can be on one cell. Every cell that ties for it is marked.
+- The line is drawn on whichever side of a border has the smaller gap, or on both if they're equal.
+- The ground's tilt is the difference between the teams' shares of the cells that anyone reaches.
+- A prize's tilt is its gap divided by the sum of its two times, or 100% if only one team reaches it. The prizes' tilt is the average over those that anyone reaches. Tilts are cut to a tenth of a percent, toward zero.
+- A map is "split" if the ground tilts over 3% to one team and the prizes over 3% to the other.
+
+Suggestions
+- There are up to three, on free cells within four columns and rows of the prize, even across a wall. The smallest gap comes first, and then the nearest.
+- Both teams reach every suggested spot, which counts as narrower than a prize that only one reaches. A prize that nobody reaches has no gap, and gets no suggestions.
+
+Editing and saving
+- A cell holds one start or prize at most, and a wall can't be painted over one.
+- Undo goes back one cell, marker or tick of pace at a time, as far as when the map was opened. Tab lifts the pen.
+- A side is 1 to 65,535 cells and a pace is 1 to 65,535 ticks, which keeps the times from overflowing. Memory runs out long before the largest map. A map's size is set when it's made.
+- In the file, (0, 0) is the top left cell, and a null time means never. The table is worked out again on opening. An unknown field, or a blank or repeated name, is refused.
+- Quitting asks about unsaved changes. Saving asks if something else has changed the file since it was opened or saved.
+- After Ctrl-C or a signal, unsaved changes go to a new file, unsaved-arena-N.json, in the working folder. If that fails, they're printed.
