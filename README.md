@@ -27,12 +27,12 @@ Each edit times the whole map again. With four characters that takes about 10 ms
 ## What's proved
 - Each arrival time is that of a real path of legal moves, no such path is quicker, and a cell has no time only if no path leads there.
 - No move enters a wall or squeezes diagonally between two that touch, and only a jump pad skips a cell. No start or prize is in a wall.
-- Taking a suggestion leaves that prize with a narrower gap for the selected character, as timed on the new map. If any free spot within four cells would narrow it, there's a suggestion.
+- Taking a suggestion leaves that prize with a narrower gap for the selected character, as timed on the new map. The search for spots finds one whenever a free cell nearby would narrow it.
 - A map that's perfectly mirrored, with the teams' starts swapped, scores as exactly level and even for any character. That covers left to right, top to bottom, either diagonal and a half turn.
 - The times and scores that the editor holds always belong to the map as it is now.
 
 ## What's only tested
 - What each move costs, and which other moves are legal. The times are compared with a slow, separate model on random maps.
-- The score of a map that isn't mirrored, the meeting line, the first meeting and the order of the suggestions.
+- The score of a map that isn't mirrored, the meeting line, the first meeting and which suggestions are shown, in what order.
 - The screen, the keys and undo.
 - Saving and opening, including the saved table, and that unsaved work survives Ctrl-C, a signal, a failed save and a second editor.

@@ -31,7 +31,11 @@ pub fn App.new(take arena: Arena) -> App {
 }
 
 // The results for the selected character.
-pub fn App.report(self) -> read Report { @survey.reports[@character_index] }
+pub fn App.report(self) -> read Report {
+  claim result.is_about(@survey.arena, @survey.arena.characters[@character_index])
+
+  @survey.reports[@character_index]
+}
 
 // Selects the character that's this many places further on, going around at the ends.
 pub fn App.select_character(edit self, places: Int) {
