@@ -1,6 +1,7 @@
 // The moves that a character may make, and how many ticks each one takes.
 import json { Json }
 import ./grid { Cell, Grid }
+import ./move_rules { is_legal_move }
 import ./terrain { Terrain }
 
 // The ticks that it takes to step onto a cell, so a lower pace is faster.
@@ -67,6 +68,12 @@ pub fn Character.adjust_pace(edit self, footing: Footing, ticks: Int) {
 // Returns the ticks for a single step or jump, or none if no legal move joins the two cells.
 pub fn move_ticks(map: Grid<Terrain>, character: Character, from: Cell, to: Cell) -> Int? {
   claim never panics
+
+  // It allows every legal move and no other, and charges just what the rules say.
+  claim every ticks: Int {
+    (result == ticks) == is_legal_move(map, character, from, to, ticks)
+  }
+
   claim if result is some(ticks) { ticks >= 1 and map.has(from) and map.has(to) }
   claim if result is not none {
     move_offsets.any(((dx, dy)) => to.x == from.x + dx and to.y == from.y + dy)
@@ -77,6 +84,9 @@ pub fn move_ticks(map: Grid<Terrain>, character: Character, from: Cell, to: Cell
   claim if result is not none and from.x != to.x and from.y != to.y {
     map.at(Cell { x: from.x, y: to.y }) != :wall or map.at(Cell { x: to.x, y: from.y }) != :wall
   }
+
+  // Someone who can't swim never enters the water.
+  claim if result is not none and character.water is none { map.at(to) != :water }
 
   // Only a jump pad lets anyone skip a cell.
   claim if result is not none and map.at(from) is not :pad(_) {
