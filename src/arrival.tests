@@ -17,6 +17,12 @@ test "a diagonal wall holds" {
   expect ticks_to("...# ..#. .... #...", 3, 3) == 3 * 14
 }
 
+test "a diagonal river holds back only those who can't swim, until a pad throws them over" {
+  expect ticks_to("...~. ..~.. .~... ~....", 4, 3) is none
+  expect ticks_to("...~. ..~.. .~... ~....", 4, 3, swimmer) is not none
+  expect ticks_to(">..~. ..~.. .~... ~....", 4, 3) == 12 + 3 * 10
+}
+
 test "jumps can be chained, and only go one way" {
   expect ticks_to(">###>###.", 8, 0) == 24
   expect ticks_to(".###<", 4, 0) is none
