@@ -1,7 +1,7 @@
 // Where the teams meet.
-import ./grid { Cell }
+import ./grid { Cell, Grid }
 import ./race { Arrivals, Race }
-import ./terrain { Heading }
+import ./terrain { Heading, Terrain }
 
 // The line runs wherever two outcomes border each other. It's drawn on the side where the race is
 // closer, which keeps it one cell thick, or on both if they're equally close, which favors neither.
@@ -22,8 +22,32 @@ fn meeting_ticks(arrivals: Arrivals) -> Int? { max(try arrivals.red, try arrival
 // The soonest that the teams can be on the same cell, and everywhere that can happen.
 pub data Meeting { ticks: Int, cells: Set<Cell> }
 
-// Returns none if none of the cells can be reached by both teams.
-pub fn first_meeting(race: Race, cells: [Cell]) -> Meeting? {
+// Whoever is early can wait there for the other.
+pub spec fn can_meet(race: Race, cell: Cell, ticks: Int) -> Bool {
+  race.red.is_reached_by(cell, ticks) and race.blue.is_reached_by(cell, ticks)
+}
+
+// The teams can't meet on the map any sooner, and just the cells where they can by then are listed.
+// There's no meeting only if they never can.
+pub spec fn is_first_meeting(meeting: Meeting?, race: Race, map: Grid<Terrain>) -> Bool {
+  first = meeting else return every cell: Cell {
+    if map.has(cell) { race.red.at(cell) is none or race.blue.at(cell) is none }
+  }
+
+  (any cell: Cell { first.cells.has(cell) })
+    and (every cell: Cell {
+      not (map.has(cell) and can_meet(race, cell, first.ticks - 1))
+    })
+    and every cell: Cell {
+      first.cells.has(cell) == (map.has(cell) and can_meet(race, cell, first.ticks))
+    }
+}
+
+// Returns none if no cell can be reached by both teams.
+pub fn first_meeting(race: Race, map: Grid<Terrain>) -> Meeting? {
+  claim is_first_meeting(result, race, map)
+
+  cells = map.cells()
   ticks = try cells.filter_map(cell => meeting_ticks(race.at(cell))).min()
   Meeting { ticks, cells: Set.of(cells.filter(cell => meeting_ticks(race.at(cell)) == ticks)) }
 }

@@ -1,4 +1,6 @@
-import ./sketch { cell, sketch, walker }
+import random
+import ./model { model_team_times }
+import ./sketch { cell, random_marked_picture, sketch, walker }
 
 // The picture again, with a | for each cell on the line and a dot for every other.
 fn line_on(picture: Str) -> Text {
@@ -15,7 +17,7 @@ fn line_on(picture: Str) -> Text {
 
 fn meeting_on(picture: Str) -> Meeting? {
   arena = sketch(picture)
-  first_meeting(Race.run(arena, walker), arena.terrain.cells())
+  first_meeting(Race.run(arena, walker), arena.terrain)
 }
 
 test "the line follows the ties" { expect line_on("R...B .....") == "..|.. ..|.." }
@@ -45,4 +47,24 @@ test "every cell that ties for the first meeting is listed" {
 
 test "a one-way jump is enough to meet" {
   expect meeting_on("R>###.B") == Meeting { ticks: 22, cells: Set.of([cell(5, 0)]) }
+}
+
+// Lets the clock run until the ground that each team has covered overlaps.
+fn model_meeting(picture: Str) -> Meeting? {
+  red = model_team_times(picture, walker, 'R')
+  blue = model_team_times(picture, walker, 'B')
+  contested = red.keys().filter(at => blue.has(at))
+  if contested.is_empty() { return none }
+  var now = 0
+  loop {
+    met = contested.filter(at => red[at] <= now and blue[at] <= now).map(((x, y)) => cell(x, y))
+    if not met.is_empty() { return Meeting { ticks: now, cells: Set.of(met) } }
+    now += 1
+  }
+}
+
+test "the first meeting matches a slow model's" (seed: u64) {
+  var rng = random.new(seed)
+  picture = random_marked_picture(edit rng, 1 + rng.below(8), 1 + rng.below(6), "RRBB")
+  expect meeting_on(picture) == model_meeting(picture)
 }

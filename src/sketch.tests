@@ -40,3 +40,16 @@ pub fn random_picture(edit rng: random.Rng, width: Side, height: Side) -> Text {
 
   picture
 }
+
+// The same, with each of the markers' letters on a random cell. A later one may cover an earlier
+// one.
+pub fn random_marked_picture(
+  edit rng: random.Rng,
+  width: Side,
+  height: Side,
+  markers: Str,
+) -> Text {
+  var rows = random_picture(edit rng, width, height).words().map(row => copy row.bytes)
+  for marker in markers.bytes { rows[rng.below(height)][rng.below(width)] = marker }
+  rows.map(row => row.utf8_lossy()).join(" ")
+}

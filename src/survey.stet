@@ -2,7 +2,7 @@
 // results are never out of date.
 import ./arena { Arena, Team }
 import ./arrival { exact_times_agree }
-import ./front { Meeting, first_meeting }
+import ./front { Meeting, first_meeting, is_first_meeting }
 import ./grid { Cell }
 import ./movement { Character }
 import ./race { Race }
@@ -11,7 +11,10 @@ import ./score { Score }
 pub data Report { character: Character, race: Race, meeting: Meeting?, score: Score }
 
 pub spec fn Report.is_about(self, arena: Arena, character: Character) -> Bool {
-  @character == character and @race.is_exact(arena, character) and @score == Score.of(arena, @race)
+  @character == character
+    and @race.is_exact(arena, character)
+    and is_first_meeting(@meeting, @race, arena.terrain)
+    and @score == Score.of(arena, @race)
 }
 
 fn Report.of(arena: Arena, character: Character) -> Report {
@@ -20,7 +23,7 @@ fn Report.of(arena: Arena, character: Character) -> Report {
   race = Race.run(arena, character)
   Report {
     character,
-    meeting: first_meeting(race, arena.terrain.cells()),
+    meeting: first_meeting(race, arena.terrain),
     score: Score.of(arena, race),
     race,
   }
