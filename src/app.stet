@@ -2,7 +2,8 @@
 import ./arena { Arena, Marker, Refusal, Team }
 import ./grid { Cell }
 import ./movement { Footing }
-import ./suggest { narrows_gap, suggestions }
+import ./race { narrows_gap }
+import ./suggest { suggestions }
 import ./survey { Report, Survey, same_times }
 import ./terrain { Heading, Terrain, clockwise }
 

@@ -1,11 +1,24 @@
 // Where the teams meet.
 import ./grid { Cell, Grid }
-import ./race { Arrivals, Race }
+import ./race { Arrivals, Race, narrows_gap }
 import ./terrain { Heading, Terrain }
+
+// The two cells share an edge, and someone reaches each, but their races end differently.
+pub spec fn is_border(race: Race, cell: Cell, beside: Cell) -> Bool {
+  (beside.x - cell.x, beside.y - cell.y) is (-1 | 1, 0) | (0, -1 | 1)
+    and race.at(cell).outcome() != :unreached
+    and race.at(beside).outcome() != :unreached
+    and race.at(cell).outcome() != race.at(beside).outcome()
+}
 
 // The line runs wherever two outcomes border each other. It's drawn on the side where the race is
 // closer, which keeps it one cell thick, or on both if they're equally close, which favors neither.
 pub fn is_on_line(race: Race, cell: Cell) -> Bool {
+  claim never panics
+  claim result == any beside: Cell {
+    is_border(race, cell, beside) and not narrows_gap(race.at(cell), race.at(beside))
+  }
+
   here = race.at(cell)
   if here.outcome() is :unreached { return false }
   Heading.all.any(heading => {
@@ -14,6 +27,18 @@ pub fn is_on_line(race: Race, cell: Cell) -> Bool {
       and beside.outcome() != here.outcome()
       and not beside.is_closer_than(here)
   })
+}
+
+// Nobody can step from one team's ground onto the other's without touching the line.
+pub proof fn line_has_no_hole(race: Race, cell: Cell, beside: Cell) {
+  require is_border(race, cell, beside)
+  claim is_on_line(race, cell) or is_on_line(race, beside)
+}
+
+// The line would be in the same place if the teams changed sides.
+pub proof fn line_favors_neither(race: Race, swapped: Race, cell: Cell) {
+  require identical(swapped.red, race.blue), identical(swapped.blue, race.red)
+  claim is_on_line(swapped, cell) == is_on_line(race, cell)
 }
 
 // The first tick at which both teams can have reached the cell.

@@ -68,3 +68,38 @@ test "the first meeting matches a slow model's" (seed: u64) {
   picture = random_marked_picture(edit rng, 1 + rng.below(8), 1 + rng.below(6), "RRBB")
   expect meeting_on(picture) == model_meeting(picture)
 }
+
+// Visits each pair of neighbors, and marks the one with the smaller gap. Where only one team
+// arrives, its lead is wider than any other.
+fn model_line(picture: Str) -> Set<(Int, Int)> {
+  red = model_team_times(picture, walker, 'R')
+  blue = model_team_times(picture, walker, 'B')
+  var leads = Map<(Int, Int), Int>()
+  for at, ticks in red {
+    leads[at] = if blue.get(at) is some(other) { other - ticks } else { 1 << 60 }
+  }
+
+  for at, _ in blue { _ = leads.get_or_insert(at, -(1 << 60)) }
+
+  var line = Set<(Int, Int)>()
+  for (x, y), lead in leads {
+    for beside in [(x + 1, y), (x, y + 1)] {
+      other = leads.get(beside) else continue
+      if lead.sign() == other.sign() { continue }
+      if lead.abs() <= other.abs() { line.add((x, y)) }
+      if other.abs() <= lead.abs() { line.add(beside) }
+    }
+  }
+
+  line
+}
+
+test "the line matches a slow model's" (seed: u64) {
+  var rng = random.new(seed)
+  picture = random_marked_picture(edit rng, 8, 6, "RRBB")
+  race = Race.run(sketch(picture), walker)
+  expected = model_line(picture)
+  for y in -1..=6 {
+    for x in -1..=8 { expect is_on_line(race, cell(x, y)) == expected.has((x, y)) }
+  }
+}

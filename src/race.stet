@@ -9,7 +9,16 @@ pub data Arrivals { red: Ticks?, blue: Ticks? }
 
 pub type Outcome = unreached | tie | won(Team)
 
+// The team arrives, and its rival arrives later or never.
+spec fn is_first(team: Ticks?, rival: Ticks?) -> Bool {
+  team is some(ticks) and not (rival is some(other) and other <= ticks)
+}
+
 pub fn Arrivals.outcome(self) -> Outcome {
+  claim (result == :won(:red)) == is_first(@red, @blue)
+  claim (result == :won(:blue)) == is_first(@blue, @red)
+  claim (result == :unreached) == (@red is none and @blue is none)
+
   match (@red, @blue) {
     (none, none) => :unreached
     (some(_), none) => :won(:red)
@@ -26,6 +35,17 @@ pub fn Arrivals.gap(self) -> Int? { ((try @red) - (try @blue)).abs() }
 pub fn Arrivals.is_closer_than(self, other: Arrivals) -> Bool {
   gap = @gap() else return false
   if other.gap() is some(other_gap) { gap < other_gap } else { true }
+}
+
+// Both teams arrive afterward, and before they were further apart or only one of them arrived.
+pub spec fn narrows_gap(before: Arrivals, after: Arrivals) -> Bool {
+  (some(red), some(blue)) = (after.red, after.blue) else return false
+  match (before.red, before.blue) {
+    (some(old_red), some(old_blue)) =>
+      max(red - blue, blue - red) < max(old_red - old_blue, old_blue - old_red)
+    (none, none) => false
+    else => true
+  }
 }
 
 pub type Race { pub readonly red: Times, pub readonly blue: Times }

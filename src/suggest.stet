@@ -1,22 +1,11 @@
 // Finds nearby spots where a prize would be more evenly contested.
 import ./arena { Arena }
 import ./grid { Cell }
-import ./race { Arrivals, Race }
+import ./race { Race, narrows_gap }
 
 // A spot is nearby if it's at most this many columns and rows away.
 pub const reach = 4
 pub const max_suggestions = 3
-
-// Both teams arrive afterward, and before they were further apart or only one of them arrived.
-pub spec fn narrows_gap(before: Arrivals, after: Arrivals) -> Bool {
-  (some(red), some(blue)) = (after.red, after.blue) else return false
-  match (before.red, before.blue) {
-    (some(old_red), some(old_blue)) =>
-      max(red - blue, blue - red) < max(old_red - old_blue, old_blue - old_red)
-    (none, none) => false
-    else => true
-  }
-}
 
 spec fn is_candidate(arena: Arena, race: Race, prize: Cell, spot: Cell) -> Bool {
   -reach <= spot.x - prize.x <= reach
