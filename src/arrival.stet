@@ -1,6 +1,6 @@
 // Finds how soon a character can reach each cell, from the nearest of a team's starting points.
 import ./grid { Cell, Grid }
-import ./movement { Character, move_offsets, move_ticks }
+import ./movement { Character, max_move_ticks, move_offsets, move_ticks }
 import ./terrain { Terrain }
 
 part proofs/arrival
@@ -74,6 +74,9 @@ fn Search.offer(edit self, cell: Cell, ticks: Ticks) {
     if (old self).is_waiting(other) { @is_waiting(other) }
   }
 
+  claim @times.reached_cells() == (old @times).reached_cells() + Int((old @times).at(cell) is none)
+  claim @work_left() <= (old self).work_left()
+
   if @times.at(cell) is some(best) and best <= ticks { return }
   @times.ticks.set(cell, ticks)
   @waiting.push(Visit { cell, ticks }, is_sooner)
@@ -81,6 +84,8 @@ fn Search.offer(edit self, cell: Cell, ticks: Ticks) {
 
 pub fn arrival_times(map: Grid<Terrain>, character: Character, starts: [Cell]) -> Times {
   require starts.all(start => map.has(start))
+  claim never panics
+  claim terminates
   claim result.is_exact(map, character, starts)
 
   unreached: Ticks? = none
@@ -90,6 +95,7 @@ pub fn arrival_times(map: Grid<Terrain>, character: Character, starts: [Cell]) -
   }
 
   for start in starts {
+    invariant search.times.is_bounded()
     invariant every cell: Cell { search.is_on_track(map, character, cell) }
 
     search.offer(start, 0)
@@ -100,10 +106,14 @@ pub fn arrival_times(map: Grid<Terrain>, character: Character, starts: [Cell]) -
     // nothing is waiting, no path can improve on any time.
     invariant search.times.is_sound(map, character, starts) and search.times.has_starts(starts)
     invariant every cell: Cell { search.is_on_track(map, character, cell) }
+    invariant search.times.is_bounded()
+    decreases search.work_left()
 
     visit = search.waiting.pop(is_sooner) else break
     if search.times.at(visit.cell) != visit.ticks { continue }  // A quicker path was found since.
+    spec work_left = search.work_left()
     for done, (dx, dy) in move_offsets {
+      invariant search.times.is_bounded() and search.work_left() <= work_left
       invariant search.times.is_sound(map, character, starts)
       invariant search.times.at(visit.cell) == visit.ticks
       invariant every cell: Cell {

@@ -42,6 +42,12 @@ test "someone who can't swim climbs out of a start in the water" {
   expect ticks_to("~.", 1, 0) == 10
 }
 
+test "the slowest character is timed across the widest map" {
+  snail = Character { name: "Snail", ground: 65_535, mud: 1, water: none }
+  times = arrival_times(Grid.filled(65_535, 2, Terrain.ground), snail, [cell(0, 0)])
+  expect times.at(cell(65_534, 1)) == 65_533 * 65_535 + 91_749
+}
+
 test "the times match a slow model's" (seed: u64, character: Character) {
   var rng = random.new(seed)
   picture = random_picture(edit rng, 9, 7)

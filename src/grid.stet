@@ -35,6 +35,8 @@ pub fn Grid.set<T: Plain>(edit self, cell: Cell, value: T) {
   @items[cell.y * @width + cell.x] = value
 }
 
+pub spec fn Grid.values<T: Plain>(self) -> [T] { @items }
+
 // Every cell, in reading order.
 pub fn Grid.cells(self) -> List<Cell> {
   claim result.all_distinct(cell => cell)

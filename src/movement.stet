@@ -16,6 +16,9 @@ pub Character is Json { writes_null = true }
 pub const jump_cells = 4
 pub const jump_ticks = 12
 
+// No move takes longer, even a diagonal at the slowest pace.
+pub const max_move_ticks = 1 << 17
+
 // Every place that one move could lead to, relative to where it starts.
 pub const move_offsets: [(Int, Int); 12] = [
   (-1, -1),
@@ -74,7 +77,10 @@ pub fn move_ticks(map: Grid<Terrain>, character: Character, from: Cell, to: Cell
     (result == ticks) == is_legal_move(map, character, from, to, ticks)
   }
 
-  claim if result is some(ticks) { ticks >= 1 and map.has(from) and map.has(to) }
+  claim if result is some(ticks) {
+    1 <= ticks <= max_move_ticks and map.has(from) and map.has(to)
+  }
+
   claim if result is not none {
     move_offsets.any(((dx, dy)) => to.x == from.x + dx and to.y == from.y + dy)
   }

@@ -35,6 +35,9 @@ pub type Survey { pub readonly arena: Arena, pub readonly reports: List<Report> 
   claim every i, report in @reports { report.is_about(@arena, @arena.characters[i]) }
 
 pub fn Survey.of(take arena: Arena) -> Survey {
+  // Any map at all can be timed and scored, for any characters.
+  claim never panics
+  claim terminates
   claim identical(result.arena, arena)
 
   reports = arena.characters.map(character => Report.of(arena, character))

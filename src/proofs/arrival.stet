@@ -1,4 +1,4 @@
-// Why the search's times are exact.
+// Why the search ends, and why its times are exact and never overflow.
 part of arrival
 
 // Every time so far is that of a real path.
@@ -34,6 +34,21 @@ spec fn Search.is_waiting(self, cell: Cell) -> Bool {
 // All of the cell's moves have been tried, or will be.
 spec fn Search.is_on_track(self, map: Grid<Terrain>, character: Character, cell: Cell) -> Bool {
   @is_waiting(cell) or every to: Cell { @times.is_tried(map, character, cell, to) }
+}
+
+spec fn Times.reached_cells(self) -> Int { @ticks.values().count(ticks => ticks is not none) }
+
+// A cell's first time is one move after another cell's, and it only gets smaller.
+spec fn Times.is_bounded(self) -> Bool {
+  every cell: Cell {
+    if @at(cell) is some(ticks) { ticks <= @reached_cells() * max_move_ticks }
+  }
+}
+
+// A visit only joins the queue when a time gets smaller, and no time at all counts as the largest.
+spec fn Search.work_left(self) -> Int {
+  @waiting.size
+    + @times.ticks.values().sum(ticks => if ticks is some(best) { best } else { 1 << 51 })
 }
 
 proof fn finished_search_is_exact(
