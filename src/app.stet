@@ -25,6 +25,10 @@ pub type App {
   // What came of the last key, such as why it did nothing.
   pub notice: Text = "",
 }
+  // The cursor is on the map and a character is selected, wherever undo and redo lead.
+  claim @survey.arena.terrain.has(@cursor), @character_index < @survey.arena.characters.size
+  claim every arena in @past { arena.is_shaped_like(@survey.arena) }
+  claim every arena in @future { arena.is_shaped_like(@survey.arena) }
 
 pub fn App.new(take arena: Arena) -> App {
   cursor = Cell { x: arena.terrain.width / 2, y: arena.terrain.height / 2 }
@@ -33,6 +37,7 @@ pub fn App.new(take arena: Arena) -> App {
 
 // The results for the selected character.
 pub fn App.report(self) -> read Report {
+  claim never panics
   claim result.is_about(@survey.arena, @survey.arena.characters[@character_index])
 
   @survey.reports[@character_index]
@@ -61,20 +66,22 @@ fn App.change(edit self, apply: fn(edit Arena) fails Refusal) {
 
 // Every edit to the map ends here.
 fn App.keep(edit self, take edited: Arena) {
-  @past.push(@swap_arena(edited))
+  require edited.is_shaped_like(@survey.arena)
+
+  @past.push(swap_arena(edit @survey, edited))
   @future.clear()
 }
 
 // Surveys the new map, and returns the old one.
-fn App.swap_arena(edit self, take arena: Arena) -> Frozen<Arena> {
-  previous = Frozen.of(@survey.arena)
-  @survey = Frozen.of(Survey.of(arena))
+fn swap_arena(edit survey: Frozen<Survey>, take arena: Arena) -> Frozen<Arena> {
+  previous = Frozen.of(survey.arena)
+  survey = Frozen.of(Survey.of(arena))
   previous
 }
 
 pub fn App.undo(edit self) {
   if @past.pop() is some(earlier) {
-    @future.push(@swap_arena(earlier.value))
+    @future.push(swap_arena(edit @survey, earlier.value))
   } else {
     @notice = "Nothing to undo."
   }
@@ -82,7 +89,7 @@ pub fn App.undo(edit self) {
 
 pub fn App.redo(edit self) {
   if @future.pop() is some(later) {
-    @past.push(@swap_arena(later.value))
+    @past.push(swap_arena(edit @survey, later.value))
   } else {
     @notice = "Nothing to redo."
   }
@@ -146,16 +153,36 @@ pub fn App.visit_next_prize(edit self) {
 
 // Better spots for the prize under the cursor, for the selected character.
 pub fn App.suggestions(self) -> List<Cell> {
+  claim never panics
+  claim terminates
+
   if @survey.arena.markers.get(@cursor) is not some(:prize(_)) { return [] }
   suggestions(@survey.arena, @report().race, @cursor)
 }
 
 // Moves the prize under the cursor to one of its suggested spots, and the cursor with it.
 pub fn App.take_suggestion(edit self, index: Size) {
+  claim never panics
+
   // The prize's gap on the new map is narrower than it was on the old one.
   claim if index < (old self).suggestions().size {
     @survey.arena.markers.get(@cursor) == (old @survey).arena.markers.get(old @cursor)
       and narrows_gap((old self).report().race.at(old @cursor), @report().race.at(@cursor))
+  }
+
+  // It gets there by moving that prize, and by nothing else.
+  claim @survey.arena.terrain == (old @survey).arena.terrain
+  claim @survey.arena.characters == (old @survey).arena.characters
+  claim if index < (old self).suggestions().size {
+    @cursor == (old self).suggestions()[index]
+      and not (old @survey).arena.markers.has(@cursor)
+      and not @survey.arena.markers.has(old @cursor)
+  }
+
+  claim every cell: Cell {
+    cell == @cursor
+      or cell == old @cursor
+      or @survey.arena.markers.get(cell) == (old @survey).arena.markers.get(cell)
   }
 
   spot = @suggestions().get(index) else return

@@ -39,6 +39,13 @@ pub fn Arena.new(width: Side, height: Side) -> Arena {
   Arena { terrain: Grid.filled(width, height, Terrain.ground), markers: Map() }
 }
 
+// No edit changes the size of the map or the number of characters.
+pub fn Arena.is_shaped_like(self, other: Arena) -> Bool {
+  @terrain.width == other.terrain.width
+    and @terrain.height == other.terrain.height
+    and @characters.size == other.characters.size
+}
+
 // The pen passes over markers all the time, so a wall is refused there and doesn't bury them.
 pub fn Arena.paint(edit self, cell: Cell, paint: Terrain) {
   require @terrain.has(cell)

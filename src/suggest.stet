@@ -14,9 +14,12 @@ spec fn is_candidate(arena: Arena, race: Race, prize: Cell, spot: Cell) -> Bool 
     and narrows_gap(race.at(prize), race.at(spot))
 }
 
+data RankedSpot { spot: Cell, gap: Int, distance: Int }
+
 // The most even spots come first, and among equals the nearest.
 pub fn suggestions(arena: Arena, race: Race, prize: Cell) -> List<Cell> {
   require arena.terrain.has(prize)
+  claim never panics
   claim every spot in result { is_candidate(arena, race, prize, spot) }
   claim every spot: Cell {
     if is_candidate(arena, race, prize, spot) { result.size > 0 }
@@ -24,13 +27,14 @@ pub fn suggestions(arena: Arena, race: Race, prize: Cell) -> List<Cell> {
 
   current = race.at(prize)
   if current.outcome() is :unreached { return [] }  // There's no gap to narrow.
-  var spots = nearby(prize)
-    .filter(spot => arena.obstacle(spot) is none and race.at(spot).is_closer_than(current))
-  spots.sort_by(
-    spot => (race.at(spot).gap() else panic("both teams reach it"), squared_distance(prize, spot))
-  )
-  spots.truncate(max_suggestions)
-  spots
+  var ranked = nearby(prize).filter_map(spot => {
+    if arena.obstacle(spot) is not none or not race.at(spot).is_closer_than(current) { return none }
+    RankedSpot { spot, gap: try race.at(spot).gap(), distance: squared_distance(prize, spot) }
+  })
+
+  ranked.sort_by(entry => (entry.gap, entry.distance))
+  ranked.truncate(max_suggestions)
+  ranked.map(entry => entry.spot)
 }
 
 fn nearby(center: Cell) -> List<Cell> {
@@ -51,4 +55,7 @@ fn nearby(center: Cell) -> List<Cell> {
   cells
 }
 
-fn squared_distance(a: Cell, b: Cell) -> Int { (a.x - b.x).pow(2) + (a.y - b.y).pow(2) }
+fn squared_distance(a: Cell, b: Cell) -> Int {
+  (dx, dy) = (a.x - b.x, a.y - b.y)
+  dx * dx + dy * dy
+}
