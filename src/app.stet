@@ -29,8 +29,24 @@ pub type App {
   claim @survey.arena.terrain.has(@cursor), @character_index < @survey.arena.characters.size
   claim every arena in @past { arena.is_shaped_like(@survey.arena) }
   claim every arena in @future { arena.is_shaped_like(@survey.arena) }
+  // Whatever is done, undoing all of it leads to the map that was opened.
+  claim every method {
+    identical(oldest_arena(@past, @survey.arena), oldest_arena(old @past, (old @survey).arena))
+  }
+
+// The map that's left when there's nothing more to undo.
+spec fn oldest_arena(past: [Frozen<Arena>], current: Arena) -> Arena {
+  if past.size > 0 { past[0].value } else { current }
+}
+
+// Every map that undo and redo can reach, in order. The one on the screen is at `@past.size`.
+spec fn App.timeline(self) -> [Arena] {
+  @past.map(arena => arena.value) + [@survey.arena] + @future.reversed().map(arena => arena.value)
+}
 
 pub fn App.new(take arena: Arena) -> App {
+  claim identical(result.timeline(), [arena])
+
   cursor = Cell { x: arena.terrain.width / 2, y: arena.terrain.height / 2 }
   App { survey: Frozen.of(Survey.of(arena)), cursor }
 }
@@ -67,6 +83,8 @@ fn App.change(edit self, apply: fn(edit Arena) fails Refusal) {
 // Every edit to the map ends here.
 fn App.keep(edit self, take edited: Arena) {
   require edited.is_shaped_like(@survey.arena)
+  claim identical(@timeline(), (old self).timeline()[..=old @past.size] + [edited])
+  claim @past.size == old @past.size + 1
 
   @past.push(swap_arena(edit @survey, edited))
   @future.clear()
@@ -80,6 +98,9 @@ fn swap_arena(edit survey: Frozen<Survey>, take arena: Arena) -> Frozen<Arena> {
 }
 
 pub fn App.undo(edit self) {
+  claim never panics
+  claim identical(@timeline(), (old self).timeline()), @past.size == max(old @past.size - 1, 0)
+
   if @past.pop() is some(earlier) {
     @future.push(swap_arena(edit @survey, earlier.value))
   } else {
@@ -88,6 +109,9 @@ pub fn App.undo(edit self) {
 }
 
 pub fn App.redo(edit self) {
+  claim never panics
+  claim identical(@timeline(), (old self).timeline()), @future.size == max(old @future.size - 1, 0)
+
   if @future.pop() is some(later) {
     @past.push(swap_arena(edit @survey, later.value))
   } else {
