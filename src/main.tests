@@ -1,9 +1,11 @@
 // These tests run the real main on a simulated machine with a terminal.
+import random
 import extra/tui
 import server/scenarios {
   HostProcess, becomes_true, read_file, run_command, start_command, write_file,
 }
-import ./sketch { sketch }
+import ./keys { left, random_keys, up }
+import ./sketch { random_marked_picture, sketch }
 import ./survey { Survey }
 
 fn screen(editor: HostProcess) -> Text {
@@ -38,6 +40,37 @@ test "a new map is saved, and opens again" with scenarios {
     press(first, "s", "Saved")
     expect exit_after(first, "q") == 0 and read_file("arena.json") == file_for("RAB")
     press(start(), "", "10    10  tie")
+  })
+}
+
+// Waits until the editor has dealt with all of the keys, and returns the screen.
+fn screen_after(editor: HostProcess, keys: Str) -> Text {
+  press(editor, "{keys}?", "Help (Esc")
+  editor.type_text("\r")
+  expect becomes_true(1s, () => not screen(editor).contains("Help (Esc"))
+  screen(editor)
+}
+
+// The map and the sidebar for each character in turn, with the cursor in the top left corner.
+fn views_of_map(editor: HostProcess) -> List<Text> {
+  if screen_after(editor, "").contains("pen down") { editor.type_text(" ") }
+  var shown = screen_after(editor, up.repeat(9) + left.repeat(9))
+  while not shown.contains("▸Soldier") { shown = screen_after(editor, "c") }
+  List.filled_by(4, _ => screen_after(editor, "c").cut_text("brush:").0)
+}
+
+test "after a long run of keys, the saved file opens as the map on the screen" (seed: u64)
+    with scenarios {
+  var rng = random.new(seed)
+  opened = file_for(random_marked_picture(edit rng, 7, 5, "RBAC"))
+  keys = "{random_keys(edit rng, 50)}s{random_keys(edit rng, 50)}s"
+  scenarios.run(main, autostart: false, () => {
+    write_file("arena.json", opened)
+    editor = start()
+    editor.type_text(keys)
+    before_quitting = views_of_map(editor)
+    expect exit_after(editor, "q") == 0
+    expect views_of_map(start()) == before_quitting
   })
 }
 

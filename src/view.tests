@@ -1,13 +1,9 @@
 // A Session runs the view with no terminal.
 import random
 import ./arena { Arena }
-import ./sketch { cell, random_picture, sketch }
-
-const up = "\x1b[A"
-const down = "\x1b[B"
-const right = "\x1b[C"
-const left = "\x1b[D"
-const shift_right = "\x1b[1;2C"
+import ./keys { down, left, random_keys, right, shift_right, up }
+import ./movement { Footing }
+import ./sketch { cell, random_marked_picture, random_picture, sketch }
 
 // Types the keys, and returns the text on the screen.
 fn press(edit app: App, keys: Str, size: (Int, Int) = (80, 24)) -> Text {
@@ -147,6 +143,40 @@ test "a key that changes nothing isn't a step to undo, and an edit ends redo" {
   expect not screen_after("wwxu").contains("██")
   expect screen_after("gu").contains("Nothing to undo")
   expect screen_after("wumU").contains("Nothing to redo")
+}
+
+// Counts the cells, markers and ticks of pace that differ. A marker that has moved counts once.
+fn edits_between(a: Arena, b: Arena) -> Int {
+  cells = a.terrain.cells()
+  added = cells.count(at => b.markers.has(at) and b.markers.get(at) != a.markers.get(at))
+  removed = cells.count(at => a.markers.has(at) and a.markers.get(at) != b.markers.get(at))
+  var count = cells.count(at => a.terrain.at(at) != b.terrain.at(at)) + max(added, removed)
+  for index, character in a.characters {
+    for footing in Footing.all {
+      count += ((character.pace(footing) else 0) - (b.characters[index].pace(footing) else 0)).abs()
+    }
+  }
+
+  count
+}
+
+test "a long run of keys is undone one edit at a time, and redone the same way" (seed: u64) {
+  var rng = random.new(seed)
+  opened = sketch(random_marked_picture(edit rng, 7, 5, "RBAC"))
+  var app = App.new(opened), undone = List<Arena>()
+  _ = press(edit app, random_keys(edit rng, 150))
+  loop {
+    before = app.survey.arena
+    if press(edit app, "u").contains("Nothing to undo") { break }
+    expect edits_between(before, app.survey.arena) == 1
+    undone.push(before)
+  }
+
+  expect app.survey.value == App.new(opened).survey.value
+  while undone.pop() is some(later) {
+    _ = press(edit app, "U")
+    expect app.survey.arena == later
+  }
 }
 
 test "a character's paces can be changed, and the times follow" {
