@@ -89,6 +89,12 @@ pub fn Arena.prize_cells(self) -> List<Cell> {
 
 // In the order A to Z, then AA and so on.
 pub fn Arena.prizes(self) -> List<Prize> {
+  claim never panics
+  claim result.all_distinct(prize => prize.cell)
+  claim every prize: Prize {
+    result.has(prize) == (@markers.get(prize.cell) == :prize(prize.name))
+  }
+
   prizes = @markers.filter_map((cell, marker) => {
     if marker is :prize(name) { Prize { name, cell } } else { none }
   })

@@ -26,21 +26,32 @@ TimeRow is Json { writes_null = true }
 pub data Invalid { reason: Text }
 
 pub fn encode(survey: Survey) -> Text {
+  claim before MapFile.text(file) { is_table_of(file.arrival_times, survey) }
+
+  MapFile.of(survey).text()
+}
+
+fn MapFile.of(survey: Survey) -> MapFile {
+  claim is_table_of(result.arrival_times, survey)
+
   arena = survey.arena
-  prizes = arena.prizes()
+  MapFile {
+    terrain: terrain_rows(arena),
+    starts: start_rows(arena),
+    prizes: arena.prizes()
+      .map(prize => PrizeRow { name: prize.name, x: prize.cell.x, y: prize.cell.y }),
+    characters: arena.characters,
+    arrival_times: time_rows(survey),
+  }
+}
+
+fn MapFile.text(self) -> Text {
   sections = [
-    section("terrain", terrain_rows(arena)),
-    section("starts", start_rows(arena)),
-    section("prizes", prizes.map(prize => PrizeRow {
-      name: prize.name,
-      x: prize.cell.x,
-      y: prize.cell.y,
-    })),
-    section("characters", arena.characters),
-    section(
-      "arrival_times",
-      survey.reports.flat_map(report => prizes.map(prize => time_row(report, prize))),
-    ),
+    section("terrain", @terrain),
+    section("starts", @starts),
+    section("prizes", @prizes),
+    section("characters", @characters),
+    section("arrival_times", @arrival_times),
   ]
 
   "\{\n{sections.join(",\n")}\n}\n"
@@ -64,6 +75,28 @@ fn start_rows(arena: Arena) -> List<StartRow> {
   rows = Team.all.flat_map(team => arena.starts(team)
     .map(cell => StartRow { team, x: cell.x, y: cell.y }))
   rows.sorted_by(row => (Int(row.team), row.y, row.x))
+}
+
+// There's a row for each character at each prize and no other, and it has the survey's times, which
+// are exact for the survey's map.
+spec fn is_table_of(rows: [TimeRow], survey: Survey) -> Bool {
+  prizes = survey.arena.prizes()
+  rows.size == survey.reports.size * prizes.size and every i, report in survey.reports {
+    every j, prize in prizes {
+      row = rows[i * prizes.size + j]
+      row.character == survey.arena.characters[i].name
+        and row.prize == prize.name
+        and row.red == report.race.red.at(prize.cell)
+        and row.blue == report.race.blue.at(prize.cell)
+    }
+  }
+}
+
+fn time_rows(survey: Survey) -> List<TimeRow> {
+  claim is_table_of(result, survey)
+
+  prizes = survey.arena.prizes()
+  survey.reports.flat_map(report => prizes.map(prize => time_row(report, prize)))
 }
 
 fn time_row(report: Report, prize: Prize) -> TimeRow {

@@ -1,6 +1,7 @@
 import random
+import ./model { model_team_times }
 import ./movement { Character }
-import ./sketch { cell, random_picture, sketch, swimmer, walker }
+import ./sketch { cell, random_marked_picture, random_picture, sketch, swimmer, walker }
 
 const saved = """
   \{
@@ -39,6 +40,38 @@ test "a map is saved with its table of arrival times" {
 
 test "a team that never arrives has a null time" {
   expect encode(Survey.of(sketch("RA#B"))).contains(`"prize":"A","red":10,"blue":null`)
+}
+
+// This reads the file as another program would, and not through the types that wrote it.
+test "the saved table matches a slow model's times" (seed: u64, character: Character) {
+  var rng = random.new(seed)
+  picture = random_marked_picture(edit rng, 1 + rng.below(9), 1 + rng.below(7), "ZDCARRBB")
+  var arena = sketch(picture)
+  arena.characters = [walker, Character { ..character, name: "new {character.name}" }, swimmer]
+
+  var expected = List<(Text, Text, Int?, Int?)>()
+  for runner in arena.characters {
+    red = model_team_times(picture, runner, 'R')
+    blue = model_team_times(picture, runner, 'B')
+    for letter in "ACDZ".bytes {
+      for y, row in picture.words().list() {
+        x = row.find(letter) else continue
+        expected.push((runner.name, "{Char(letter)}", red.get((x, y)), blue.get((x, y))))
+      }
+    }
+  }
+
+  file = json.parse(encode(Survey.of(arena)))
+  rows = file.at("arrival_times").list(f: row => {
+    (
+      row.at("character").text(),
+      row.at("prize").text(),
+      row.at("red").opt_int(),
+      row.at("blue").opt_int(),
+    )
+  })
+
+  expect rows == expected
 }
 
 test "the table in a file is never trusted" {
