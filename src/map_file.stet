@@ -1,9 +1,11 @@
 // The saved form of a map, which is JSON with a line for each row, marker and arrival time.
 import json { Json }
 import ./arena { Arena, Cast, Marker, Prize, Team }
-import ./grid { Cell, Side }
+import ./grid { Cell, Grid, Side }
 import ./survey { Report, Survey }
-import ./terrain { from_symbol, symbol }
+import ./terrain { Terrain, from_symbol, symbol }
+
+part proofs/map_file
 
 data MapFile {
   terrain: List<Text>,
@@ -26,13 +28,15 @@ TimeRow is Json { writes_null = true }
 pub data Invalid { reason: Text }
 
 pub fn encode(survey: Survey) -> Text {
-  claim before MapFile.text(file) { is_table_of(file.arrival_times, survey) }
+  claim before MapFile.text(file) {
+    file.describes(survey.arena) and is_table_of(file.arrival_times, survey)
+  }
 
   MapFile.of(survey).text()
 }
 
 fn MapFile.of(survey: Survey) -> MapFile {
-  claim is_table_of(result.arrival_times, survey)
+  claim result.describes(survey.arena), is_table_of(result.arrival_times, survey)
 
   arena = survey.arena
   MapFile {
@@ -64,14 +68,32 @@ fn section<T: Json>(name: Str, rows: [T]) -> Text {
 }
 
 fn terrain_rows(arena: Arena) -> List<Text> {
-  List.filled_by(arena.terrain.height, y => {
-    var row = ""
-    for x in 0..arena.terrain.width { row.push_char(symbol(arena.terrain.at(Cell { x, y }))) }
-    row
-  })
+  claim is_picture_of(result, arena.terrain)
+
+  List.filled_by(arena.terrain.height, y => terrain_row(arena.terrain, y))
+}
+
+fn terrain_row(map: Grid<Terrain>, y: Size) -> Text {
+  require y < map.height
+  claim utf8_chars(result).size == map.width, shows(result, map, y, map.width)
+
+  var row = ""
+  for x in 0..map.width {
+    invariant utf8_chars(row).size == x and shows(row, map, y, x)
+
+    char = symbol(map.at(Cell { x, y }))
+    proof utf8_chars_join(row, [u8(Int(char))])
+    row.push_char(char)
+  }
+
+  row
 }
 
 fn start_rows(arena: Arena) -> List<StartRow> {
+  claim every row: StartRow {
+    result.has(row) == (arena.markers.get(Cell { x: row.x, y: row.y }) == :start(row.team))
+  }
+
   rows = Team.all.flat_map(team => arena.starts(team)
     .map(cell => StartRow { team, x: cell.x, y: cell.y }))
   rows.sorted_by(row => (Int(row.team), row.y, row.x))
@@ -112,13 +134,30 @@ fn time_row(report: Report, prize: Prize) -> TimeRow {
 // An unknown field is refused, since the next save would drop it.
 pub fn decode(bytes: [u8]) -> Arena {
   file = json.decode_strict<MapFile>(bytes) catch e { fail Invalid { reason: "{e}" } }
-  check_names("prize", file.prizes.map(prize => prize.name))
-  check_names("character", file.characters.map(character => character.name))
+  file.arena()
+}
 
-  var arena = painted_arena(file.terrain)
-  for start in file.starts { place(edit arena, start.x, start.y, :start(start.team)) }
-  for prize in file.prizes { place(edit arena, prize.x, prize.y, :prize(prize.name)) }
-  arena.characters = file.characters
+fn MapFile.arena(self) -> Arena {
+  claim if succeeds { @describes(result) }
+
+  check_names("prize", @prizes.map(prize => prize.name))
+  check_names("character", @characters.map(character => character.name))
+
+  var arena = painted_arena(@terrain)
+  for done, start in @starts {
+    invariant is_picture_of(@terrain, arena.terrain) and has_markers(arena, @starts[..done], [])
+
+    place(edit arena, start.x, start.y, :start(start.team))
+  }
+
+  for done, prize in @prizes {
+    invariant is_picture_of(@terrain, arena.terrain)
+      and has_markers(arena, @starts, @prizes[..done])
+
+    place(edit arena, prize.x, prize.y, :prize(prize.name))
+  }
+
+  arena.characters = @characters
   arena
 }
 
@@ -130,6 +169,10 @@ fn check_names(kind: Str, names: [Text]) {
 }
 
 fn painted_arena(rows: [Text]) -> Arena {
+  claim if succeeds {
+    is_picture_of(rows, result.terrain) and result.markers.is_empty()
+  }
+
   bad_size = Invalid { reason: "the terrain needs 1 to 65535 rows and columns" }
   height = Side.of(rows.size) else fail bad_size
   width = Side.of(rows[0].char_count()) else fail bad_size
@@ -139,7 +182,21 @@ fn painted_arena(rows: [Text]) -> Arena {
 
   var arena = Arena.new(width, height)
   for y, row in rows {
+    invariant arena.terrain.width == width
+      and arena.terrain.height == height
+      and arena.markers.is_empty()
+    invariant every done in 0..y {
+      utf8_chars(rows[done]).size == width and shows(rows[done], arena.terrain, done, width)
+    }
+
+    proof utf8_chars_size(row)
     for x, char in row.char_list() {
+      invariant arena.terrain.width == width
+        and arena.terrain.height == height
+        and arena.markers.is_empty()
+      invariant every done in 0..y { shows(rows[done], arena.terrain, done, width) }
+      invariant shows(row, arena.terrain, y, x)
+
       terrain = from_symbol(char) else fail Invalid { reason: "at {x},{y}: unknown terrain" }
       arena.paint(Cell { x, y }, terrain) catch _ { panic("no marker is in the way yet") }
     }
