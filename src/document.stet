@@ -9,6 +9,9 @@ pub type Document {
   // What the file held when it was last read or written, or none if there was no file.
   contents: Frozen<List<u8>>?,
   saved_arena: Frozen<Arena>,
+  // What each save since then was writing when it failed. A save can fail after it has replaced the
+  // file, so that may hold any of these instead.
+  failed_saves: List<Frozen<List<u8>>> = [],
 }
 
 pub data ChangedOnDisk {}
@@ -30,20 +33,30 @@ pub fn Document.is_new(self) -> Bool { @contents is none }
 
 pub fn Document.arena(self) -> Arena { @saved_arena.value }
 
-pub fn Document.holds(self, arena: Arena) -> Bool { @saved_arena.value == arena }
+pub fn Document.holds(self, arena: Arena) -> Bool {
+  @failed_saves.is_empty() and @saved_arena.value == arena
+}
+
+// Whether this editor read these bytes from the file, or may have written them.
+fn Document.knows(self, bytes: [u8]) -> Bool {
+  (@contents is some(ours) and bytes == ours.value)
+    or @failed_saves.any(ours => bytes == ours.value)
+}
 
 // Unless `overwrites` is set, this refuses to replace what someone else has put in the file.
 pub fn Document.save(edit self, survey: Survey, overwrites: Bool) {
   contents = map_file.encode(survey).into_bytes()
-  known = @contents
   io.update(@path, found => {
-    is_foreign = found is some(bytes) and not (known is some(ours) and bytes == ours.value)
-    if is_foreign and not overwrites { fail ChangedOnDisk {} }
+    if found is some(bytes) and not @knows(bytes) and not overwrites { fail ChangedOnDisk {} }
     contents
-  })
+  }) catch io.Error(problem) {
+    @failed_saves.push_unique(Frozen.of(contents))
+    fail problem
+  }
 
   @contents = Frozen.of(contents)
   @saved_arena = Frozen.of(survey.arena)
+  @failed_saves.clear()
 }
 
 // Saves the map under a new name in the working folder, and returns that name.

@@ -1,0 +1,56 @@
+import system { FakeDisk }
+import ./sketch { sketch }
+
+with Fs, Disk, FileInfo, FileControl = FakeDisk.new()
+
+const before = "R.AB"
+const after = "R%AB"
+
+fn opened() -> Document {
+  io.save("arena.json", map_file.encode(Survey.of(sketch(before))))
+  Document.open("arena.json", Arena.new(1, 1))
+}
+
+fn on_disk() -> Arena { Document.open("arena.json", Arena.new(1, 1)).arena() }
+
+// Returns false if the save failed.
+fn try_save(edit document: Document, picture: Str) -> Bool {
+  document.save(Survey.of(sketch(picture)), overwrites: false) catch io.Error(_) { return false }
+  true
+}
+
+test "a power cut during a save leaves the old map or the new one" {
+  var document = opened()
+  Disk.power_loss_after = each(0..12)
+  is_saved = try_save(edit document, after)
+  Disk.restart(each(0..10))
+  expect on_disk() == sketch(after) or (not is_saved and on_disk() == sketch(before))
+}
+
+test "wherever a save fails, no map counts as saved unless it's the one in the file" {
+  var document = opened()
+  Fs.failing_changes = [each(0..12)]
+  is_saved = try_save(edit document, after)
+  expect document.holds(sketch(after)) == is_saved
+  expect on_disk() == sketch(after) or (not is_saved and on_disk() == sketch(before))
+  expect not document.holds(sketch(before)) or on_disk() == sketch(before)
+}
+
+test "a save can be tried again, without mistaking the one that failed for someone else's" {
+  var document = opened()
+  Fs.failing_changes = [each(0..12)]
+  _ = try_save(edit document, after)
+  Fs.failing_changes = []
+  expect try_save(edit document, "R~AB")
+  expect document.holds(sketch("R~AB")) and on_disk() == sketch("R~AB")
+}
+
+test "someone else's change is still noticed after a save has failed" {
+  var document = opened()
+  Fs.failing_changes = [each(0..12)]
+  _ = try_save(edit document, after)
+  Fs.failing_changes = []
+  io.save("arena.json", "theirs")
+  expect try_save(edit document, after) fails ChangedOnDisk {}
+  expect io.read_text("arena.json") == "theirs"
+}
