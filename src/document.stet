@@ -18,6 +18,8 @@ pub data ChangedOnDisk {}
 
 // Starts from `blank` if there's no such file yet.
 pub fn Document.open(take path: Path, take blank: Arena) -> Document {
+  claim never uses files except [files.read]
+
   contents = io.read(path) catch io.Error { reason: :missing, .. } {
     return Document { path, contents: none, saved_arena: Frozen.of(blank) }
   }
@@ -45,6 +47,12 @@ fn Document.knows(self, bytes: [u8]) -> Bool {
 
 // Unless `overwrites` is set, this refuses to replace what someone else has put in the file.
 pub fn Document.save(edit self, survey: Survey, overwrites: Bool) {
+  claim never uses files except [io.update]
+  claim if succeeds { @holds(survey.arena) and io.update returned _ }
+  claim if fails io.Error(_) {
+    every arena: Arena { not @holds(arena) }
+  }
+
   contents = map_file.encode(survey).into_bytes()
   io.update(@path, found => {
     if found is some(bytes) and not @knows(bytes) and not overwrites { fail ChangedOnDisk {} }
@@ -61,6 +69,8 @@ pub fn Document.save(edit self, survey: Survey, overwrites: Bool) {
 
 // Saves the map under a new name in the working folder, and returns that name.
 pub fn save_rescue_copy(survey: Survey) -> Text {
+  claim never uses files except [io.save_new]
+
   contents = map_file.encode(survey)
   var number = 0
   loop {

@@ -30,6 +30,9 @@ const default_height = 19
 // How long the program has to finish after a signal such as SIGTERM.
 const time_to_stop = 5s
 
+// No other code touches a file, so none can write over her work.
+claim never uses files except [Document.open, Document.save, save_rescue_copy]
+
 type State { app: App, saving: Saving }
 
 // Takes over the terminal, runs the view until it ends, and then puts the terminal back.

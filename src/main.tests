@@ -2,7 +2,7 @@
 import random
 import extra/tui
 import server/scenarios {
-  HostProcess, becomes_true, read_file, run_command, start_command, write_file,
+  HostProcess, becomes_true, main_host, read_file, run_command, start_command, write_file,
 }
 import ./keys { left, random_keys, up }
 import ./sketch { random_marked_picture, sketch }
@@ -107,6 +107,18 @@ test "two editors don't overwrite each other without asking" with scenarios {
   })
 }
 
+test "Esc leaves someone else's change in the file, and my own unsaved" with scenarios {
+  keys = each("s", "qy")
+  scenarios.run(main, autostart: false, () => {
+    write_file("arena.json", file_for("R.B"))
+    editor = start()
+    write_file("arena.json", file_for("R~B"))
+    press(editor, "w{keys}", "Something else")
+    press(editor, "\x1bq", "Save your changes?")
+    expect exit_after(editor, "n") == 0 and read_file("arena.json") == file_for("R~B")
+  })
+}
+
 test "a save that fails says so, and doesn't quit" with scenarios {
   scenarios.run(main, autostart: false, () => {
     editor = start("{"missing/".repeat(8)}arena.json")
@@ -128,6 +140,27 @@ test "Ctrl-C or a signal keeps unsaved work in a file of its own" with scenarios
     expect read_file("unsaved-arena-2.json") == file_for("R#B")
     expect read_file("arena.json") == file_for("R.B")
       and read_file("unsaved-arena-1.json") == "older work"
+  })
+}
+
+test "unsaved work is printed if the disk is too full to keep it" with scenarios {
+  scenarios.run(main, autostart: false, () => {
+    write_file("arena.json", file_for("R.B"))
+    editor = start()
+    press(editor, "w", "(unsaved)")
+    main_host().edit_disk(disk => disk.free_bytes = 0)
+    expect exit_after(editor, "\x03") == 130
+    expect editor.terminal_output().replace("\r", "").contains(file_for("R#B"))
+    expect read_file("unsaved-arena-1.json") is none and read_file("arena.json") == file_for("R.B")
+  })
+}
+
+test "a file that can't be read isn't taken for a new map" with scenarios {
+  scenarios.run(main, autostart: false, () => {
+    write_file("arena.json", file_for("R.B"))
+    main_host().edit_disk(disk => disk.denied = ["arena.json"])
+    editor = start_command("arena.json", has_terminal: true)
+    expect editor.wait_for_exit(1s) == 1 and editor.stderr().contains("arena.json")
   })
 }
 

@@ -18,6 +18,18 @@ pub fn Saving.title(self, app: App) -> Text {
 }
 
 pub fn Saving.show(edit self, edit app: App) {
+  // It only quits with the map saved, or when she answers that she wants to discard it.
+  claim before ui.quit() {
+    (last Document.holds(_, held) returned true and identical(held, (old app).survey.arena))
+      or (last Document.save(_, saved, _) returned _ and identical(saved, (old app).survey.value))
+      or last ui.is_pressed(:char('n')) returned true
+  }
+
+  // It only writes over someone else's change when she answers that it should.
+  claim before Document.save(_, _, overwrites) {
+    not overwrites or last ui.is_pressed(:char('o')) returned true
+  }
+
   if ui.is_pressed(:char('s')) { _ = @try_save(edit app, overwrites: false) }
   if ui.is_pressed(:char('q')) {
     if @document.holds(app.survey.arena) { ui.quit() } else { @question = :save_before_quitting }
