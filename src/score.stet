@@ -41,6 +41,11 @@ pub fn tilt(arrivals: Arrivals, stake: Stake) -> Int {
   claim never panics
   claim -full_tilt <= result <= full_tilt
 
+  // Nothing ever counts for the team that's second, and all ground counts for the one that's first.
+  claim if result > 0 { arrivals.outcome() == :won(:red) }
+  claim if result < 0 { arrivals.outcome() == :won(:blue) }
+  claim if stake is :ground and arrivals.outcome() is :won(_) { result.abs() == full_tilt }
+
   if stake is :prize and arrivals.red is some(red) and arrivals.blue is some(blue) and red != blue {
     return full_tilt * (blue - red) / (blue + red)
   }
@@ -53,6 +58,9 @@ pub fn tilt(arrivals: Arrivals, stake: Stake) -> Int {
 }
 
 pub fn Score.verdict(self) -> Verdict {
+  // Calling every map even would keep the rule about mirrored ones, but not this.
+  claim (result == :even) == (-30 <= @ground <= 30 and -30 <= @prizes <= 30)
+
   favors_red = max(@ground, @prizes) > largest_even_tilt
   favors_blue = min(@ground, @prizes) < -largest_even_tilt
   match (favors_red, favors_blue) {

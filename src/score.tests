@@ -1,4 +1,6 @@
-import ./sketch { sketch, walker }
+import random
+import ./model { model_team_times }
+import ./sketch { random_marked_picture, sketch, walker }
 
 fn score_of(picture: Str) -> Score {
   arena = sketch(picture)
@@ -32,4 +34,29 @@ test "a map is even up to 3% either way" {
 
 test "more ground doesn't make up for losing the prizes" {
   expect score_of("....R..AB").verdict() == :split
+}
+
+fn model_score(picture: Str) -> Score {
+  rows = picture.words().list()
+  red = model_team_times(picture, walker, 'R')
+  blue = model_team_times(picture, walker, 'B')
+  var ground = List<Int>(), prizes = List<Int>()
+  for at in Set.of(red.keys() + blue.keys()) {
+    (lead, total) = match (red.get(at), blue.get(at)) {
+      (some(red_ticks), some(blue_ticks)) => (blue_ticks - red_ticks, blue_ticks + red_ticks)
+      (some(_), none) => (1, 1)
+      else => (-1, 1)
+    }
+
+    ground.push(1000 * lead.sign())
+    if "ACD".has(rows[at.1][at.0]) { prizes.push(1000 * lead / total) }
+  }
+
+  Score { ground: ground.sum() / max(ground.size, 1), prizes: prizes.sum() / max(prizes.size, 1) }
+}
+
+test "a lopsided map's score matches a slow model's" (seed: u64) {
+  var rng = random.new(seed)
+  picture = random_marked_picture(edit rng, 1 + rng.below(8), 1 + rng.below(6), "ACDRRBB")
+  expect score_of(picture) == model_score(picture)
 }

@@ -1,5 +1,7 @@
+import random
+import ./model { model_team_times }
 import ./movement { Character }
-import ./sketch { cell, sketch, swimmer, walker }
+import ./sketch { cell, random_marked_picture, sketch, swimmer, walker }
 
 fn spots_for(picture: Str, character: Character = walker) -> List<Cell> {
   arena = sketch(picture)
@@ -29,3 +31,35 @@ test "a prize that one team can't reach is moved to where both can" {
 }
 
 test "a prize that nobody reaches has no gap to narrow" { expect spots_for("R.B#A") == [] }
+
+// Ranks every free cell of the picture, with ties in reading order.
+fn model_spots(picture: Str) -> List<Cell> {
+  rows = picture.words().list()
+  red = model_team_times(picture, walker, 'R')
+  blue = model_team_times(picture, walker, 'B')
+  prize_y = rows.find_where(row => row.has('A')) else panic("there's a prize")
+  prize = (rows[prize_y].find_or_end('A'), prize_y)
+  if not red.has(prize) and not blue.has(prize) { return [] }
+  gap_now = if red.has(prize) and blue.has(prize) {
+    (red[prize] - blue[prize]).abs()
+  } else {
+    Int.max_value()
+  }
+
+  var ranked = List<(Int, Int, Int, Int)>()
+  for (x, y), ticks in red {
+    gap = (ticks - (blue.get((x, y)) else continue)).abs()
+    (dx, dy) = (x - prize.0, y - prize.1)
+    if gap < gap_now and max(dx.abs(), dy.abs()) <= 4 and not "RBAC".has(rows[y][x]) {
+      ranked.push((gap, dx.pow(2) + dy.pow(2), y, x))
+    }
+  }
+
+  ranked.sorted().first_items(3).map(((_, _, y, x)) => cell(x, y))
+}
+
+test "the spots and their order match a slow model's" (seed: u64) {
+  var rng = random.new(seed)
+  picture = random_marked_picture(edit rng, 11, 7, "CRBA")
+  expect spots_for(picture) == model_spots(picture)
+}
