@@ -75,22 +75,8 @@ proof fn path_stays_near(
       barrier.side(cell) < 0
     }
   } by {
-    move_stays_near(barrier, map, character, from, cell)
     if move_ticks(map, character, from, cell) is some(step) and step <= ticks {
       path_stays_near(barrier, map, character, starts, from, ticks - step)
     }
-  }
-}
-
-proof fn move_stays_near(
-  barrier: Barrier,
-  map: Grid<Terrain>,
-  character: Character,
-  from: Cell,
-  to: Cell,
-) {
-  require barrier.is_sealed(map, character)
-  claim if barrier.side(from) < 0 and move_ticks(map, character, from, to) is not none {
-    barrier.side(to) < 0
   }
 }

@@ -82,7 +82,6 @@ fn terrain_row(map: Grid<Terrain>, y: Size) -> Text {
     invariant utf8_chars(row).size == x and shows(row, map, y, x)
 
     char = symbol(map.at(Cell { x, y }))
-    proof utf8_chars_join(row, [u8(Int(char))])
     row.push_char(char)
   }
 
@@ -182,18 +181,12 @@ fn painted_arena(rows: [Text]) -> Arena {
 
   var arena = Arena.new(width, height)
   for y, row in rows {
-    invariant arena.terrain.width == width
-      and arena.terrain.height == height
-      and arena.markers.is_empty()
     invariant every done in 0..y {
       utf8_chars(rows[done]).size == width and shows(rows[done], arena.terrain, done, width)
     }
 
     proof utf8_chars_size(row)
     for x, char in row.char_list() {
-      invariant arena.terrain.width == width
-        and arena.terrain.height == height
-        and arena.markers.is_empty()
       invariant every done in 0..y { shows(rows[done], arena.terrain, done, width) }
       invariant shows(row, arena.terrain, y, x)
 

@@ -52,13 +52,13 @@ proof fn described_maps_agree(file: MapFile, a: Arena, b: Arena, cell: Cell) {
   require file.describes(a), file.describes(b)
   claim agree_at(a, b, cell)
 
-  prove utf8_chars(file.terrain[0]).size == a.terrain.width
-
+  // The cell has one symbol in the file, and no two terrains share a symbol.
   if a.terrain.has(cell) {
     prove utf8_chars(file.terrain[cell.y])[cell.x] == Int(symbol(a.terrain.at(cell)))
     prove utf8_chars(file.terrain[cell.y])[cell.x] == Int(symbol(b.terrain.at(cell)))
   }
 
+  // A marker on either map is in the file, and so is on the other map too.
   marker_is_kept(file, a, b, cell)
   marker_is_kept(file, b, a, cell)
 }
