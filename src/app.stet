@@ -3,7 +3,7 @@ import ./arena { Arena, Marker, Refusal, Team }
 import ./grid { Cell }
 import ./movement { Footing }
 import ./race { narrows_gap }
-import ./suggest { suggestions }
+import ./suggest { is_candidate, suggestions }
 import ./survey { Report, Survey, same_times }
 import ./terrain { Heading, Terrain, clockwise }
 
@@ -179,6 +179,15 @@ pub fn App.visit_next_prize(edit self) {
 pub fn App.suggestions(self) -> List<Cell> {
   claim never panics
   claim terminates
+
+  // Offering nothing would keep the rule that suggestions narrow the gap, but not this.
+  claim if @survey.arena.markers.get(@cursor) is some(:prize(_)) {
+    every spot: Cell {
+      if is_candidate(@survey.arena, @survey.reports[@character_index].race, @cursor, spot) {
+        result.size > 0
+      }
+    }
+  }
 
   if @survey.arena.markers.get(@cursor) is not some(:prize(_)) { return [] }
   suggestions(@survey.arena, @report().race, @cursor)

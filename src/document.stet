@@ -36,6 +36,8 @@ pub fn Document.is_new(self) -> Bool { @contents is none }
 pub fn Document.arena(self) -> Arena { @saved_arena.value }
 
 pub fn Document.holds(self, arena: Arena) -> Bool {
+  claim if result { arena == @arena() }
+
   @failed_saves.is_empty() and @saved_arena.value == arena
 }
 

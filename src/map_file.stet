@@ -28,8 +28,8 @@ TimeRow is Json { writes_null = true }
 pub data Invalid { reason: Text }
 
 pub fn encode(survey: Survey) -> Text {
-  claim before MapFile.text(file) {
-    file.describes(survey.arena) and is_table_of(file.arrival_times, survey)
+  claim any MapFile.text(file) returned text {
+    result == text and file.describes(survey.arena) and is_table_of(file.arrival_times, survey)
   }
 
   MapFile.of(survey).text()

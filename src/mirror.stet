@@ -79,7 +79,7 @@ pub proof fn mirrored_map_is_even(survey: Survey, mirror: Mirror, index: Size) {
 
 // The rule would say nothing if no map counted as mirrored. This one is R>A<B.
 pub fn example_is_mirrored() -> ProofOnly<Bool> {
-  claim if succeeds { result }
+  claim succeeds and result
 
   var arena = Arena.new(5, 1)
   arena.paint(Cell { x: 1, y: 0 }, :pad(:east))

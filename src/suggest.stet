@@ -7,7 +7,7 @@ import ./race { Race, narrows_gap }
 pub const reach = 4
 pub const max_suggestions = 3
 
-spec fn is_candidate(arena: Arena, race: Race, prize: Cell, spot: Cell) -> Bool {
+pub spec fn is_candidate(arena: Arena, race: Race, prize: Cell, spot: Cell) -> Bool {
   -reach <= spot.x - prize.x <= reach
     and -reach <= spot.y - prize.y <= reach
     and arena.obstacle(spot) is none
