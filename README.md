@@ -25,14 +25,41 @@ A map is saved as JSON, with a table of each character's arrival times at each p
 Each edit times the whole map again. With four characters that takes about 10 ms at 64 by 64, 0.1 s at 256 by 256, and 1.5 s and 250 MB at 1000 by 1000.
 
 ## What's proved
+The proofs assume that memory doesn't run out, which it does long before the largest map.
+
+Moving and timing
+- A move is allowed exactly when the rules in NOTES.md allow it, and takes the ticks that they give. [src/move_rules.stet](src/move_rules.stet) has those rules, written apart from the code.
 - Each arrival time is that of a real path of legal moves, no such path is quicker, and a cell has no time only if no path leads there.
 - No move enters a wall or squeezes diagonally between two that touch, and only a jump pad skips a cell. No start or prize is in a wall.
-- Taking a suggestion leaves that prize with a narrower gap for the selected character, as timed on the new map. The search for spots finds one whenever a free cell nearby would narrow it.
+- A straight or diagonal line right across the map, of wall or of water that a character can't swim, keeps a team on its own side unless there's a pad there.
+- Timing and scoring any map ends, and never panics or overflows.
+
+Meeting and scoring
+- Each cell goes to the team that arrives first.
+- The first meeting is the earliest tick at which both teams can be on one cell, and has just the cells that tie for it. There's none only if they can never meet.
+- The line takes just the closer side of each border, or both sides if they're equal. It has no holes, and would be the same if the teams changed sides.
 - A map that's perfectly mirrored, with the teams' starts swapped, scores as exactly level and even for any character. That covers left to right, top to bottom, either diagonal and a half turn.
-- The times and scores that the editor holds always belong to the map as it is now.
+- No cell or prize counts for the team that's second, and a map is called even exactly when both of its tilts are within 3%. Averaging the tilts of a lopsided map is only tested.
+
+Editing
+- The times, scores and first meeting that the editor holds always belong to the map as it is now.
+- Taking a suggestion moves that prize, changes nothing else on the map, and leaves it with a narrower gap for the selected character, as timed on the new map. One is offered whenever a free cell nearby would narrow it. Neither finding nor taking one panics.
+- Undo and redo each go one step through the same history of maps, and lose none. Whatever is done, undoing all of it gives the map that was opened.
+- The cursor is always on the map.
+
+Saving
+- The table that's written has one row for each character at each prize, with the exact times on the map that's saved beside it.
+- The terrain, starts, prizes and characters that are written are the map's, and never read back as a different map. This and the table's proof stop at the rows: turning those into JSON and back, and that a saved file is accepted at all, are only tested.
+- `q` only quits if the map counts as saved, or on `n` to discard it. After a save fails on a disk error, no map counts as saved.
+- A save is only told to overwrite someone else's change on `o`. Noticing such a change is only tested.
+- Opening only reads, the copy of unsaved work never replaces a file, and nothing but those and saving touches one.
+
+## What's checked at run time
+- An edit never changes the size of the map or the number of characters. One that did would panic, and be taken back.
 
 ## What's only tested
-- What each move costs, and which other moves are legal. The times are compared with a slow, separate model on random maps.
-- The score of a map that isn't mirrored, the meeting line, the first meeting and which suggestions are shown, in what order.
-- The screen, the keys and undo.
-- Saving and opening, including the saved table, and that unsaved work survives Ctrl-C, a signal, a failed save and a second editor.
+- The score of a map that isn't mirrored, and which suggestions are shown, in what order. These are compared with slow, separate models on random maps, as are the times, the first meeting, the line and the table in the JSON.
+- The screen, what each key does, and how much one undo takes back. Long random runs of keys are undone and redone, and saved and opened again.
+- That a save leaves the old map or the new one after a power cut or a disk error at any point.
+- That unsaved work survives Ctrl-C, a signal, a failed save, a full disk and a second editor.
+- That a damaged file never causes a panic, and that an invalid one is refused with its reason.
