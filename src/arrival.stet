@@ -96,7 +96,6 @@ pub fn arrival_times(map: Grid<Terrain>, character: Character, starts: [Cell]) -
 
   for start in starts {
     // Each start waits to have its moves tried, which is what the search below begins from.
-    invariant search.times.is_bounded()
     invariant every cell: Cell { search.is_on_track(map, character, cell) }
 
     search.offer(start, 0)

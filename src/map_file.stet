@@ -181,6 +181,7 @@ fn painted_arena(rows: [Text]) -> Arena {
 
   var arena = Arena.new(width, height)
   for y, row in rows {
+    // Painting a row leaves the rows above it as the file has them.
     invariant every done in 0..y {
       utf8_chars(rows[done]).size == width and shows(rows[done], arena.terrain, done, width)
     }
