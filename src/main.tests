@@ -119,6 +119,23 @@ test "Esc leaves someone else's change in the file, and my own unsaved" with sce
   })
 }
 
+test "work that someone else wrote over isn't given up without asking" with scenarios {
+  uses_ctrl_c = each(false, true)
+  scenarios.run(main, autostart: false, () => {
+    write_file("arena.json", file_for("R.B"))
+    editor = start()
+    press(editor, "ws", "Saved")
+    write_file("arena.json", file_for("R~B"))
+    press(editor, "s", "Something else")
+    if uses_ctrl_c {
+      expect exit_after(editor, "\x03") == 130
+      expect read_file("unsaved-arena-1.json") == file_for("R#B")
+    } else {
+      press(editor, "\x1bq", "Save your changes?")
+    }
+  })
+}
+
 test "a save that fails says so, and doesn't quit" with scenarios {
   scenarios.run(main, autostart: false, () => {
     editor = start("{"missing/".repeat(8)}arena.json")
