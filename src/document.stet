@@ -51,7 +51,9 @@ fn Document.knows(self, bytes: [u8]) -> Bool {
 pub fn Document.save(edit self, survey: Survey, overwrites: Bool) {
   claim never uses files except [io.update]
   claim if succeeds { @holds(survey.arena) and io.update returned _ }
-  claim if fails io.Error(_) {
+
+  // Whatever stopped the save, the file can no longer be trusted to have her work.
+  claim if fails {
     every arena: Arena { not @holds(arena) }
   }
 
