@@ -50,7 +50,7 @@ Editing
 Saving
 - The table that's written has one row for each character at each prize, with the exact times on the map that's saved beside it.
 - The terrain, starts, prizes and characters that are written are the map's, and never read back as a different map. This and the table's proof stop at the rows: turning those into JSON and back, and that a saved file is accepted at all, are only tested.
-- `q` only quits if the map counts as saved, or on `n` to discard it. After a save fails on a disk error, no map counts as saved.
+- `q` only quits if the map counts as saved, or on `n` to discard it. After a save fails, on a disk error or because someone else has changed the file, no map counts as saved.
 - A save is only told to overwrite someone else's change on `o`. Noticing such a change is only tested.
 - Opening only reads, the copy of unsaved work never replaces a file, and nothing but those and saving touches one.
 

@@ -12,6 +12,8 @@ pub type Document {
   // What each save since then was writing when it failed. A save can fail after it has replaced the
   // file, so that may hold any of these instead.
   failed_saves: List<Frozen<List<u8>>> = [],
+  // From when a save is begun until one succeeds, the file may not have `saved_arena` any more.
+  is_in_doubt: Bool = false,
 }
 
 pub data ChangedOnDisk {}
@@ -38,7 +40,7 @@ pub fn Document.arena(self) -> Arena { @saved_arena.value }
 pub fn Document.holds(self, arena: Arena) -> Bool {
   claim if result { arena == @arena() }
 
-  @failed_saves.is_empty() and @saved_arena.value == arena
+  not @is_in_doubt and @saved_arena.value == arena
 }
 
 // Whether this editor read these bytes from the file, or may have written them.
@@ -58,6 +60,7 @@ pub fn Document.save(edit self, survey: Survey, overwrites: Bool) {
   }
 
   contents = map_file.encode(survey).into_bytes()
+  @is_in_doubt = true
   io.update(@path, found => {
     if found is some(bytes) and not @knows(bytes) and not overwrites { fail ChangedOnDisk {} }
     contents
@@ -69,6 +72,7 @@ pub fn Document.save(edit self, survey: Survey, overwrites: Bool) {
   @contents = Frozen.of(contents)
   @saved_arena = Frozen.of(survey.arena)
   @failed_saves.clear()
+  @is_in_doubt = false
 }
 
 // Saves the map under a new name in the working folder, and returns that name.
