@@ -160,6 +160,20 @@ test "Ctrl-C or a signal keeps unsaved work in a file of its own" with scenarios
   })
 }
 
+test "a second Ctrl-C doesn't stop the copy of unsaved work from being made" with scenarios {
+  scenarios.run(main, autostart: false, () => {
+    write_file("arena.json", file_for("R.B"))
+    editor = start()
+    press(editor, "w", "(unsaved)")
+    main_host().set_disk_fault(:slow(1s))
+    editor.type_text("\x03")
+    expect editor.wait_for_exit(500ms) is none
+    editor.signal(:int)
+    expect editor.wait_for_exit(60s) == 130
+    expect read_file("unsaved-arena-1.json") == file_for("R#B")
+  })
+}
+
 test "unsaved work is printed if the disk is too full to keep it" with scenarios {
   scenarios.run(main, autostart: false, () => {
     write_file("arena.json", file_for("R.B"))
