@@ -174,6 +174,38 @@ test "a second Ctrl-C doesn't stop the copy of unsaved work from being made" wit
   })
 }
 
+type Interruption = ctrl_c | interrupt | terminate | hang_up | quit_signal
+
+fn interrupt(editor: HostProcess, how: Interruption) {
+  match how {
+    :ctrl_c => editor.type_text("\x03")
+    :interrupt => editor.signal(:int)
+    :terminate => editor.signal(:term)
+    :hang_up => editor.signal(:hup)
+    :quit_signal => editor.signal(:quit)
+  }
+}
+
+test "unsaved work is kept, however and whenever the editor is interrupted" (
+  first: Interruption,
+  later: List<(u8, Interruption)>,
+) with scenarios {
+  scenarios.run(main, autostart: false, () => {
+    write_file("arena.json", file_for("R.B"))
+    editor = start()
+    press(editor, "w", "(unsaved)")
+    main_host().set_disk_fault(:slow(1s))
+    interrupt(editor, first)
+    for (pause, how) in later {
+      if editor.wait_for_exit(10ms * Int(pause)) is not none { break }
+      interrupt(editor, how)
+    }
+
+    expect editor.wait_for_exit(60s) is not none
+    expect read_file("unsaved-arena-1.json") == file_for("R#B")
+  })
+}
+
 test "unsaved work is printed if the disk is too full to keep it" with scenarios {
   scenarios.run(main, autostart: false, () => {
     write_file("arena.json", file_for("R.B"))
