@@ -41,4 +41,4 @@ Editing and saving
 - In the file, (0, 0) is the top left cell, and a null time means never. The table is worked out again on opening. An unknown field, or a blank or repeated name, is refused.
 - Quitting asks about unsaved changes. Saving asks if something else has changed the file since it was opened or saved.
 - After a save fails, or finds that something else has changed the file, the map counts as unsaved until one succeeds, even if the edits are undone. The file may no longer have it.
-- After Ctrl-C or a signal, unsaved changes go to a new file, unsaved-arena-N.json, in the working folder. If that fails, they're printed.
+- After Ctrl-C or a signal, unsaved changes go to a new file, unsaved-arena-N.json, in the working folder. If that fails, they're printed. Ctrl-C and signals are ignored while that's being done.

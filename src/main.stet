@@ -4,6 +4,7 @@
 import cli
 import io
 import screen_io { ScreenIo }
+import sockets
 import terminal
 import extra/term_ui as ui
 import ./app { App }
@@ -63,6 +64,18 @@ fn rescue(state: State) {
   Log.line("fair-arena: your unsaved map is in {name}")
 }
 
+// Returns the exit code.
+fn edit_and_rescue(edit state: State) -> u8 {
+  ending = run_on_screen(edit state) catch e {
+    rescue(state)
+    return io.report(1, "fair-arena: can't use the terminal: {e}")
+  }
+
+  if ending is :quit { return 0 }
+  rescue(state)
+  130  // as a shell reports Ctrl-C
+}
+
 fn main() -> u8 {
   options = cli.read<Options>("fair-arena") catch e { return cli.report(e) }
   blank = Arena.new(options.width else default_width, options.height else default_height)
@@ -79,12 +92,7 @@ fn main() -> u8 {
   }
 
   var state = State { app: App.new(document.arena()), saving: Saving.new(document) }
-  ending = run_on_screen(edit state) catch e {
-    rescue(state)
-    return io.report(1, "fair-arena: can't use the terminal: {e}")
-  }
 
-  if ending is :quit { return 0 }
-  rescue(state)
-  130  // as a shell reports Ctrl-C
+  // The screen catches these itself. Once it has closed, they mustn't cut the rescue short.
+  sockets.ignore_signals([:int, :term, :hup, :quit], () => edit_and_rescue(edit state))
 }
