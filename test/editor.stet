@@ -1,0 +1,67 @@
+// Runs the built program, PROGRAM, on a terminal of its own, for the scripts beside this file.
+import exec
+import io
+import json
+import settings
+import tasks
+import extra/tui
+
+pub const shift_left = "\x1b[1;2D"
+pub const shift_right = "\x1b[1;2C"
+
+// `screen` is a terminal emulator, on which the program's output is played.
+pub type Editor { child: exec.Child, screen: tui.Pane }
+
+// Opens arena.json, as a blank map of a million cells.
+pub fn Editor.on_large_map() -> Editor {
+  io.save("arena.json", blank_map(1000))
+  program = settings.program("PROGRAM") else panic("PROGRAM isn't set")
+  options = exec.Start {
+    input: :terminal,
+    output: :terminal,
+    rows: 24,
+    columns: 80,
+    input_permit: exec.any_input(),
+  }
+
+  :started(child) = exec.start("{program} arena.json", options) else panic("it didn't start")
+  var editor = Editor { child, screen: tui.Pane.new(80, 24, 0) }
+  editor.press("", "500,500 ground")
+  editor
+}
+
+fn blank_map(side: Size) -> Text {
+  terrain = json.encode(List.filled(side, ".".repeat(side)))
+  characters = `[{"name":"Soldier","ground":10,"mud":20,"water":30}]`
+  "\{\"terrain\":{terrain},\"starts\":[],\"prizes\":[],\"characters\":{characters}}"
+}
+
+pub fn Editor.type_keys(self, keys: Str) {
+  terminal = Exec.stream(@child, :input) else panic("it has no terminal")
+  terminal.add(keys.bytes)
+}
+
+// Returns none once the program has ended.
+fn Editor.next_output(self) -> List<u8>? {
+  terminal = Exec.stream(@child, :input) else panic("it has no terminal")
+  tasks.limit_waits(60s, () => terminal.next())
+}
+
+// Types the keys, and waits for the screen to show the text.
+pub fn Editor.press(edit self, keys: Str, text: Str) {
+  @type_keys(keys)
+  while not @screen.frame(0).text().contains(text) {
+    output = @next_output() catch _ { none }
+    _ = @screen.push(output else panic("it didn't show {text}, but {@screen.frame(0).text()}"))
+  }
+}
+
+pub fn Editor.hang_up(self) {
+  if Exec.signal(@child, :hup, false) is not :done { panic("it didn't get the signal") }
+}
+
+pub fn Editor.wait_for_end(self) -> exec.StopResult {
+  // Read to the end, since it can't end while the terminal's buffer is full.
+  while @next_output() is not none {}
+  exec.wait_for_end(@child)
+}
