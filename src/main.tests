@@ -206,6 +206,27 @@ test "unsaved work is kept, however and whenever the editor is interrupted" (
   })
 }
 
+// A stalled disk stands for anything that keeps the editor busy, since computing takes no time
+// here.
+test "work is kept, however long the editor is busy after an interruption" (
+  how: Interruption,
+  busy_seconds: u8,
+) with scenarios {
+  scenarios.run(main, autostart: false, () => {
+    write_file("arena.json", file_for("R.B"))
+    editor = start()
+    press(editor, "w", "(unsaved)")
+    main_host().set_disk_fault(:stalled("arena.json"))
+    editor.type_text("s")
+    expect editor.wait_for_exit(500ms) is none
+    interrupt(editor, how)
+    _ = editor.wait_for_exit(1s * Int(busy_seconds))
+    main_host().set_disk_fault(:ok)
+    expect editor.wait_for_exit(5s) is not none
+    expect ["arena.json", "unsaved-arena-1.json"].any(name => read_file(name) == file_for("R#B"))
+  })
+}
+
 test "unsaved work is printed if the disk is too full to keep it" with scenarios {
   scenarios.run(main, autostart: false, () => {
     write_file("arena.json", file_for("R.B"))
