@@ -5,6 +5,7 @@ import cli
 import io
 import screen_io { ScreenIo }
 import sockets
+import tasks
 import terminal
 import extra/term_ui as ui
 import ./app { App }
@@ -28,19 +29,25 @@ Options is cli.Cli { file as "FILE" }
 const default_width = 24
 const default_height = 19
 
-// How long the program has to finish after a signal such as SIGTERM.
-const time_to_stop = 5s
+// How long the program has to finish after a signal such as SIGTERM. One edit or save can take any
+// time at all, and running out would lose her unsaved work.
+const time_to_stop = forever
 
 // No other code touches a file, so none can write over her work.
 claim never uses files except [Document.open, Document.save, save_rescue_copy]
 
 type State { app: App, saving: Saving }
 
+// Whether a signal has arrived. On a large map there may be minutes of keys still waiting, which
+// are then skipped. It takes a yield to notice a signal, but too many after that would panic.
+fn is_stopping() -> Bool { tasks.is_canceled() or not tasks.yield_now() }
+
 // Takes over the terminal, runs the view until it ends, and then puts the terminal back.
 fn run_on_screen(edit state: State) -> ui.Ending {
   (ending, received) = terminal.full_screen(time_to_stop, screen => with ScreenIo = screen.io() {
     options = ui.Options { uses_mouse: false, uses_alt: false }
     ui.run(edit state, options, (edit draft, edit provider) => with ui.View = edit provider {
+      ui.intercept_keys(_ => is_stopping())
       view.show(edit draft.app, draft.saving.title(draft.app))
       draft.saving.show(edit draft.app)
     })
