@@ -97,6 +97,13 @@ test "the sidebar scores every character, and times every prize" {
   expect screen.contains("First meet   at tick 40")
 }
 
+test "a gap of five digits is shown whole" {
+  var arena = sketch("R........A.B")
+  arena.characters[0].ground = 2000
+  var app = App.new(arena)
+  expect press(edit app, "").contains("18000  4000  Blue +14000")
+}
+
 test "Tab goes to each prize in turn, and shows its suggestions" {
   var app = App.new(sketch("RA......B#C"))
   screen = press(edit app, "\t")
