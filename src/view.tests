@@ -2,7 +2,8 @@
 import random
 import ./arena { Arena }
 import ./keys { down, left, random_keys, right, shift_right, up }
-import ./movement { Footing }
+import ./movement { Footing, Pace }
+import ./race { Arrivals }
 import ./sketch { cell, random_marked_picture, random_picture, sketch }
 
 // Types the keys, and returns the text on the screen.
@@ -102,6 +103,43 @@ test "a gap of five digits is shown whole" {
   arena.characters[0].ground = 2000
   var app = App.new(arena)
   expect press(edit app, "").contains("18000  4000  Blue +14000")
+}
+
+// A corridor of mud with the prize near Blue, whose times have anything from one to eight digits.
+fn corridor(length: u8, pace: Pace) -> App {
+  var arena = sketch("R{"%".repeat(length)}.A%B")
+  arena.characters[0].mud = pace
+  App.new(arena)
+}
+
+// The words that follow the label, up to the edge of its panel.
+fn words_after(screen: Str, label: Str) -> Text {
+  rest = screen.cut_text(label).1 else panic("{label} isn't on the screen")
+  rest.cut_text("│").0.words().list().join(" ")
+}
+
+fn expected_row(arrivals: Arrivals) -> Text {
+  (some(red), some(blue)) = (arrivals.red, arrivals.blue) else panic("both teams arrive")
+  if red == blue { return "{red} {blue} tie" }
+  "{red} {blue} {if red < blue { "Red +{blue - red}" } else { "Blue +{red - blue}" }}"
+}
+
+test "the sidebar shows every number whole, however large" (length: u8, pace: Pace) {
+  var app = corridor(length, pace)
+  screen = press(edit app, "\t")
+  report = app.report()
+  meeting = report.meeting else panic("they meet")
+  expect words_after(screen, "First meet") == "at tick {meeting.ticks}"
+  expect words_after(screen, "▸A") == expected_row(report.race.at(app.cursor))
+  for index, spot in app.suggestions() {
+    expect words_after(screen, "→{index + 1}") == expected_row(report.race.at(spot))
+  }
+}
+
+test "a row that a narrow terminal cuts short says so" (length: u8, pace: Pace, narrowing: u8) {
+  var app = corridor(length, pace)
+  shown = words_after(press(edit app, "\t", (50 - narrowing % 40, 24)), "▸A")
+  expect shown == expected_row(app.report().race.at(app.cursor)) or shown.ends_with("…")
 }
 
 test "Tab goes to each prize in turn, and shows its suggestions" {
