@@ -29,6 +29,7 @@ Meeting and scoring
 - The ground's tilt is the difference between the teams' shares of the cells that anyone reaches.
 - A prize's tilt is its gap divided by the sum of its two times, or 100% if only one team reaches it. The prizes' tilt is the average over those that anyone reaches. Tilts are cut to a tenth of a percent, toward zero.
 - A map is "split" if the ground tilts over 3% to one team and the prizes over 3% to the other.
+- The sidebar grows to show each time and gap whole. If the terminal is too narrow for that, the row ends in `…`.
 
 Suggestions
 - There are up to three, on free cells within four columns and rows of the prize, even across a wall. The smallest gap comes first, and then the nearest.

@@ -7,20 +7,27 @@ import ./board { first_visible, suggestion_style, team_color }
 import ./race { Arrivals }
 import ./score { Verdict }
 
-const width = 30
+const min_width = 30
+const border_columns = 2
 const name_width = 12
 const max_character_rows = 5
 const heading_style = Style { dim: true }
 
+// It's widened to fit its numbers.
 pub fn show(app: App) {
+  summary = summary_lines(app)
+  (prizes, focus) = prize_lines(app)
+  var width = min_width
+  for line in summary + prizes { width = max(width, line_width(line) + border_columns) }
+
   ui.column(width: :fixed(width), () => {
     ui.panel("Fairness", height: :fit, () => {
       characters(app)
       ui.separator()
-      summary(app)
+      for line in summary { ui.styled_text(line, wraps: false) }
     })
 
-    ui.panel("Prizes", height: :fill, () => prizes(app))
+    ui.panel("Prizes", height: :fill, () => prize_table(prizes, focus))
   })
 }
 
@@ -38,23 +45,29 @@ fn characters(app: App) {
   )
 }
 
-fn summary(app: App) {
+fn summary_lines(app: App) -> List<List<Run>> {
   report = app.report()
   meeting = if report.meeting is some(first) { "at tick {first.ticks}" } else { "never" }
-  line([caption("Ground"), tilt_run(report.score.ground)])
-  line([caption("Prizes"), tilt_run(report.score.prizes)])
-  line([caption("First meet"), Run { text: meeting }])
+  [
+    [caption("Ground"), tilt_run(report.score.ground)],
+    [caption("Prizes"), tilt_run(report.score.prizes)],
+    [caption("First meet"), Run { text: meeting }],
+  ]
 }
 
-fn prizes(app: App) {
-  all = app.survey.arena.prizes()
-  if all.is_empty() {
+fn prize_table(lines: [List<Run>], focus: Int) {
+  if lines.is_empty() {
     return ui.text("Place starts with r and b, and prizes with p.", style: heading_style)
   }
 
   ui.label("       Red  Blue  First", style: heading_style)
+  ui.canvas((edit frame) => put_scrolled(edit frame, lines, focus))
+}
+
+// Returns the lines, and which of them to keep in view.
+fn prize_lines(app: App) -> (List<List<Run>>, Int) {
   var lines = List<List<Run>>(), focus = 0
-  for prize in all {
+  for prize in app.survey.arena.prizes() {
     is_selected = prize.cell == app.cursor
     lines.push(
       [list_entry(prize.name, 3, is_selected)] + arrival_runs(app.report().race.at(prize.cell))
@@ -65,7 +78,7 @@ fn prizes(app: App) {
     }
   }
 
-  ui.canvas((edit frame) => put_scrolled(edit frame, lines, focus))
+  (lines, focus)
 }
 
 fn suggestion_lines(app: App) -> List<List<Run>> {
@@ -89,8 +102,16 @@ fn suggestion_lines(app: App) -> List<List<Run>> {
 fn put_scrolled(edit frame: Frame, lines: [List<Run>], focus: Int) {
   rows = min(frame.rows, lines.size)
   first = first_visible(focus, rows, lines.size)
-  for row in 0..rows { frame.put_row(0, row, lines[first + row]) }
+  for row in 0..rows {
+    line = lines[first + row]
+    frame.put_row(0, row, line)
+
+    // A number that has lost its last digits mustn't pass for a smaller one.
+    if line_width(line) > frame.columns { frame.put(frame.columns - 1, row, "…", Style {}) }
+  }
 }
+
+fn line_width(line: [Run]) -> Int { line.sum(run => tui.display_width(run.text)) }
 
 fn arrival_runs(arrivals: Arrivals) -> List<Run> {
   times = "{ticks_text(arrivals.red).pad_start(5)} {ticks_text(arrivals.blue).pad_start(5)}  "
@@ -134,5 +155,3 @@ fn list_entry(name: Str, columns: Size, is_selected: Bool) -> Run {
 fn caption(text: Str) -> Run {
   Run { text: " {text.pad_end(name_width)} ", style: heading_style }
 }
-
-fn line(take runs: List<Run>) { ui.styled_text(runs, wraps: false) }
