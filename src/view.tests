@@ -88,6 +88,11 @@ test "the line is drawn where the teams meet" {
   expect screen.contains("R⚑· ✕ - B⚑") and screen.contains("· · ● - - ") and screen.contains("●░")
 }
 
+test "the first meeting is marked when it's at a prize" {
+  var app = App.new(sketch("R.A.B"))
+  expect press(edit app, "").contains("R⚑· A✕- B⚑")
+}
+
 test "the sidebar scores every character, and times every prize" {
   var app = App.new(sketch("CR~A..B"))
   screen = press(edit app, "")
