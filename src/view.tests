@@ -1,6 +1,7 @@
 // A Session runs the view with no terminal.
 import random
 import ./arena { Arena }
+import ./front { is_on_line }
 import ./keys { down, left, random_keys, right, shift_right, up }
 import ./movement { Footing, Pace }
 import ./race { Arrivals }
@@ -91,6 +92,26 @@ test "the line is drawn where the teams meet" {
 test "the first meeting is marked when it's at a prize" {
   var app = App.new(sketch("R.A.B"))
   expect press(edit app, "").contains("R⚑· A✕- B⚑")
+}
+
+test "every cell of the meeting and the line is marked, whatever else is on it" (seed: u64) {
+  var rng = random.new(seed)
+  var arena = sketch(random_marked_picture(edit rng, 6, 4, "ACDRRBB"))
+  spot = cell(rng.below(6), rng.below(4))
+  if arena.obstacle(spot) is none { arena.place(spot, :prize(["AB", "Gold"][rng.below(2)])) }
+  var app = App.new(arena)
+  rows = press(edit app, "\t".repeat(rng.below(4))).lines().map(line => line.char_list())
+  report = app.report()
+  for at in arena.terrain.cells() {
+    shown = rows[1 + at.y][1 + 2 * at.x..3 + 2 * at.x]
+    is_meeting = report.meeting is some(meeting) and meeting.cells.has(at)
+    expect shown.has('✕') == is_meeting
+    expect shown.has('●') == (is_on_line(report.race, at) and not is_meeting)
+
+    // Nor does a mark hide anything.
+    if app.suggestions().find(at) is some(index) { expect shown[0] == "123".char_list()[index] }
+    if arena.markers.has(at) { expect "RBACDG…".char_list().has(shown[0]) }
+  }
 }
 
 test "the sidebar scores every character, and times every prize" {
