@@ -25,6 +25,7 @@ Moving
 
 Meeting and scoring
 - The first meeting is the earliest tick at which both teams can be on one cell. Every cell that ties for it is marked.
+- On a start, a prize or a suggested spot, the mark for the meeting or the line takes the cell's right half. A prize's name that doesn't fit in the left half shows as `…`.
 - The line is drawn on whichever side of a border has the smaller gap, or on both if they're equal.
 - The ground's tilt is the difference between the teams' shares of the cells that anyone reaches.
 - A prize's tilt is its gap divided by the sum of its two times, or 100% if only one team reaches it. The prizes' tilt is the average over those that anyone reaches. Tilts are cut to a tenth of a percent, toward zero.

@@ -5,6 +5,7 @@ import ./arena { Marker, Team }
 import ./front { is_on_line }
 import ./grid { Cell }
 import ./race { Outcome }
+import ./survey { Report }
 import ./terrain { Terrain }
 
 const cell_columns = 2
@@ -33,52 +34,52 @@ pub fn draw(edit frame: Frame, app: App) {
     y: first_visible(app.cursor.y, rows, terrain.height),
   }
 
+  spots = app.suggestions()
   for row in 0..rows {
     for column in 0..columns {
-      draw_cell(edit frame, column * cell_columns, row, app, corner.shifted(column, row))
+      draw_cell(edit frame, column * cell_columns, row, app, spots, corner.shifted(column, row))
     }
   }
-
-  for index, spot in app.suggestions() {
-    frame.put(
-      (spot.x - corner.x) * cell_columns,
-      spot.y - corner.y,
-      "{index + 1}",
-      suggestion_style,
-    )
-  }
 }
 
-fn draw_cell(edit frame: Frame, column: Int, row: Int, app: App, cell: Cell) {
-  for layer in layers(app, cell) {
-    frame.put(
-      column,
-      row,
-      layer.text,
-      if cell == app.cursor {
-        cursor_style(app.survey.arena.terrain.at(cell))
-      } else {
-        layer.style
-      },
-    )
-  }
-}
-
-// What a cell shows, from the bottom up. A layer that's one column wide leaves the other showing.
-fn layers(app: App, cell: Cell) -> List<Run> {
+fn draw_cell(edit frame: Frame, column: Int, row: Int, app: App, spots: [Cell], cell: Cell) {
   terrain = app.survey.arena.terrain.at(cell)
-  report = app.report()
-  outcome = report.race.at(cell).outcome()
-  var runs: List<Run> = [floor(terrain, outcome)]
-  line_style = Style { color: white, background: shade(outcome), bold: true }
-  if report.meeting is some(meeting) and meeting.cells.has(cell) {
-    runs.push(Run { text: "✕", style: meeting_style })
-  } else if is_on_line(report.race, cell) {
-    runs.push(Run { text: "●", style: line_style })
+  for (offset, layer) in layers(app, spots, cell) {
+    style = if cell == app.cursor { cursor_style(terrain) } else { layer.style }
+    frame.put(column + offset, row, layer.text, style)
+  }
+}
+
+// What a cell shows, from the bottom up, and the column in it where each layer starts. One that's
+// one column wide leaves the other showing. A badge and a mark take a column each, since the
+// fairest spots for a prize are just where the teams meet.
+fn layers(app: App, spots: [Cell], cell: Cell) -> List<(Int, Run)> {
+  outcome = app.report().race.at(cell).outcome()
+  mark = front_mark(app.report(), cell)
+  badge: Run? = if app.survey.arena.markers.get(cell) is some(marker) {
+    badge_for(marker, if mark is none { cell_columns } else { 1 })
+  } else {
+    spots.find(cell).map(index => Run { text: "{index + 1}", style: suggestion_style })
   }
 
-  if app.survey.arena.markers.get(cell) is some(marker) { runs.push(badge_for(marker)) }
+  var runs: List<(Int, Run)> = [(0, floor(app.survey.arena.terrain.at(cell), outcome))]
+  if badge is some(run) { runs.push((0, run)) }
+  if mark is some(run) {
+    runs.push((if badge is none { 0 } else { 1 }, run))
+  }
+
   runs
+}
+
+// Returns none unless the cell is in the first meeting or on the line.
+fn front_mark(report: Report, cell: Cell) -> Run? {
+  if report.meeting is some(meeting) and meeting.cells.has(cell) {
+    return Run { text: "✕", style: meeting_style }
+  }
+
+  if not is_on_line(report.race, cell) { return none }
+  background = shade(report.race.at(cell).outcome())
+  Run { text: "●", style: Style { color: white, background, bold: true } }
 }
 
 fn floor(terrain: Terrain, outcome: Outcome) -> Run {
@@ -91,11 +92,12 @@ pub fn first_visible(cursor: Int, visible: Int, total: Int) -> Int {
   (cursor - visible / 2).clamp(0, total - visible)
 }
 
-fn badge_for(marker: Marker) -> Run {
+// A start's flag may be drawn over, but a name that's cut short mustn't pass for another.
+fn badge_for(marker: Marker, name_columns: Size) -> Run {
   match marker {
     :start(:red) => Run { text: "R⚑", style: badge_style(team_color(:red)) }
     :start(:blue) => Run { text: "B⚑", style: badge_style(team_color(:blue)) }
-    :prize(name) => Run { text: tui.truncate(name, cell_columns), style: badge_style(gold) }
+    :prize(name) => Run { text: tui.truncate(name, name_columns), style: badge_style(gold) }
   }
 }
 

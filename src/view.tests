@@ -53,7 +53,7 @@ test "a screen of any size can be drawn" (columns: u8, rows: u8) {
 }
 
 test "starts and prizes can be placed and removed" {
-  expect screen_after("r{right}b{right}p{right}mp").contains("R⚑B⚑A B░")
+  expect screen_after("r{right}b{right}p{right}mp").contains("R✕B✕A B░")
   expect not screen_after("rx").contains("R⚑")
 }
 
@@ -171,7 +171,7 @@ test "a row that a narrow terminal cuts short says so" (length: u8, pace: Pace, 
 test "Tab goes to each prize in turn, and shows its suggestions" {
   var app = App.new(sketch("RA......B#C"))
   screen = press(edit app, "\t")
-  expect screen.contains("R⚑A · 2 1 3 - - B⚑") and screen.contains("→1    40    40  tie")
+  expect screen.contains("R⚑A · 2 1✕3 - - B⚑") and screen.contains("→1    40    40  tie")
   expect press(edit app, "\t").contains("No better spot") and app.cursor == cell(10, 0)
   expect press(edit app, "\t").contains("▸A")
 }
