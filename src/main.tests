@@ -74,6 +74,13 @@ test "after a long run of keys, the saved file opens as the map on the screen" (
   })
 }
 
+test "a long file name doesn't hide that the map is unsaved" with scenarios {
+  scenarios.run(main, autostart: false, () => {
+    editor = start_command("second-draft-of-the-lopsided-river-arena.json", has_terminal: true)
+    press(editor, "w", "(unsaved)")
+  })
+}
+
 test "quitting asks about unsaved changes" with scenarios {
   (keys, kept) = each(("y", "R#B"), ("n", "R.B"))
   scenarios.run(main, autostart: false, () => {
