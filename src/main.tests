@@ -81,6 +81,21 @@ test "a long file name doesn't hide that the map is unsaved" with scenarios {
   })
 }
 
+test "the title says whether the map is unsaved, for any name and terminal" (
+  letters: u8,
+  more_columns: u8,
+) with scenarios {
+  scenarios.run(main, autostart: false, () => {
+    editor = start_command("{"a".repeat(1 + letters % 200)}.json", has_terminal: true)
+    editor.resize(50 + more_columns % 31, 24)
+    press(editor, "", "Fairness")
+    expect not screen(editor).contains("(unsaved)")
+    press(editor, "w", "(unsaved)")
+    press(editor, "s", "Saved")
+    expect not screen(editor).contains("(unsaved)")
+  })
+}
+
 test "quitting asks about unsaved changes" with scenarios {
   (keys, kept) = each(("y", "R#B"), ("n", "R.B"))
   scenarios.run(main, autostart: false, () => {
