@@ -10,11 +10,12 @@ pub type Saving { pub readonly document: Document, question: Question? = none }
 
 pub fn Saving.new(take document: Document) -> Saving { Saving { document } }
 
+// The mark comes first, since a title that's too long loses its end.
 pub fn Saving.title(self, app: App) -> Text {
-  mark = if @document.holds(app.survey.arena) { "" } else { " (unsaved)" }
+  mark = if @document.holds(app.survey.arena) { "" } else { "(unsaved) " }
   path = @document.path.display()
   (whole, after_slash) = path.cut_last('/')
-  "{after_slash else whole}{mark}"
+  "{mark}{after_slash else whole}"
 }
 
 pub fn Saving.show(edit self, edit app: App) {
