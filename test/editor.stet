@@ -12,13 +12,14 @@ pub const shift_right = "\x1b[1;2C"
 // `screen` is a terminal emulator, on which the program's output is played.
 pub type Editor { child: exec.Child, screen: tui.Pane }
 
-// Opens arena.json, as a blank map of a million cells.
-pub fn Editor.on_large_map() -> Editor {
-  io.save("arena.json", blank_map(1000))
+// Starts it in the folder, on an arena.json that's a blank map of a million cells.
+pub fn Editor.on_large_map(folder: Path = ".") -> Editor {
+  io.save("{folder}/arena.json", blank_map(1000))
   program = settings.program("PROGRAM") else panic("PROGRAM isn't set")
   options = exec.Start {
     input: :terminal,
     output: :terminal,
+    folder,
     rows: 24,
     columns: 80,
     input_permit: exec.any_input(),
