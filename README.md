@@ -39,11 +39,11 @@ Meeting and scoring
 - The first meeting is the earliest tick at which both teams can be on one cell, and has just the cells that tie for it. There's none only if they can never meet.
 - The line takes just the closer side of each border, or both sides if they're equal. It has no holes, and would be the same if the teams changed sides.
 - A map that's perfectly mirrored, with the teams' starts swapped, scores as exactly level and even for any character. That covers left to right, top to bottom, either diagonal and a half turn.
-- No cell or prize counts for the team that's second, and a map is called even exactly when both of its tilts are within 3%. Averaging the tilts of a lopsided map is only tested.
+- No cell or prize counts for the team that's second, and a map is called even exactly when both of its tilts are within 3%. A team is never called ahead while either tilt is over 3% against it. Averaging the tilts of a lopsided map is only tested.
 
 Editing
 - The times, scores and first meeting that the editor holds always belong to the map as it is now.
-- Taking a suggestion moves that prize, changes nothing else on the map, and leaves it with a narrower gap for the selected character, as timed on the new map. One is offered whenever a free cell nearby would narrow it. Neither finding nor taking one panics.
+- Taking a suggestion moves that prize, changes nothing else on the map, and leaves it with a narrower gap for the selected character, as timed on the new map. One is offered whenever a free cell within four columns and rows would narrow it. Neither finding nor taking one panics.
 - Undo and redo each go one step through the same history of maps, and lose none. Whatever is done, undoing all of it gives the map that was opened.
 - The cursor is always on the map.
 
@@ -51,6 +51,7 @@ Saving
 - The table that's written has one row for each character at each prize, with the exact times on the map that's saved beside it.
 - The terrain, starts, prizes and characters that are written are the map's, and never read back as a different map. This and the table's proof stop at the rows: turning those into JSON and back, and that a saved file is accepted at all, are only tested.
 - `q` only quits if the map counts as saved, or on `n` to discard it. After a save fails, on a disk error or because someone else has changed the file, no map counts as saved.
+- If the editor ends by Ctrl-C, a signal or a terminal error while the map counts as unsaved, it tries to save a copy of that map, unless it's killed first. That the copy gets written is only tested.
 - A save is only told to overwrite someone else's change on `o`. Noticing such a change is only tested.
 - Opening only reads, the copy of unsaved work never replaces a file, and nothing but those and saving touches one.
 

@@ -60,6 +60,9 @@ fn run_on_screen(edit state: State) -> ui.Ending {
 
 // There's no chance to ask after Ctrl-C or a hangup, so neither version of the map is given up.
 fn rescue(state: State) {
+  claim (last Document.holds(_, held) returned true and identical(held, state.app.survey.arena))
+    or save_rescue_copy(state.app.survey.value) called
+
   survey = state.app.survey.value
   if state.saving.document.holds(survey.arena) { return }
   name = save_rescue_copy(survey) catch e {
@@ -73,6 +76,8 @@ fn rescue(state: State) {
 
 // Returns the exit code.
 fn edit_and_rescue(edit state: State) -> u8 {
+  claim run_on_screen returned :quit or rescue called
+
   ending = run_on_screen(edit state) catch e {
     rescue(state)
     return io.report(1, "fair-arena: can't use the terminal: {e}")

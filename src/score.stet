@@ -61,6 +61,10 @@ pub fn Score.verdict(self) -> Verdict {
   // Calling every map even would keep the rule about mirrored ones, but not this.
   claim (result == :even) == (-30 <= @ground <= 30 and -30 <= @prizes <= 30)
 
+  // A team is never called ahead while the ground or the prizes are clearly the other's.
+  claim if result == :favors(:red) { @ground >= -30 and @prizes >= -30 }
+  claim if result == :favors(:blue) { @ground <= 30 and @prizes <= 30 }
+
   favors_red = max(@ground, @prizes) > largest_even_tilt
   favors_blue = min(@ground, @prizes) < -largest_even_tilt
   match (favors_red, favors_blue) {

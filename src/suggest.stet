@@ -7,10 +7,14 @@ import ./race { Race, narrows_gap }
 pub const reach = 4
 pub const max_suggestions = 3
 
+// This says for itself what's nearby and what's free, so that one slip can't change both it and the
+// code.
 pub spec fn is_candidate(arena: Arena, race: Race, prize: Cell, spot: Cell) -> Bool {
-  -reach <= spot.x - prize.x <= reach
-    and -reach <= spot.y - prize.y <= reach
-    and arena.obstacle(spot) is none
+  -4 <= spot.x - prize.x <= 4
+    and -4 <= spot.y - prize.y <= 4
+    and arena.terrain.has(spot)
+    and arena.terrain.at(spot) != :wall
+    and not arena.markers.has(spot)
     and narrows_gap(race.at(prize), race.at(spot))
 }
 
