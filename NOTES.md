@@ -5,6 +5,12 @@
 - **What does a jump pad do?** Here it points one of four ways, and offers a flight of four cells over anything. It isn't compulsory, so a character may also walk across it.
 - **What does "even" mean for a map that isn't mirrored?** Here it means that both the ground and the prizes tilt by no more than 3% toward either team. A prize that favors Red can be offset by one that favors Blue, as it has to be on a mirrored map.
 - **What does a suggestion move?** Here it moves the prize, and never a start or a wall.
+- **How large a map has to work?** Here a side may be 65,535 cells, but such a map runs out of memory as it opens. Undo has no limit either, so painting 10,000 cells of a 256 by 256 map takes about 1.4 GB. A limit on the size or on undo would stop both.
+- **Should a thin diagonal line of mud slow anyone?** Here it doesn't, though the same line of wall or water blocks the way. The alternative is to charge a diagonal step for the quicker of the two cells beside it.
+- **Should quitting look at the file again?** Here only a save does. So if something else replaces or removes the file after her last save, `q` doesn't ask.
+- **Should a file whose table is out of date count as unsaved?** Here it doesn't. After she edits the file by hand, the screen has the new times, but the file keeps the old ones until she presses `s`.
+- **Should a prize's whole name be shown?** Here the sidebar has three columns for it, so Gold and Goblet both show as `Go…`.
+- **Where should unsaved work go if the working folder can't be written?** Here it's printed, so it's lost if the terminal has closed. The alternative is to try beside the map's file too.
 
 ## Rules that must always hold
 1. An arrival time is the exact whole number of ticks along the quickest legal path, and a place has no time only if no path leads there.

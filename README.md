@@ -22,7 +22,7 @@ The ground is shaded red or blue by which team arrives first, for the selected c
 
 A map is saved as JSON, with a table of each character's arrival times at each prize. To add or rename characters, or to name prizes, edit that file. Its terrain is `.` ground, `#` wall, `%` mud, `~` water and `^ > v <` jump pads. [NOTES.md](NOTES.md) has the rules for moving and scoring.
 
-Each edit times the whole map again. With four characters that takes about 10 ms at 64 by 64, 0.1 s at 256 by 256, and 1.5 s and 250 MB at 1000 by 1000.
+Each edit times the whole map again. With four characters that takes about 10 ms at 64 by 64, 0.1 s at 256 by 256, and 1.5 s and 250 MB at 1000 by 1000. Undo also keeps a copy of the map for each edit, which is two bytes a cell.
 
 ## What's proved
 The proofs assume that memory doesn't run out, which it does long before the largest map.
@@ -37,7 +37,7 @@ Moving and timing
 Meeting and scoring
 - Each cell goes to the team that arrives first.
 - The first meeting is the earliest tick at which both teams can be on one cell, and has just the cells that tie for it. There's none only if they can never meet.
-- The line takes just the closer side of each border, or both sides if they're equal. It has no holes, and would be the same if the teams changed sides.
+- The line takes just the closer side of each border, or both sides if they're equal. A border is between two cells that share an edge, so a diagonal step or a jump may cross without touching the line. It would be the same if the teams changed sides.
 - A map that's perfectly mirrored, with the teams' starts swapped, scores as exactly level and even for any character. That covers left to right, top to bottom, either diagonal and a half turn.
 - No cell or prize counts for the team that's second, and a map is called even exactly when both of its tilts are within 3%. A team is never called ahead while either tilt is over 3% against it. Averaging the tilts of a lopsided map is only tested.
 
@@ -49,7 +49,7 @@ Editing
 
 Saving
 - The table that's written has one row for each character at each prize, with the exact times on the map that's saved beside it.
-- The terrain, starts, prizes and characters that are written are the map's, and never read back as a different map. This and the table's proof stop at the rows: turning those into JSON and back, and that a saved file is accepted at all, are only tested.
+- The terrain, starts, prizes and characters that are written are the map's, and never read back as a different map. This and the table's proof stop at the rows: turning those into JSON and back, that the file gets that JSON, and that a saved file is accepted at all, are only tested.
 - `q` only quits if the map counts as saved, or on `n` to discard it. After a save fails, on a disk error or because someone else has changed the file, no map counts as saved.
 - If the editor ends by Ctrl-C, a signal or a terminal error while the map counts as unsaved, it tries to save a copy of that map, unless it's killed first. That the copy gets written is only tested.
 - A save is only told to overwrite someone else's change on `o`. Noticing such a change is only tested.
@@ -60,7 +60,7 @@ Saving
 
 ## What's only tested
 - The score of a map that isn't mirrored, and which suggestions are shown, in what order. These are compared with slow, separate models on random maps, as are the times, the first meeting, the line and the table in the JSON.
-- The screen, what each key does, and how much one undo takes back. Long random runs of keys are undone and redone, and saved and opened again.
+- The screen, what each key does, and how much one undo takes back. That includes that the meeting and the line are always marked, and that no number is cut short without a sign. Long random runs of keys are undone and redone, and saved and opened again.
 - That a save leaves the old map or the new one after a power cut or a disk error at any point.
-- That unsaved work survives Ctrl-C, a signal, a failed save, a full disk and a second editor.
+- That unsaved work survives Ctrl-C, a signal, several of those, one that comes while the editor is busy, a failed save, a full disk and a second editor.
 - That a damaged file never causes a panic, and that an invalid one is refused with its reason.

@@ -29,7 +29,8 @@ pub fn is_on_line(race: Race, cell: Cell) -> Bool {
   })
 }
 
-// Nobody can step from one team's ground onto the other's without touching the line.
+// No straight step leads from one team's ground onto the other's without touching the line. A
+// diagonal step or a jump may.
 pub proof fn line_has_no_hole(race: Race, cell: Cell, beside: Cell) {
   require is_border(race, cell, beside)
   claim is_on_line(race, cell) or is_on_line(race, beside)
