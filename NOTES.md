@@ -50,4 +50,4 @@ Editing and saving
 - Quitting asks about unsaved changes. Saving asks if something else has changed the file since it was opened or saved.
 - After a save fails, or finds that something else has changed the file, the map counts as unsaved until one succeeds, even if the edits are undone. The file may no longer have it.
 - After Ctrl-C or a signal, unsaved changes go to a new file, unsaved-arena-N.json, in the working folder. If that fails, they're printed. Ctrl-C and signals are ignored while that's being done.
-- After a signal, the edit or save in hand is finished however long it takes, and any keys still waiting are skipped. Only SIGKILL, or a further SIGINT sent while that edit or save is going on, ends it sooner and loses unsaved work.
+- After a signal, the edit or save in hand is finished however long it takes, and any keys still waiting are skipped. It also waits for a terminal that has stopped reading. Only SIGKILL, or a further SIGINT sent during that wait, ends it sooner and loses unsaved work.

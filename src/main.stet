@@ -76,7 +76,7 @@ fn rescue(state: State) {
 
 // Returns the exit code.
 fn edit_and_rescue(edit state: State) -> u8 {
-  claim run_on_screen returned :quit or rescue called
+  claim run_on_screen returned :quit or rescue(state) called
 
   ending = run_on_screen(edit state) catch e {
     rescue(state)
