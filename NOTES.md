@@ -1,16 +1,9 @@
 # Notes
 
 ## Open questions about the spec
-- **May a character cut past a single wall's corner?** The spec only forbids squeezing between two touching walls, so one corner may be cut.
-- **What does a jump pad do?** Here it points one of four ways, and offers a flight of four cells over anything. It isn't compulsory, so a character may also walk across it.
-- **What does "even" mean for a map that isn't mirrored?** Here it means that both the ground and the prizes tilt by no more than 3% toward either team. A prize that favors Red can be offset by one that favors Blue, as it has to be on a mirrored map.
-- **What does a suggestion move?** Here it moves the prize, and never a start or a wall.
 - **How large a map has to work?** Here a side may be 65,535 cells, but such a map runs out of memory as it opens. Undo has no limit either, so painting 10,000 cells of a 256 by 256 map takes about 1.4 GB. A limit on the size or on undo would stop both.
-- **Should a thin diagonal line of mud slow anyone?** Here it doesn't, though the same line of wall or water blocks the way. The alternative is to charge a diagonal step for the quicker of the two cells beside it.
-- **Should quitting look at the file again?** Here only a save does. So if something else replaces or removes the file after her last save, `q` doesn't ask.
 - **Should a file whose table is out of date count as unsaved?** Here it doesn't. After she edits the file by hand, the screen has the new times, but the file keeps the old ones until she presses `s`.
 - **Should a prize's whole name be shown?** Here the sidebar has three columns for it, so Gold and Goblet both show as `Go…`.
-- **Where should unsaved work go if the working folder can't be written?** Here it's printed, so it's lost if the terminal has closed. The alternative is to try beside the map's file too.
 
 ## Rules that must always hold
 1. An arrival time is the exact whole number of ticks along the quickest legal path, and a place has no time only if no path leads there.
@@ -19,12 +12,16 @@
 4. A perfectly mirrored map always scores as even.
 5. The times that I see and save belong to the map as it is now, and not as it was before my last edit.
 6. A saved map opens just as I left it, and my work isn't thrown away or written over without asking.
+7. A file that I open counts as saved only if its table has exactly its map's times.
+8. A prize's name never costs me a digit that I could see if it took only three columns.
+9. Undo and redo reach every map since I opened the file, exactly as it was.
 
 ## Other rules
 Moving
 - There are two teams. Each may have any number of starts, and arrives from the nearest.
 - A character steps in eight directions. A step takes their pace for the cell that it enters, and a diagonal takes 1.4 times that, rounded up. A pad is walked on like ground.
-- A jump takes 12 ticks for everyone, and needs a landing that the character can stand on.
+- A diagonal step may cut past one wall's corner.
+- A pad points one of four ways, and offers a jump of four cells over anything, which nobody has to take. A jump takes 12 ticks for everyone, and needs a landing that the character can stand on.
 - Water is a wall to a character who can't swim, so they can't slip through a diagonal river. They can climb out of a start that's in it.
 - A diagonal step doesn't pay for the cells beside it, so a diagonal line of mud that's one cell thick slows nobody.
 - Starts and prizes are in nobody's way.
@@ -35,10 +32,12 @@ Meeting and scoring
 - The line is drawn on whichever side of a border has the smaller gap, or on both if they're equal.
 - The ground's tilt is the difference between the teams' shares of the cells that anyone reaches.
 - A prize's tilt is its gap divided by the sum of its two times, or 100% if only one team reaches it. The prizes' tilt is the average over those that anyone reaches. Tilts are cut to a tenth of a percent, toward zero.
+- A map is "even" if neither the ground nor the prizes tilt by over 3%. A prize that favors Red can be offset by one that favors Blue.
 - A map is "split" if the ground tilts over 3% to one team and the prizes over 3% to the other.
 - The sidebar grows to show each time and gap whole. If the terminal is too narrow for that, the row ends in `…`.
 
 Suggestions
+- A suggestion moves only the prize, and never a start or a wall.
 - There are up to three, on free cells within four columns and rows of the prize, even across a wall. The smallest gap comes first, and then the nearest.
 - Both teams reach every suggested spot, which counts as narrower than a prize that only one reaches. A prize that nobody reaches has no gap, and gets no suggestions.
 
@@ -47,7 +46,7 @@ Editing and saving
 - Undo goes back one cell, marker or tick of pace at a time, as far as when the map was opened. Tab lifts the pen.
 - A side is 1 to 65,535 cells and a pace is 1 to 65,535 ticks, which keeps the times from overflowing. Memory runs out long before the largest map. A map's size is set when it's made.
 - In the file, (0, 0) is the top left cell, and a null time means never. The table is worked out again on opening. An unknown field, or a blank or repeated name, is refused.
-- Quitting asks about unsaved changes. Saving asks if something else has changed the file since it was opened or saved.
+- Quitting asks about unsaved changes, and doesn't read the file again. Saving asks if something else has changed the file since it was opened or saved.
 - After a save fails, or finds that something else has changed the file, the map counts as unsaved until one succeeds, even if the edits are undone. The file may no longer have it.
-- After Ctrl-C or a signal, unsaved changes go to a new file, unsaved-arena-N.json, in the working folder. If that fails, they're printed. Ctrl-C and signals are ignored while that's being done.
+- After Ctrl-C or a signal, unsaved changes go to a new file, unsaved-arena-N.json, in the working folder. If they can't be written there, they're printed, and no other folder is tried. Ctrl-C and signals are ignored while that's being done.
 - After a signal, the edit or save in hand is finished however long it takes, and any keys still waiting are skipped. It also waits for a terminal that has stopped reading. Only SIGKILL, or a further SIGINT sent during that wait, ends it sooner and loses unsaved work.
