@@ -292,3 +292,89 @@ test "it says why it can't start" with scenarios {
     expect outcome.exit_code == exit_code and outcome.stderr.contains(reason)
   })
 }
+
+const river: [u8] = embed "../examples/river.json"
+const out_of_date = "The file's arrival times are out of date. Press s to save them."
+
+// The example map, after an edit by hand.
+fn river_with(from: Str, to: Str) -> Text {
+  expect river.contains(from)
+  river.utf8_lossy().replace(from, to)
+}
+
+fn quick_soldier_file() -> Text { river_with(`"ground":10`, `"ground":5`) }
+
+// The example map up to its table, and that table's rows.
+fn river_parts() -> (Text, List<Text>) {
+  text = river.utf8_lossy()
+  rows = text.lines().filter(line => line.contains(`"character":`))
+  (text.cut_text(",\n  \"arrival_times\"").0, rows.map(row => "{row.trim_suffix(",")}"))
+}
+
+fn with_table(map: Str, rows: [Text]) -> Text { "{map},\"arrival_times\":[{rows.join(",")}]}" }
+
+// Opens the file, and expects the title, the line under the map and `q` to agree on the answer.
+fn opens_as_saved(file: Str) -> Bool {
+  write_file("arena.json", file)
+  editor = start()
+  is_saved = not screen(editor).contains("(unsaved)")
+  expect screen(editor).contains(out_of_date) == not is_saved
+  if not is_saved { press(editor, "q", "Save your changes?") }
+  expect exit_after(editor, if is_saved { "q" } else { "n" }) == 0
+  expect read_file("arena.json") == file
+  is_saved
+}
+
+test "a file whose times are out of date is unsaved, whatever is undone" with scenarios {
+  scenarios.run(main, autostart: false, () => {
+    write_file("arena.json", quick_soldier_file())
+    editor = start()
+    expect screen(editor).contains("(unsaved)") and screen(editor).contains(out_of_date)
+    press(editor, "w", "12,9 wall")
+    press(editor, "u", "12,9 water")
+    expect screen(editor).contains("(unsaved)") and not screen(editor).contains(out_of_date)
+    press(editor, "q", "Save your changes?")
+    expect exit_after(editor, "n") == 0 and read_file("arena.json") == quick_soldier_file()
+  })
+}
+
+test "saving or Ctrl-C writes the times that were out of date" with scenarios {
+  (keys, exit_code, written) =
+    each(("qy", 0, "arena.json"), ("sq", 0, "arena.json"), ("\x03", 130, "unsaved-arena-1.json"))
+
+  scenarios.run(main, autostart: false, () => {
+    write_file("arena.json", quick_soldier_file())
+    expect exit_after(start(), keys) == exit_code
+    file = read_file(written) else panic("nothing was written")
+    expect file.contains(`{"character":"Soldier","prize":"A","red":85,"blue":67}`)
+      and file.contains(`{"character":"Soldier","prize":"B","red":34,"blue":97}`)
+      and file.contains(`{"character":"Soldier","prize":"C","red":90,"blue":93}`)
+    expect written == "arena.json" or read_file("arena.json") == quick_soldier_file()
+    expect opens_as_saved(file)
+  })
+}
+
+test "the order of the table's rows and the file's layout don't matter" with scenarios {
+  (map, rows) = river_parts()
+  scenarios.run(main, autostart: false, () => {
+    expect rows.size == 12 and opens_as_saved(with_table(map.replace("\n", ""), rows.reversed()))
+  })
+}
+
+test "a table that's missing, or has a row that's repeated or wrong, is unsaved" with scenarios {
+  (map, rows) = river_parts()
+  file = each(
+    "{map}}",
+    with_table(map, [rows[0]] + rows),
+    river_with("537", "null"),
+    river_with(`"name":"A"`, `"name":"Gold"`),
+  )
+
+  scenarios.run(main, autostart: false, () => { expect not opens_as_saved(file) })
+}
+
+test "a map with no prizes needs no table" with scenarios {
+  lines = river_parts().0.lines().map(line => "{line}")
+  map = lines.filter(line => not (line.contains(`"name"`) and line.contains(`"x"`))).join("\n")
+  scenarios.run(main, autostart: false, () => { expect opens_as_saved("{map}}") })
+}
