@@ -1,10 +1,12 @@
 // These tests run the real main on a simulated machine with a terminal.
+import json { Json }
 import random
 import extra/tui
 import server/scenarios {
   HostProcess, becomes_true, main_host, read_file, run_command, start_command, write_file,
 }
 import ./keys { left, random_keys, up }
+import ./model { model_team_times }
 import ./sketch { random_marked_picture, sketch }
 import ./survey { Survey }
 
@@ -377,4 +379,58 @@ test "a map with no prizes needs no table" with scenarios {
   lines = river_parts().0.lines().map(line => "{line}")
   map = lines.filter(line => not (line.contains(`"name"`) and line.contains(`"x"`))).join("\n")
   scenarios.run(main, autostart: false, () => { expect opens_as_saved("{map}}") })
+}
+
+data TableRow { character: Text, prize: Text, red: Int?, blue: Int? }
+
+TableRow is Json { writes_null = true }
+
+fn model_table(picture: Str) -> List<TableRow> {
+  var rows = List<TableRow>()
+  for character in sketch(picture).characters {
+    red = model_team_times(picture, character, 'R')
+    blue = model_team_times(picture, character, 'B')
+    for prize in sketch(picture).prizes() {
+      at = (prize.cell.x, prize.cell.y)
+      rows.push(TableRow {
+        character: character.name,
+        prize: prize.name,
+        red: red.get(at),
+        blue: blue.get(at),
+      })
+    }
+  }
+
+  rows
+}
+
+// Any of these may leave the table right, as swapping a tie's times does.
+fn tamper(edit rng: random.Rng, edit rows: List<TableRow>) {
+  at = rng.below(rows.size)
+  other = copy rows[rng.below(rows.size)]
+  match rng.below(9) {
+    0 => _ = rows.remove(at)
+    1 => rows.push(other)
+    2 => rows[at] = other
+    3 => rows[at].red = other.red
+    4 => rows[at].blue = if rows[at].blue is some(ticks) { ticks + 1 } else { 0 }
+    5 => rows[at] = TableRow { ..rows[at], red: rows[at].blue, blue: rows[at].red }
+    6 => rows[at].prize = other.prize
+    7 => rows[at].character = other.character
+    else => rows.push(TableRow { ..other, prize: "Z" })
+  }
+}
+
+test "a file opens as saved just when its table has a slow model's rows, once each" (seed: u64)
+    with scenarios {
+  var rng = random.new(seed)
+  picture = random_marked_picture(edit rng, 5, 4, "RBAC")
+  right = model_table(picture)
+  var rows = copy right
+  for _ in 0..rng.below(3) { tamper(edit rng, edit rows) }
+  rng.shuffle(edit rows)
+  is_right = rows.size == right.size and right.all(row => rows.count(each => each == row) == 1)
+  map = file_for(picture).cut_text(",\n  \"arrival_times\"").0
+  file = with_table(map, rows.map(row => json.encode(row)))
+  scenarios.run(main, autostart: false, () => { expect opens_as_saved(file) == is_right })
 }
