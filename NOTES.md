@@ -2,7 +2,6 @@
 
 ## Open questions about the spec
 - **How large a map has to work?** Here a side may be 65,535 cells, but such a map runs out of memory as it opens. Undo has no limit either, so painting 10,000 cells of a 256 by 256 map takes about 1.4 GB. A limit on the size or on undo would stop both.
-- **Should a file whose table is out of date count as unsaved?** Here it doesn't. After she edits the file by hand, the screen has the new times, but the file keeps the old ones until she presses `s`.
 - **Should a prize's whole name be shown?** Here the sidebar has three columns for it, so Gold and Goblet both show as `Go…`.
 
 ## Rules that must always hold
@@ -45,7 +44,8 @@ Editing and saving
 - A cell holds one start or prize at most, and a wall can't be painted over one.
 - Undo goes back one cell, marker or tick of pace at a time, as far as when the map was opened. Tab lifts the pen.
 - A side is 1 to 65,535 cells and a pace is 1 to 65,535 ticks, which keeps the times from overflowing. Memory runs out long before the largest map. A map's size is set when it's made.
-- In the file, (0, 0) is the top left cell, and a null time means never. The table is worked out again on opening. An unknown field, or a blank or repeated name, is refused.
+- In the file, (0, 0) is the top left cell, and a null time means never. A time that's left out of a row is read as null. An unknown field, or a blank or repeated name, is refused.
+- The table is worked out again on opening. If the file's has a wrong time, or a missing, extra or repeated row, the map is unsaved until a save succeeds, whatever is undone. The line under the map says so until the first key. No table is the same as an empty one, and the order of the rows and the file's layout don't matter.
 - Quitting asks about unsaved changes, and doesn't read the file again. Saving asks if something else has changed the file since it was opened or saved.
 - After a save fails, or finds that something else has changed the file, the map counts as unsaved until one succeeds, even if the edits are undone. The file may no longer have it.
 - After Ctrl-C or a signal, unsaved changes go to a new file, unsaved-arena-N.json, in the working folder. If they can't be written there, they're printed, and no other folder is tried. Ctrl-C and signals are ignored while that's being done.

@@ -20,7 +20,7 @@ The ground is shaded red or blue by which team arrives first, for the selected c
 | `u` `U` | Undo or redo |
 | `s` `q` `?` | Save, quit or show help |
 
-A map is saved as JSON, with a table of each character's arrival times at each prize. To add or rename characters, or to name prizes, edit that file. Its terrain is `.` ground, `#` wall, `%` mud, `~` water and `^ > v <` jump pads. [NOTES.md](NOTES.md) has the rules for moving and scoring.
+A map is saved as JSON, with a table of each character's arrival times at each prize. To add or rename characters, or to name prizes, edit that file. If that leaves the table out of date, the map opens as unsaved, and `s` writes the new times. Its terrain is `.` ground, `#` wall, `%` mud, `~` water and `^ > v <` jump pads. [NOTES.md](NOTES.md) has the rules for moving and scoring.
 
 Each edit times the whole map again. With four characters that takes about 10 ms at 64 by 64, 0.1 s at 256 by 256, and 1.5 s and 250 MB at 1000 by 1000. Undo also keeps a copy of the map for each edit, which is two bytes a cell.
 
@@ -50,6 +50,7 @@ Editing
 Saving
 - The table that's written has one row for each character at each prize, with the exact times on the map that's saved beside it.
 - The terrain, starts, prizes and characters that are written are the map's, and never read back as a different map. This and the table's proof stop at the rows: turning those into JSON and back, that the file gets that JSON, and that a saved file is accepted at all, are only tested.
+- A file that's opened counts as saved only if its table, as read from the JSON, has just the rows that a save would write. That a right table is accepted, in any order, is only tested.
 - `q` only quits if the map counts as saved, or on `n` to discard it. After a save fails, on a disk error or because someone else has changed the file, no map counts as saved.
 - If the editor ends by Ctrl-C, a signal or a terminal error while the map counts as unsaved, it tries to save a copy of that map, unless it's killed first. That the copy gets written is only tested.
 - A save is only told to overwrite someone else's change on `o`. Noticing such a change is only tested.

@@ -1,7 +1,7 @@
 // The file that's being edited.
 import io
 import ./arena { Arena }
-import ./map_file
+import ./map_file { TimeTable }
 import ./survey { Survey }
 
 pub type Document {
@@ -9,6 +9,8 @@ pub type Document {
   // What the file held when it was last read or written, or none if there was no file.
   contents: Frozen<List<u8>>?,
   saved_arena: Frozen<Arena>,
+  // The table that the file had when it was opened, until that's found to be right or is replaced.
+  suspect_table: Frozen<TimeTable>? = none,
   // What each save since then was writing when it failed. A save can fail after it has replaced the
   // file, so that may hold any of these instead.
   failed_saves: List<Frozen<List<u8>>> = [],
@@ -18,19 +20,40 @@ pub type Document {
 
 pub data ChangedOnDisk {}
 
-// Starts from `blank` if there's no such file yet.
+// Starts from `blank` if there's no such file yet. Otherwise nothing counts as saved until
+// `check_table` has been called.
 pub fn Document.open(take path: Path, take blank: Arena) -> Document {
   claim never uses files except [files.read]
+  claim if succeeds and not result.is_new() {
+    result.suspect_table is some(ours) and any map_file.decode(_) returned decoded {
+      identical(result.arena(), decoded.0) and identical(ours.value, decoded.1)
+    }
+  }
 
   contents = io.read(path) catch io.Error { reason: :missing, .. } {
     return Document { path, contents: none, saved_arena: Frozen.of(blank) }
   }
 
+  (arena, times) = map_file.decode(contents)
   Document {
     path,
-    saved_arena: Frozen.of(map_file.decode(contents)),
     contents: Frozen.of(contents),
+    saved_arena: Frozen.of(arena),
+    suspect_table: Frozen.of(times),
   }
+}
+
+// Returns false if the file's table is out of date. It takes the editor's survey because a large
+// map is slow to time twice.
+pub fn Document.check_table(edit self, survey: Survey) -> Bool {
+  proved require identical(survey.arena, @arena())
+  claim identical(self, Document { ..old self, suspect_table: @suspect_table })
+  claim result == (@suspect_table is none)
+  claim if result and old @suspect_table is some(times) { times.value.is_exact(survey) }
+
+  if @suspect_table is some(times) and not times.matches(survey) { return false }
+  @suspect_table = none
+  true
 }
 
 pub fn Document.is_new(self) -> Bool { @contents is none }
@@ -38,9 +61,9 @@ pub fn Document.is_new(self) -> Bool { @contents is none }
 pub fn Document.arena(self) -> Arena { @saved_arena.value }
 
 pub fn Document.holds(self, arena: Arena) -> Bool {
-  claim if result { arena == @arena() }
+  claim if result { arena == @arena() and @suspect_table is none }
 
-  not @is_in_doubt and @saved_arena.value == arena
+  not @is_in_doubt and @suspect_table is none and @saved_arena.value == arena
 }
 
 // Whether this editor read these bytes from the file, or may have written them.
@@ -71,6 +94,7 @@ pub fn Document.save(edit self, survey: Survey, overwrites: Bool) {
 
   @contents = Frozen.of(contents)
   @saved_arena = Frozen.of(survey.arena)
+  @suspect_table = none
   @failed_saves.clear()
   @is_in_doubt = false
 }

@@ -7,8 +7,11 @@ const before = "R.AB"
 const after = "R%AB"
 
 fn opened() -> Document {
-  io.save("arena.json", map_file.encode(Survey.of(sketch(before))))
-  Document.open("arena.json", Arena.new(1, 1))
+  survey = Survey.of(sketch(before))
+  io.save("arena.json", map_file.encode(survey))
+  var document = Document.open("arena.json", Arena.new(1, 1))
+  expect document.check_table(survey) and document.holds(survey.arena)
+  document
 }
 
 fn on_disk() -> Arena { Document.open("arena.json", Arena.new(1, 1)).arena() }

@@ -103,7 +103,9 @@ fn main() -> u8 {
     return cli.report(cli.invalid("fair-arena", "--width and --height are only for a new map"))
   }
 
-  var state = State { app: App.new(document.arena()), saving: Saving.new(document) }
+  var app = App.new(document.arena())
+  saving = Saving.new(document, edit app)
+  var state = State { app, saving }
 
   // The screen catches these itself. Once it has closed, they mustn't cut the rescue short.
   sockets.ignore_signals([:int, :term, :hup, :quit], () => edit_and_rescue(edit state))

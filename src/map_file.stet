@@ -12,7 +12,7 @@ data MapFile {
   starts: List<StartRow>,
   prizes: List<PrizeRow>,
   characters: Cast,
-  // This is for whoever reads the file. It's worked out again when the map is opened.
+  // This is for whoever reads the file. The editor only checks it against its own times.
   arrival_times: List<TimeRow> = [],
 }
 
@@ -24,6 +24,9 @@ MapFile is Json { is_saved = true }
 StartRow is Json
 PrizeRow is Json
 TimeRow is Json { writes_null = true }
+
+// The table of arrival times that a file had, which may be out of date.
+pub type TimeTable { rows: List<TimeRow> }
 
 pub data Invalid { reason: Text }
 
@@ -120,6 +123,21 @@ fn time_rows(survey: Survey) -> List<TimeRow> {
   survey.reports.flat_map(report => prizes.map(prize => time_row(report, prize)))
 }
 
+// The table has the rows that a save would write, in any order.
+pub spec fn TimeTable.is_exact(self, survey: Survey) -> Bool {
+  is_permutation(@rows, time_rows(survey))
+}
+
+pub fn TimeTable.matches(self, survey: Survey) -> Bool {
+  claim if result { @is_exact(survey) }
+
+  in_name_order(@rows) == in_name_order(time_rows(survey))
+}
+
+fn in_name_order(rows: [TimeRow]) -> List<TimeRow> {
+  rows.sorted_by(row => (row.character[..], row.prize[..]))
+}
+
 fn time_row(report: Report, prize: Prize) -> TimeRow {
   arrivals = report.race.at(prize.cell)
   TimeRow {
@@ -131,9 +149,15 @@ fn time_row(report: Report, prize: Prize) -> TimeRow {
 }
 
 // An unknown field is refused, since the next save would drop it.
-pub fn decode(bytes: [u8]) -> Arena {
+pub fn decode(bytes: [u8]) -> (Arena, TimeTable) {
+  claim if succeeds {
+    any MapFile.arena(file) returned arena {
+      identical(result.0, arena) and result.1.rows == file.arrival_times
+    }
+  }
+
   file = json.decode_strict<MapFile>(bytes) catch e { fail Invalid { reason: "{e}" } }
-  file.arena()
+  (file.arena(), TimeTable { rows: file.arrival_times })
 }
 
 fn MapFile.arena(self) -> Arena {

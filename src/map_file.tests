@@ -75,7 +75,7 @@ test "the saved table matches a slow model's times" (seed: u64, character: Chara
 }
 
 test "the table in a file is never trusted" {
-  expect encode(Survey.of(decode(saved.replace("36", "99")))) == saved
+  expect encode(Survey.of(decode(saved.replace("36", "99")).0)) == saved
 }
 
 test "a saved map reads back the same" (seed: u64, name: Text, character: Character) {
@@ -89,7 +89,7 @@ test "a saved map reads back the same" (seed: u64, name: Text, character: Charac
     if arena.obstacle(spot) is none { arena.place(spot, markers[rng.below(3)]) }
   }
 
-  expect decode(encode(Survey.of(arena))) == arena
+  expect decode(encode(Survey.of(arena))).0 == arena
 }
 
 test "a file that isn't a valid map is refused with the reason" {
@@ -120,5 +120,5 @@ test "a file needs terrain and a character" {
 test "a damaged file never causes a panic" (at: u16, byte: u8) {
   var bytes = copy saved.bytes
   bytes[at % bytes.size] = byte
-  _ = Survey.of(decode(bytes) catch _ { return })
+  _ = Survey.of(decode(bytes).0 catch _ { return })
 }

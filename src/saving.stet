@@ -8,7 +8,16 @@ type Question = save_before_quitting | overwrite
 
 pub type Saving { pub readonly document: Document, question: Question? = none }
 
-pub fn Saving.new(take document: Document) -> Saving { Saving { document } }
+// Begins with the map that was opened, and tells the designer if the file's table isn't that map's.
+pub fn Saving.new(take document: Document, edit app: App) -> Saving {
+  proved require identical(app.survey.arena, document.arena())
+
+  if not document.check_table(app.survey.value) {
+    app.notice = "The file's arrival times are out of date. Press s to save them."
+  }
+
+  Saving { document }
+}
 
 // The mark comes first, since a title that's too long loses its end.
 pub fn Saving.title(self, app: App) -> Text {
