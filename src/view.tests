@@ -3,6 +3,7 @@ import random
 import ./arena { Arena }
 import ./front { is_on_line }
 import ./keys { down, left, random_keys, right, shift_right, up }
+import ./map_file
 import ./movement { Footing, Pace }
 import ./race { Arrivals }
 import ./sketch { cell, random_marked_picture, random_picture, sketch }
@@ -166,6 +167,49 @@ test "a row that a narrow terminal cuts short says so" (length: u8, pace: Pace, 
   var app = corridor(length, pace)
   shown = words_after(press(edit app, "\t", (50 - narrowing % 40, 24)), "▸A")
   expect shown == expected_row(app.report().race.at(app.cursor)) or shown.ends_with("…")
+}
+
+const river: [u8] = embed "../examples/river.json"
+
+// The example map, with these names for its prizes A, B and C.
+fn river_named(names: [Text]) -> App {
+  var arena = map_file.decode(river).0
+  for index, prize in arena.prizes() {
+    arena.remove_marker(prize.cell)
+    arena.place(prize.cell, :prize(names[index]))
+  }
+
+  App.new(arena)
+}
+
+fn line_under_map(screen: Str) -> Text { screen.lines()[21].trim_end() }
+
+test "the list shows the prizes' names whole, and so does the line under the map" {
+  var app = river_named(["Gold", "Goblet", "Rocket launcher"])
+  screen = press(edit app, "")
+  expect screen.contains("│                   Red  Blue  First   │")
+    and screen.contains("│ Gold              170   122  Blue +48│")
+    and screen.contains("│ Goblet             68   194  Red +126│")
+    and screen.contains("│ Rocket launcher   168   156  Blue +12│")
+  expect line_under_map(press(edit app, "\t"))
+    == "17,4 ground · Red 170, Blue 122 · brush: wall, pen up · Gold"
+}
+
+test "short names leave room for all 24 columns of the map" {
+  var app = river_named(["A", "B", "C"])
+  screen = press(edit app, "")
+  expect screen.contains("│       Red  Blue  First     │")
+    and screen.contains("│ A     170   122  Blue +48  │")
+  expect screen.lines()[0].cut_text("╭ Fairness").0.char_count() == 2 + 2 * 24
+}
+
+test "a name is cut at 16 columns, or sooner on a narrow terminal" {
+  var app = river_named(["A", "B", "Invisibility cloak"])
+  screen = press(edit app, "\t\t\t")
+  expect words_after(screen, "▸Invisibility cl…") == "168 156 Blue +12"
+  expect line_under_map(screen).ends_with("· Invisibility cloak")
+  expect line_under_map(press(edit app, "", (70, 24))).ends_with("· Invisibility …")
+  expect words_after(press(edit app, up, (36, 24)), " Invisibi…") == "168 156 Blue +12"
 }
 
 test "Tab goes to each prize in turn, and shows its suggestions" {
