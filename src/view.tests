@@ -212,6 +212,58 @@ test "a name is cut at 16 columns, or sooner on a narrow terminal" {
   expect words_after(press(edit app, up, (36, 24)), " Invisibi…") == "168 156 Blue +12"
 }
 
+// Three names without digits, which are listed in this order. Some of their characters take two
+// columns, or none, or can't be shown.
+fn random_names(edit rng: random.Rng) -> List<Text> {
+  pieces = ["a", "b", "c", "d", "e", "f", " g", "é", "e\u{301}", "金", "🚀", "\th", "\n"]
+  names = ["X", "Y", "Z"].map(first => {
+    "{first}{List.filled_by(rng.below(18), _ => pieces[rng.below(pieces.size)]).join("")}"
+  })
+
+  names.sorted_by(name => (name.size, name[..]))
+}
+
+// The column where the first such text on the line ends.
+fn end_column(line: Str, text: Str) -> Int {
+  expect line.contains(text)
+  tui.display_width(line.cut_text(text).0) + tui.display_width(text)
+}
+
+test "any name is shown as far as 16 columns allow, with the numbers lined up" (seed: u64) {
+  var rng = random.new(seed)
+  names = random_names(edit rng)
+  var app = river_named(names)
+  lines = press(edit app, "\t", (62 + rng.below(80), 24)).lines()
+  rows = lines[11..18].map(line => "{line.cut_text("││").1 else panic("the sidebar is there")}")
+  for index, row in [rows[1], rows[5], rows[6]] {
+    name = names[index].replace("\t", " ").replace("\n", "?")
+    expect row.contains(if tui.display_width(name) <= 16 { name } else { tui.truncate(name, 16) })
+  }
+
+  numbers = ["170   122", "160   160", "136   138", "168   170", " 68   194", "168   156"]
+  for index, times in numbers {
+    expect end_column(rows[1 + index], times) == end_column(rows[0], "Red  Blue")
+  }
+}
+
+fn digits_by_row(screen: Str) -> List<List<u8>> {
+  screen.lines().map(line => line.bytes.filter(byte => byte.is_digit()))
+}
+
+test "no name costs a digit anywhere on the screen, on any terminal" (seed: u64, pace: Pace) {
+  var rng = random.new(seed)
+  var named = river_named(random_names(edit rng)), lettered = river_named(["A", "B", "C"])
+  ticks = if rng.below(2) == 0 { 0 } else { pace - 10 }
+  named.adjust_pace(:ground, ticks)
+  lettered.adjust_pace(:ground, ticks)
+  for _ in 0..8 {
+    keys = ["\t", "\t", "c", up][rng.below(4)]
+    size = (20 + rng.below(50), 12 + rng.below(13))
+    expect digits_by_row(press(edit named, keys, size))
+      == digits_by_row(press(edit lettered, keys, size))
+  }
+}
+
 test "Tab goes to each prize in turn, and shows its suggestions" {
   var app = App.new(sketch("RA......B#C"))
   screen = press(edit app, "\t")
