@@ -2,7 +2,7 @@
 
 ## Open questions about the spec
 - **How large a map has to work?** Here a side may be 65,535 cells, but such a map runs out of memory as it opens. Undo has no limit either, so painting 10,000 cells of a 256 by 256 map takes about 1.4 GB. A limit on the size or on undo would stop both.
-- **Should a prize's whole name be shown?** Here the sidebar has three columns for it, so Gold and Goblet both show as `Go…`.
+- **Should names leave the map some room on a narrow terminal?** Here they give way only to digits. So a name of 16 columns leaves none of the map in view at 44 columns or fewer, unless there are suggestions to show, and cuts the title's "(unsaved)" below 55. The alternative is to keep nine columns of the map, and to cut names below 61.
 
 ## Rules that must always hold
 1. An arrival time is the exact whole number of ticks along the quickest legal path, and a place has no time only if no path leads there.
@@ -34,6 +34,9 @@ Meeting and scoring
 - A map is "even" if neither the ground nor the prizes tilt by over 3%. A prize that favors Red can be offset by one that favors Blue.
 - A map is "split" if the ground tilts over 3% to one team and the prizes over 3% to the other.
 - The sidebar grows to show each time and gap whole. If the terminal is too narrow for that, the row ends in `…`.
+- The list shows a prize's name whole up to 16 columns, and ends a longer one in `…`. A tab in it shows as a space. The sidebar widens as far as the longest name needs, with the numbers under their headings.
+- On a narrow terminal the names give way, down to three columns, before they cost a number in the list or a suggested spot's digit on the map.
+- With the cursor on a prize, the line under the map ends with its name, which is cut with `…` only if the terminal is too narrow.
 
 Suggestions
 - A suggestion moves only the prize, and never a start or a wall.

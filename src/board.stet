@@ -42,6 +42,17 @@ pub fn draw(edit frame: Frame, app: App) {
   }
 }
 
+// The fewest columns in which `draw` shows every suggested spot.
+pub fn columns_for_spots(app: App) -> Int {
+  spots = app.suggestions()
+  var cells = 0
+  loop {
+    first = first_visible(app.cursor.x, cells, app.survey.arena.terrain.width)
+    if spots.all(spot => first <= spot.x < first + cells) { return cells * cell_columns }
+    cells += 1
+  }
+}
+
 fn draw_cell(edit frame: Frame, column: Int, row: Int, app: App, spots: [Cell], cell: Cell) {
   terrain = app.survey.arena.terrain.at(cell)
   for (offset, layer) in layers(app, spots, cell) {

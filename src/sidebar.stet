@@ -2,32 +2,39 @@
 import extra/term_ui as ui
 import extra/tui { Frame, Run, Style }
 import ./app { App }
-import ./arena { Team }
-import ./board { first_visible, suggestion_style, team_color }
+import ./arena { Prize, Team }
+import ./board { columns_for_spots, first_visible, suggestion_style, team_color }
 import ./race { Arrivals }
 import ./score { Verdict }
 
 const min_width = 30
-const border_columns = 2
+pub const border_columns = 2
 const name_width = 12
+const min_prize_name_width = 3
+const max_prize_name_width = 16
 const max_character_rows = 5
 const heading_style = Style { dim: true }
 
-// It's widened to fit its numbers.
-pub fn show(app: App) {
-  summary = summary_lines(app)
-  (prizes, focus) = prize_lines(app)
-  var width = min_width
-  for line in summary + prizes { width = max(width, line_width(line) + border_columns) }
+// `focus` is the line to keep in view.
+data PrizeList { heading: Run, lines: List<List<Run>>, focus: Int }
 
-  ui.column(width: :fixed(width), () => {
+// It's widened to fit its numbers and the prizes' names. It shares `room` columns with the map's
+// cells.
+pub fn show(app: App, room: Int) {
+  summary = summary_lines(app)
+  least_width = max(min_width, panel_width(summary))
+
+  // A name mustn't push a number off the screen, or a suggested spot's digit off the map.
+  prizes = fit_prize_list(app, min(room, max(least_width, room - columns_for_spots(app))))
+
+  ui.column(width: :fixed(max(least_width, prizes.width())), () => {
     ui.panel("Fairness", height: :fit, () => {
       characters(app)
       ui.separator()
       for line in summary { ui.styled_text(line, wraps: false) }
     })
 
-    ui.panel("Prizes", height: :fill, () => prize_table(prizes, focus))
+    ui.panel("Prizes", height: :fill, () => prize_table(prizes))
   })
 }
 
@@ -55,39 +62,54 @@ fn summary_lines(app: App) -> List<List<Run>> {
   ]
 }
 
-fn prize_table(lines: [List<Run>], focus: Int) {
-  if lines.is_empty() {
+fn prize_table(list: PrizeList) {
+  if list.lines.is_empty() {
     return ui.text("Place starts with r and b, and prizes with p.", style: heading_style)
   }
 
-  ui.label("       Red  Blue  First", style: heading_style)
-  ui.canvas((edit frame) => put_scrolled(edit frame, lines, focus))
+  ui.label(list.heading.text, style: list.heading.style)
+  ui.canvas((edit frame) => put_scrolled(edit frame, list.lines, list.focus))
 }
 
-// Returns the lines, and which of them to keep in view.
-fn prize_lines(app: App) -> (List<List<Run>>, Int) {
+// Shortens the names, as far as they go, if the list would be wider than `max_width`.
+fn fit_prize_list(app: App, max_width: Int) -> PrizeList {
+  prizes = app.survey.arena.prizes()
+  longest = prizes.map(prize => tui.display_width(without_tabs(prize.name))).max() else 0
+  wanted = longest.clamp(min_prize_name_width, max_prize_name_width)
+  list = prize_list(app, prizes, wanted)
+  fitting = max(wanted - (list.width() - max_width), min_prize_name_width)
+  if fitting < wanted { prize_list(app, prizes, fitting) } else { list }
+}
+
+fn PrizeList.width(self) -> Int { max(panel_width([[@heading]]), panel_width(@lines)) }
+
+fn prize_list(app: App, prizes: [Prize], name_columns: Size) -> PrizeList {
+  padding = " ".repeat(name_columns - min_prize_name_width)
   var lines = List<List<Run>>(), focus = 0
-  for prize in app.survey.arena.prizes() {
+  for prize in prizes {
     is_selected = prize.cell == app.cursor
-    lines.push(
-      [list_entry(prize.name, 3, is_selected)] + arrival_runs(app.report().race.at(prize.cell))
-    )
+    name = list_entry(without_tabs(prize.name), name_columns, is_selected)
+    lines.push([name] + arrival_runs(app.report().race.at(prize.cell)))
     if is_selected {
       focus = lines.size + 1  // Among its suggestions, so that they're in view too.
-      lines.append(suggestion_lines(app))
+      lines.append(suggestion_lines(app, padding))
     }
   }
 
-  (lines, focus)
+  heading = Run { text: "{padding}       Red  Blue  First", style: heading_style }
+  PrizeList { heading, lines, focus }
 }
 
-fn suggestion_lines(app: App) -> List<List<Run>> {
+// A tab's width depends on where it's drawn, so it would put the numbers out of line.
+fn without_tabs(name: Str) -> Text { name.replace("\t", " ") }
+
+fn suggestion_lines(app: App, padding: Str) -> List<List<Run>> {
   var lines = List<List<Run>>()
   for index, spot in app.suggestions() {
     key: List<Run> = [
       Run { text: "  →" },
       Run { text: "{index + 1}", style: suggestion_style },
-      Run { text: " " },
+      Run { text: "{padding} " },
     ]
     lines.push(key + arrival_runs(app.report().race.at(spot)))
   }
@@ -109,6 +131,10 @@ fn put_scrolled(edit frame: Frame, lines: [List<Run>], focus: Int) {
     // A number that has lost its last digits mustn't pass for a smaller one.
     if line_width(line) > frame.columns { frame.put(frame.columns - 1, row, "…", Style {}) }
   }
+}
+
+fn panel_width(lines: [List<Run>]) -> Int {
+  (lines.map(line => line_width(line)).max() else 0) + border_columns
 }
 
 fn line_width(line: [Run]) -> Int { line.sum(run => tui.display_width(run.text)) }

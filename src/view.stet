@@ -17,10 +17,10 @@ pub fn show(edit app: App, title: Str) {
     false
   })
 
-  ui.row(height: :fill, () => {
+  ui.with_size((columns, _) => ui.row(height: :fill, () => {
     ui.panel(title, width: :fill, () => ui.canvas((edit frame) => board.draw(edit frame, app)))
-    sidebar.show(app)
-  })
+    sidebar.show(app, columns - sidebar.border_columns)
+  }))
 
   status_line(app)
   hint_line(painting_hints)
@@ -42,9 +42,14 @@ fn status_line(app: App) {
   pen = if app.is_pen_down { "down" } else { "up" }
   arrivals = app.report().race.at(app.cursor)
   times = "Red {ticks_text(arrivals.red)}, Blue {ticks_text(arrivals.blue)}"
-  ui.label(
-    "{app.cursor.x},{app.cursor.y} {here} · {times} · brush: {describe(app.brush)}, pen {pen}"
-  )
+  brush = "brush: {describe(app.brush)}, pen {pen}"
+  prize = if app.survey.arena.markers.get(app.cursor) is some(:prize(name)) {
+    " · {name}"
+  } else {
+    ""
+  }
+
+  ui.label("{app.cursor.x},{app.cursor.y} {here} · {times} · {brush}{prize}")
 }
 
 // The key that each hint is about is in brackets.
