@@ -2,10 +2,15 @@
 import exec
 import io
 import json
-import settings
+import system
 import tasks
+import unix { Process }
 import extra/tui
 
+pub const up = "\x1b[A"
+pub const down = "\x1b[B"
+pub const right = "\x1b[C"
+pub const left = "\x1b[D"
 pub const shift_left = "\x1b[1;2D"
 pub const shift_right = "\x1b[1;2C"
 
@@ -15,7 +20,21 @@ pub type Editor { child: exec.Child, screen: tui.Pane }
 // Starts it in the folder, on an arena.json that's a blank map of a million cells.
 pub fn Editor.on_large_map(folder: Path = ".") -> Editor {
   io.save("{folder}/arena.json", blank_map(1000))
-  program = settings.program("PROGRAM") else panic("PROGRAM isn't set")
+  var editor = Editor.start("{program()} arena.json", folder)
+  editor.press("", "500,500 ground")
+  editor
+}
+
+// Starts it on an arena.json that doesn't exist yet.
+pub fn Editor.on_new_map(width: Size, height: Size) -> Editor {
+  var editor = Editor.start("{program()} arena.json --width {width} --height {height}", ".")
+  editor.press("", "{width / 2},{height / 2} ground")
+  editor
+}
+
+fn program() -> system.Setting { Env.get("PROGRAM") else panic("PROGRAM isn't set") }
+
+fn Editor.start(command: exec.Command, folder: Path) -> Editor {
   options = exec.Start {
     input: :terminal,
     output: :terminal,
@@ -25,10 +44,8 @@ pub fn Editor.on_large_map(folder: Path = ".") -> Editor {
     input_permit: exec.any_input(),
   }
 
-  :started(child) = exec.start("{program} arena.json", options) else panic("it didn't start")
-  var editor = Editor { child, screen: tui.Pane.new(80, 24, 0) }
-  editor.press("", "500,500 ground")
-  editor
+  :started(child) = exec.start(command, options) else panic("it didn't start")
+  Editor { child, screen: tui.Pane.new(80, 24, 0) }
 }
 
 fn blank_map(side: Size) -> Text {
@@ -65,4 +82,15 @@ pub fn Editor.wait_for_end(self) -> exec.StopResult {
   // Read to the end, since it can't end while the terminal's buffer is full.
   while @next_output() is not none {}
   exec.wait_for_end(@child)
+}
+
+// Quits, and returns the most memory that the program ever had, in bytes. The system only says if
+// that's more than this script has had, so it may return this script's instead.
+pub fn Editor.quit_for_peak_memory(self) -> Int {
+  @type_keys("q")
+  while @next_output() is not none {}
+  _ = Exec.wait_without_reaping(@child)
+  :ok(_, _, peak) = Exec.resource_usage(@child) else panic("it hasn't ended")
+  :ok(_, _, own_peak) = Process.resource_usage() else panic("its memory isn't known")
+  peak else own_peak
 }
