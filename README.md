@@ -22,7 +22,7 @@ The ground is shaded red or blue by which team arrives first, for the selected c
 
 A map is saved as JSON, with a table of each character's arrival times at each prize. To add or rename characters, or to name prizes, edit that file. If that leaves the table out of date, the map opens as unsaved, and `s` writes the new times. Its terrain is `.` ground, `#` wall, `%` mud, `~` water and `^ > v <` jump pads. [NOTES.md](NOTES.md) has the rules for moving and scoring.
 
-Each edit times the whole map again. With four characters that takes about 10 ms at 64 by 64, 0.1 s at 256 by 256, and 1.5 s and 250 MB at 1000 by 1000. Undo also keeps a copy of the map for each edit, which is two bytes a cell.
+Each edit times the whole map again. With four characters that takes about 10 ms at 64 by 64, 0.1 s at 256 by 256, and 1.5 s and 250 MB at 1000 by 1000. Undo has no limit, and keeps only what each edit changed, which is under a kilobyte for a painted cell. Painting 10,240 cells of a 256 by 256 map leaves the editor at about 30 MB.
 
 ## What's proved
 The proofs assume that memory doesn't run out, which it does long before the largest map.
@@ -44,7 +44,7 @@ Meeting and scoring
 Editing
 - The times, scores and first meeting that the editor holds always belong to the map as it is now.
 - Taking a suggestion moves that prize, changes nothing else on the map, and leaves it with a narrower gap for the selected character, as timed on the new map. One is offered whenever a free cell within four columns and rows would narrow it. Neither finding nor taking one panics.
-- Undo and redo each go one step through the same history of maps, and lose none. Whatever is done, undoing all of it gives the map that was opened.
+- Undo and redo each go one step through the same history of maps, and lose none. Each gives back just the terrain, starts, prizes and characters that the map had then. Whatever is done, undoing all of it gives the map that was opened.
 - The cursor is always on the map.
 
 Saving
@@ -62,6 +62,7 @@ Saving
 ## What's only tested
 - The score of a map that isn't mirrored, and which suggestions are shown, in what order. These are compared with slow, separate models on random maps, as are the times, the first meeting, the line and the table in the JSON.
 - The screen, what each key does, and how much one undo takes back. That includes that the meeting and the line are always marked, that no number is cut short without a sign, and that a prize's name never costs a digit. Long random runs of keys are undone and redone, and saved and opened again.
+- That what undo keeps doesn't grow with the map's size.
 - That a save leaves the old map or the new one after a power cut or a disk error at any point.
 - That unsaved work survives Ctrl-C, a signal, several of those, one that comes while the editor is busy, a failed save, a full disk and a second editor.
 - That a damaged file never causes a panic, and that an invalid one is refused with its reason.

@@ -1,5 +1,6 @@
 // The editor's state, and what the designer can do to it. It knows nothing about the screen.
-import ./arena { Arena, Marker, Refusal, Team }
+import ./arena { Arena, Team }
+import ./change { Change, leads_to_one_map }
 import ./grid { Cell }
 import ./movement { Footing }
 import ./race { narrows_gap }
@@ -10,6 +11,14 @@ import ./terrain { Heading, Terrain, clockwise }
 // A dialog that's open over the map.
 pub type Dialog = help | paces(selected: Footing)
 
+data Step { undo: Change, redo: Change }
+
+spec fn Step.joins(self, earlier: Arena, later: Arena) -> Bool {
+  opaque
+
+  @redo.leads(earlier, later) and @undo.leads(later, earlier)
+}
+
 pub type App {
   // The state is copied at every key, so what's large is shared.
   pub readonly survey: Frozen<Survey>,
@@ -18,37 +27,30 @@ pub type App {
   pub readonly brush: Terrain = :wall,
   // While the pen is down, the cursor paints each cell that it moves onto.
   pub readonly is_pen_down: Bool = false,
-  // The maps that undo and redo lead to, with the nearest last.
-  past: List<Frozen<Arena>> = [],
-  future: List<Frozen<Arena>> = [],
+  // Every edit that undo and redo can reach, in order. The first `done` of them are on the map.
+  steps: List<Frozen<Step>> = [],
+  done: Size = 0,
+  // The maps that those edits lead through. They're only for the claims, and take no memory.
+  timeline: ProofOnly<List<Arena>>,
   pub dialog: Dialog? = none,
   // What came of the last key, such as why it did nothing.
   pub notice: Text = "",
 }
   // The cursor is on the map and a character is selected, wherever undo and redo lead.
   claim @survey.arena.terrain.has(@cursor), @character_index < @survey.arena.characters.size
-  claim every arena in @past { arena.is_shaped_like(@survey.arena) }
-  claim every arena in @future { arena.is_shaped_like(@survey.arena) }
+  claim @timeline.size == @steps.size + 1, @done <= @steps.size
+  claim every arena in @timeline { arena.is_shaped_like(@survey.arena) }
+  // The map on the screen is the timeline's, and each step leads both ways between two of those.
+  claim @survey.arena == @timeline[@done]
+  claim every i, step in @steps { step.joins(@timeline[i], @timeline[i + 1]) }
   // Whatever is done, undoing all of it leads to the map that was opened.
-  claim every method {
-    identical(oldest_arena(@past, @survey.arena), oldest_arena(old @past, (old @survey).arena))
-  }
-
-// The map that's left when there's nothing more to undo.
-spec fn oldest_arena(past: [Frozen<Arena>], current: Arena) -> Arena {
-  if past.size > 0 { past[0].value } else { current }
-}
-
-// Every map that undo and redo can reach, in order. The one on the screen is at `@past.size`.
-spec fn App.timeline(self) -> [Arena] {
-  @past.map(arena => arena.value) + [@survey.arena] + @future.reversed().map(arena => arena.value)
-}
+  claim every method { identical(@timeline[0], (old @timeline)[0]) }
 
 pub fn App.new(take arena: Arena) -> App {
-  claim identical(result.timeline(), [arena])
+  claim identical(result.timeline, [arena]), identical(result.survey.arena, arena)
 
   cursor = Cell { x: arena.terrain.width / 2, y: arena.terrain.height / 2 }
-  App { survey: Frozen.of(Survey.of(arena)), cursor }
+  App { timeline: proof_only([arena]), survey: Frozen.of(Survey.of(arena)), cursor }
 }
 
 // The results for the selected character.
@@ -65,58 +67,72 @@ pub fn App.select_character(edit self, places: Int) {
 }
 
 pub fn App.adjust_pace(edit self, footing: Footing, ticks: Int) {
-  index = @character_index
-  @change((edit arena) => arena.characters[index].adjust_pace(footing, ticks))
+  var character = @survey.arena.characters[@character_index]
+  character.adjust_pace(footing, ticks)
+  @change(:set_character(@character_index, character))
 }
 
 // Tries an edit, and says why if it's refused.
-fn App.change(edit self, apply: fn(edit Arena) fails Refusal) {
-  var edited = @survey.arena
-  apply(edit edited) catch refusal {
+fn App.change(edit self, take change: Change) {
+  edited = change.applied_to(@survey.arena) catch refusal {
     @notice = "Not changed: {refusal.message}."
     return
   }
 
-  if edited != @survey.arena { @keep(edited) }
+  if edited != @survey.arena { @keep(change, edited) }
 }
 
 // Every edit to the map ends here.
-fn App.keep(edit self, take edited: Arena) {
+fn App.keep(edit self, take change: Change, take edited: Arena) {
   require edited.is_shaped_like(@survey.arena)
-  claim identical(@timeline(), (old self).timeline()[..=old @past.size] + [edited])
-  claim @past.size == old @past.size + 1
+  proved require change.leads(@survey.arena, edited)
+  claim identical(@timeline, (old @timeline)[..=old @done] + [edited])
+  claim @done == old @done + 1
 
-  @past.push(swap_arena(edit @survey, edited))
-  @future.clear()
-}
-
-// Surveys the new map, and returns the old one.
-fn swap_arena(edit survey: Frozen<Survey>, take arena: Arena) -> Frozen<Arena> {
-  previous = Frozen.of(survey.arena)
-  survey = Frozen.of(Survey.of(arena))
-  previous
+  step = Step { undo: change.inverse(@survey.arena), redo: change }
+  prove step.joins(@timeline[@done], edited)
+  @timeline = proof_only(@timeline[..=@done] + [edited])
+  @survey = Frozen.of(Survey.of(edited))
+  @steps.truncate(@done)
+  @steps.push(Frozen.of(step))
+  @done += 1
 }
 
 pub fn App.undo(edit self) {
   claim never panics
-  claim identical(@timeline(), (old self).timeline()), @past.size == max(old @past.size - 1, 0)
+  claim identical(@timeline, old @timeline), @done == max(old @done - 1, 0)
 
-  if @past.pop() is some(earlier) {
-    @future.push(swap_arena(edit @survey, earlier.value))
-  } else {
+  if @done == 0 {
     @notice = "Nothing to undo."
+    return
   }
+
+  @survey = replay(@steps[@done - 1].undo, @survey.arena, proof_only(@timeline[@done - 1]))
+  @done -= 1
 }
 
 pub fn App.redo(edit self) {
   claim never panics
-  claim identical(@timeline(), (old self).timeline()), @future.size == max(old @future.size - 1, 0)
+  claim identical(@timeline, old @timeline), @done == min(old @done + 1, @steps.size)
 
-  if @future.pop() is some(later) {
-    @past.push(swap_arena(edit @survey, later.value))
-  } else {
+  if @done == @steps.size {
     @notice = "Nothing to redo."
+    return
   }
+
+  @survey = replay(@steps[@done].redo, @survey.arena, proof_only(@timeline[@done + 1]))
+  @done += 1
+}
+
+// Makes a change from the history, and surveys the map that it gives.
+fn replay(change: Change, arena: Arena, expected: ProofOnly<Arena>) -> Frozen<Survey> {
+  proved require change.leads(arena, expected)
+  claim never panics
+  claim result.arena == expected
+
+  edited = change.applied_to(arena) catch _ { panic("undo and redo are never refused") }
+  proof leads_to_one_map(change, arena, edited, expected)
+  Frozen.of(Survey.of(edited))
 }
 
 // The cursor stops at the edge of the map.
@@ -132,8 +148,7 @@ pub fn App.move_cursor(edit self, heading: Heading, distance: Size) {
 // Paints the cell under the cursor, and keeps that paint on the brush.
 pub fn App.paint(edit self, brush: Terrain) {
   @brush = brush
-  cell = @cursor
-  @change((edit arena) => arena.paint(cell, brush))
+  @change(:paint(@cursor, brush))
 }
 
 // Paints a jump pad, or turns the one that's there.
@@ -152,19 +167,13 @@ pub fn App.toggle_pen(edit self) {
   if @is_pen_down { @paint(@brush) }
 }
 
-pub fn App.place_start(edit self, team: Team) { @place(:start(team)) }
+pub fn App.place_start(edit self, team: Team) { @change(:place(@cursor, :start(team))) }
 
-pub fn App.place_prize(edit self) { @place(:prize(@survey.arena.unused_prize_name())) }
-
-fn App.place(edit self, marker: Marker) {
-  cell = @cursor
-  @change((edit arena) => arena.place(cell, marker))
+pub fn App.place_prize(edit self) {
+  @change(:place(@cursor, :prize(@survey.arena.unused_prize_name())))
 }
 
-pub fn App.remove_marker(edit self) {
-  cell = @cursor
-  @change((edit arena) => arena.remove_marker(cell))
-}
+pub fn App.remove_marker(edit self) { @change(:remove(@cursor)) }
 
 // Moves the cursor to the prize after the one that it's on, or else to the first.
 pub fn App.visit_next_prize(edit self) {
@@ -222,7 +231,7 @@ pub fn App.take_suggestion(edit self, index: Size) {
   spec before = @survey.value
   var edited = @survey.arena
   edited.move_marker(@cursor, spot)
-  @keep(edited)
+  @keep(:move(@cursor, spot), edited)
   proof same_times(before, @survey.value, @character_index, spot)
   @cursor = spot
 }

@@ -49,3 +49,17 @@ pub fn Grid.cells(self) -> List<Cell> {
 
   cells
 }
+
+pub proof fn same_cells<T: Plain + Equal>(a: Grid<T>, b: Grid<T>) {
+  require a.width == b.width, a.height == b.height
+  require every cell: Cell {
+    if a.has(cell) { a.at(cell) == b.at(cell) }
+  }
+
+  claim a == b
+
+  prove every index, item in a.items { item == b.items[index] } by {
+    cell = Cell { x: index % a.width, y: index / a.width }
+    prove a.has(cell) and a.at(cell) == b.at(cell)
+  }
+}

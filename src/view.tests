@@ -343,6 +343,7 @@ test "a long run of keys is undone one edit at a time, and redone the same way" 
   while undone.pop() is some(later) {
     _ = press(edit app, "U")
     expect app.survey.arena == later
+    expect map_file.encode(app.survey.value) == map_file.encode(App.new(later).survey.value)
   }
 }
 
