@@ -434,3 +434,17 @@ test "a file opens as saved just when its table has a slow model's rows, once ea
   file = with_table(map, rows.map(row => json.encode(row)))
   scenarios.run(main, autostart: false, () => { expect opens_as_saved(file) == is_right })
 }
+
+test "a new map of over 1,048,576 cells is refused, with the limit" with scenarios {
+  size = each(
+    "--width 1025 --height 1024",
+    "--width 65535 --height 17",
+    "--width 65535",
+    "--height 65535",
+  )
+  scenarios.run(main, autostart: false, () => {
+    outcome = run_command("arena.json {size}")
+    expect outcome.exit_code == 2 and outcome.stderr.contains("1,048,576")
+    expect read_file("arena.json") is none
+  })
+}
