@@ -89,6 +89,11 @@ fn edit_and_rescue(edit state: State) -> u8 {
 }
 
 fn main() -> u8 {
+  // Whatever the options are, no new map is larger than the limit.
+  claim every Document.open(_, _) returned opened {
+    not opened.is_new() or opened.arena().terrain.width * opened.arena().terrain.height <= 1_048_576
+  }
+
   options = cli.read<Options>("fair-arena") catch e { return cli.report(e) }
   blank = Arena.new(options.width else default_width, options.height else default_height)
   document = Document.open(options.file.path(), blank) catch e {
