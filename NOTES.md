@@ -1,7 +1,6 @@
 # Notes
 
 ## Open questions about the spec
-- **How large a map has to work?** Here a side may be 65,535 cells, but such a map runs out of memory as it opens. A limit on the size would stop that.
 - **Should names leave the map some room on a narrow terminal?** Here they give way only to digits. So a name of 16 columns leaves none of the map in view at 44 columns or fewer, unless there are suggestions to show, and cuts the title's "(unsaved)" below 55. The alternative is to keep nine columns of the map, and to cut names below 61.
 
 ## Rules that must always hold
@@ -46,7 +45,8 @@ Suggestions
 Editing and saving
 - A cell holds one start or prize at most, and a wall can't be painted over one.
 - Undo goes back one cell, marker or tick of pace at a time, as far as when the map was opened. What it keeps for an edit depends on the edit, and not on the map's size. Tab lifts the pen.
-- A side is 1 to 65,535 cells and a pace is 1 to 65,535 ticks, which keeps the times from overflowing. Memory runs out long before the largest map. A map's size is set when it's made.
+- A side is 1 to 65,535 cells and a pace is 1 to 65,535 ticks, which keeps the times from overflowing. A map's size is set when it's made.
+- A new map has 1,048,576 cells at most, counting the default for a side that isn't given. A larger one is refused as a bad option, with the limit. A file that exists opens whatever its size, if there's memory for it.
 - In the file, (0, 0) is the top left cell, and a null time means never. A time that's left out of a row is read as null. An unknown field, or a blank or repeated name, is refused.
 - The table is worked out again on opening. If the file's has a wrong time, or a missing, extra or repeated row, the map is unsaved until a save succeeds, whatever is undone. The line under the map says so until the first key. No table is the same as an empty one, and the order of the rows and the file's layout don't matter.
 - Quitting asks about unsaved changes, and doesn't read the file again. Saving asks if something else has changed the file since it was opened or saved.

@@ -6,6 +6,8 @@ Paint a lopsided multiplayer map in the terminal, and see where the teams would 
     tmp/main examples/river.json                # opens a map
     tmp/main mine.json --width 40 --height 30   # starts a new one
 
+A new map may have 1,048,576 cells at most, which is 1024 by 1024, and a side may be up to 65,535. A file that exists opens whatever its size.
+
 The ground is shaded red or blue by which team arrives first, for the selected character. `●` is the line where they meet, and `✕` is the first meeting. The sidebar scores the map for every character, and lists the arrival times at each prize. To even out a prize, press Tab until you're on it, and then the digit of a suggested spot.
 
 | Keys | What they do |
@@ -25,7 +27,7 @@ A map is saved as JSON, with a table of each character's arrival times at each p
 Each edit times the whole map again. With four characters that takes about 10 ms at 64 by 64, 0.1 s at 256 by 256, and 1.5 s and 250 MB at 1000 by 1000. Undo has no limit, and keeps only what each edit changed, which is under a kilobyte for a painted cell. Painting 10,240 cells of a 256 by 256 map leaves the editor at about 30 MB.
 
 ## What's proved
-The proofs assume that memory doesn't run out, which it does long before the largest map.
+The proofs assume that memory doesn't run out, which it does long before the largest map that a file can hold.
 
 Moving and timing
 - A move is allowed exactly when the rules in NOTES.md allow it, and takes the ticks that they give. [src/move_rules.stet](src/move_rules.stet) has those rules, written apart from the code.
@@ -46,6 +48,7 @@ Editing
 - Taking a suggestion moves that prize, changes nothing else on the map, and leaves it with a narrower gap for the selected character, as timed on the new map. One is offered whenever a free cell within four columns and rows would narrow it. Neither finding nor taking one panics.
 - Undo and redo each go one step through the same history of maps, and lose none. Each gives back just the terrain, starts, prizes and characters that the map had then. Whatever is done, undoing all of it gives the map that was opened.
 - The cursor is always on the map.
+- No new map has over 1,048,576 cells. That those within the limit open is only tested.
 
 Saving
 - The table that's written has one row for each character at each prize, with the exact times on the map that's saved beside it.

@@ -31,6 +31,8 @@ const help_text = """
 
   Times are in ticks. A map is even if neither the ground nor the
   prizes tilt by over 3%, and split if they tilt opposite ways.
+
+  A new map may have 1,048,576 cells at most, which is 1024 by 1024.
   """
 
 fn help(edit app: App) {

@@ -20,9 +20,9 @@ pub type Document {
 
 pub data ChangedOnDisk {}
 
-// Starts from `blank` if there's no such file yet. Otherwise nothing counts as saved until
+// Starts from `blank()` if there's no such file yet. Otherwise nothing counts as saved until
 // `check_table` has been called.
-pub fn Document.open(take path: Path, take blank: Arena) -> Document {
+pub fn Document.open<E>(take path: Path, blank: fn() -> Arena fails E) -> Document {
   claim never uses files except [files.read]
   claim if succeeds and not result.is_new() {
     result.suspect_table is some(ours) and any map_file.decode(_) returned decoded {
@@ -31,7 +31,7 @@ pub fn Document.open(take path: Path, take blank: Arena) -> Document {
   }
 
   contents = io.read(path) catch io.Error { reason: :missing, .. } {
-    return Document { path, contents: none, saved_arena: Frozen.of(blank) }
+    return Document { path, contents: none, saved_arena: Frozen.of(blank()) }
   }
 
   (arena, times) = map_file.decode(contents)

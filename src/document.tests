@@ -9,12 +9,12 @@ const after = "R%AB"
 fn opened() -> Document {
   survey = Survey.of(sketch(before))
   io.save("arena.json", map_file.encode(survey))
-  var document = Document.open("arena.json", Arena.new(1, 1))
+  var document = Document.open("arena.json", () => Arena.new(1, 1))
   expect document.check_table(survey) and document.holds(survey.arena)
   document
 }
 
-fn on_disk() -> Arena { Document.open("arena.json", Arena.new(1, 1)).arena() }
+fn on_disk() -> Arena { Document.open("arena.json", () => Arena.new(1, 1)).arena() }
 
 // Returns false if the save failed.
 fn try_save(edit document: Document, picture: Str) -> Bool {

@@ -17,6 +17,7 @@ import ./saving { Saving }
 import ./view
 
 // Paints the multiplayer map in FILE, or a new one, and shows how fair it is.
+// A new map may have 1,048,576 cells at most, which is 1024 by 1024.
 data Options {
   file: cli.File,
   width: Side?,   // columns in a new map (default: 24)
@@ -28,6 +29,17 @@ Options is cli.Cli { file as "FILE" }
 // This is what fits on a terminal of 80 by 24.
 const default_width = 24
 const default_height = 19
+
+// A mistyped size would otherwise take all of the machine's memory.
+const max_new_cells = 1024 * 1024
+
+data TooLarge {}
+
+fn Options.blank_map(self) -> Arena {
+  (width, height) = (@width else default_width, @height else default_height)
+  if width * height > max_new_cells { fail TooLarge {} }
+  Arena.new(width, height)
+}
 
 // How long the program has to finish after a signal such as SIGTERM. One edit or save can take any
 // time at all, and running out would lose her unsaved work.
@@ -95,9 +107,14 @@ fn main() -> u8 {
   }
 
   options = cli.read<Options>("fair-arena") catch e { return cli.report(e) }
-  blank = Arena.new(options.width else default_width, options.height else default_height)
-  document = Document.open(options.file.path(), blank) catch e {
+  document = Document.open(options.file.path(), () => options.blank_map()) catch e {
     return match e {
+      TooLarge(_) => cli.report(
+        cli.invalid(
+          "fair-arena",
+          "a new map may have 1,048,576 cells at most, which is 1024 by 1024",
+        )
+      )
       io.Error(problem) => io.report(1, "fair-arena: {problem}")
       map_file.Invalid(invalid) =>
         io.report(1, "fair-arena: that file isn't a valid map: {invalid.reason}")

@@ -284,6 +284,7 @@ test "it says why it can't start" with scenarios {
     ("arena.json", 1, "can't use the terminal"),
     ("notes.txt", 1, "isn't a valid map"),
     ("arena.json --width 9", 2, "only for a new map"),
+    ("arena.json --width 1025 --height 1024", 2, "only for a new map"),
     ("new.json --height 0", 2, "--height"),
   )
 
@@ -439,6 +440,7 @@ test "a new map of over 1,048,576 cells is refused, with the limit" with scenari
   size = each(
     "--width 1025 --height 1024",
     "--width 65535 --height 17",
+    "--width 65535 --height 65535",
     "--width 65535",
     "--height 65535",
   )
@@ -446,5 +448,11 @@ test "a new map of over 1,048,576 cells is refused, with the limit" with scenari
     outcome = run_command("arena.json {size}")
     expect outcome.exit_code == 2 and outcome.stderr.contains("1,048,576")
     expect read_file("arena.json") is none
+  })
+}
+
+test "the help gives the limit on a new map's size" with scenarios {
+  scenarios.run(main, autostart: false, () => {
+    expect run_command("--help").stdout.contains("1,048,576 cells at most")
   })
 }

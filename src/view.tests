@@ -363,6 +363,7 @@ test "no pace goes below one tick, but a character can stop swimming and start a
 test "the hints and the help fit on a small terminal" {
   expect screen_after("").contains("x remove") and screen_after("").contains("? help")
   expect screen_after("?").contains("opposite ways.") and not screen_after("?").contains("…")
+  expect screen_after("?").contains("1,048,576 cells at most")
   expect not screen_after("?w\r").contains("██")
 }
 

@@ -17,11 +17,11 @@ pub const shift_right = "\x1b[1;2C"
 // `screen` is a terminal emulator, on which the program's output is played.
 pub type Editor { child: exec.Child, screen: tui.Pane }
 
-// Starts it in the folder, on an arena.json that's a blank map of a million cells.
-pub fn Editor.on_large_map(folder: Path = ".") -> Editor {
-  io.save("{folder}/arena.json", blank_map(1000))
+// Starts it in the folder, on an arena.json that's a blank map.
+pub fn Editor.on_large_map(folder: Path = ".", width: Size = 1000, height: Size = 1000) -> Editor {
+  io.save("{folder}/arena.json", blank_map(width, height))
   var editor = Editor.start("{program()} arena.json", folder)
-  editor.press("", "500,500 ground")
+  editor.press("", "{width / 2},{height / 2} ground")
   editor
 }
 
@@ -48,8 +48,8 @@ fn Editor.start(command: exec.Command, folder: Path) -> Editor {
   Editor { child, screen: tui.Pane.new(80, 24, 0) }
 }
 
-fn blank_map(side: Size) -> Text {
-  terrain = json.encode(List.filled(side, ".".repeat(side)))
+fn blank_map(width: Size, height: Size) -> Text {
+  terrain = json.encode(List.filled(height, ".".repeat(width)))
   characters = `[{"name":"Soldier","ground":10,"mud":20,"water":30}]`
   "\{\"terrain\":{terrain},\"starts\":[],\"prizes\":[],\"characters\":{characters}}"
 }
