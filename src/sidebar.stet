@@ -15,8 +15,8 @@ const max_prize_name_width = 16
 const max_character_rows = 5
 const heading_style = Style { dim: true }
 
-// `focus` is the line to keep in view.
-data PrizeList { heading: Run, lines: List<List<Run>>, focus: Int }
+// `focus` is the line to keep in view, and `width` is that of a panel that shows every line whole.
+data PrizeList { heading: Run, lines: List<List<Run>>, focus: Int, width: Int }
 
 // It's widened to fit its numbers and the prizes' names. It shares `room` columns with the map's
 // cells.
@@ -27,7 +27,7 @@ pub fn show(app: App, room: Int) {
   // A name mustn't push a number off the screen, or a suggested spot's digit off the map.
   prizes = fit_prize_list(app, min(room, max(least_width, room - columns_for_spots(app))))
 
-  ui.column(width: :fixed(max(least_width, prizes.width())), () => {
+  ui.column(width: :fixed(max(least_width, prizes.width)), () => {
     ui.panel("Fairness", height: :fit, () => {
       characters(app)
       ui.separator()
@@ -77,11 +77,9 @@ fn fit_prize_list(app: App, max_width: Int) -> PrizeList {
   longest = prizes.map(prize => tui.display_width(without_tabs(prize.name))).max() else 0
   wanted = longest.clamp(min_prize_name_width, max_prize_name_width)
   list = prize_list(app, prizes, wanted)
-  fitting = max(wanted - (list.width() - max_width), min_prize_name_width)
+  fitting = max(wanted - (list.width - max_width), min_prize_name_width)
   if fitting < wanted { prize_list(app, prizes, fitting) } else { list }
 }
-
-fn PrizeList.width(self) -> Int { max(panel_width([[@heading]]), panel_width(@lines)) }
 
 fn prize_list(app: App, prizes: [Prize], name_columns: Size) -> PrizeList {
   padding = " ".repeat(name_columns - min_prize_name_width)
@@ -97,7 +95,8 @@ fn prize_list(app: App, prizes: [Prize], name_columns: Size) -> PrizeList {
   }
 
   heading = Run { text: "{padding}       Red  Blue  First", style: heading_style }
-  PrizeList { heading, lines, focus }
+  width = max(panel_width([[heading]]), panel_width(lines))
+  PrizeList { heading, lines, focus, width }
 }
 
 // A tab's width depends on where it's drawn, so it would put the numbers out of line.
