@@ -2,6 +2,7 @@
 
 ## Open questions about the spec
 - **Should names leave the map some room on a narrow terminal?** Here they give way only to digits. So a name of 16 columns leaves none of the map in view at 44 columns or fewer, unless there are suggestions to show, and cuts the title's "(unsaved)" below 55. The alternative is to keep nine columns of the map, and to cut names below 61.
+- **Does rule 8 cover the digits in a name?** Here it covers the times, gaps, scores, the cursor's place and the suggested spots. A wider sidebar leaves less room for the title and the map, so it can cut the 2 from "river2.json", or scroll a badge such as "P1" out of view. The alternative is to cut the list's names for those too.
 
 ## Rules that must always hold
 1. An arrival time is the exact whole number of ticks along the quickest legal path, and a place has no time only if no path leads there.

@@ -64,7 +64,7 @@ Saving
 
 ## What's only tested
 - The score of a map that isn't mirrored, and which suggestions are shown, in what order. These are compared with slow, separate models on random maps, as are the times, the first meeting, the line and the table in the JSON.
-- The screen, what each key does, and how much one undo takes back. That includes that the meeting and the line are always marked, that no number is cut short without a sign, and that a prize's name never costs a digit. Long random runs of keys are undone and redone, and saved and opened again.
+- The screen, what each key does, and how much one undo takes back. That includes that the meeting and the line are always marked, that no number is cut short without a sign, and that a prize's name never costs a digit of a time, a score or a suggested spot. Long random runs of keys are undone and redone, and saved and opened again.
 - That what undo keeps doesn't grow with the map's size.
 - That a save leaves the old map or the new one after a power cut or a disk error at any point.
 - That unsaved work survives Ctrl-C, a signal, several of those, one that comes while the editor is busy, a failed save, a full disk and a second editor.
