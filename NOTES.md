@@ -1,8 +1,7 @@
 # Notes
 
 ## Open questions about the spec
-- **Should names leave the map some room on a narrow terminal?** Here they give way only to digits. So a name of 16 columns leaves none of the map in view at 44 columns or fewer, unless there are suggestions to show, and cuts the title's "(unsaved)" below 55. The alternative is to keep nine columns of the map, and to cut names below 61.
-- **Does rule 8 cover the digits in a name?** Here it covers the times, gaps, scores, the cursor's place and the suggested spots. A wider sidebar leaves less room for the title and the map, so it can cut the 2 from "river2.json", or scroll a badge such as "P1" out of view. The alternative is to cut the list's names for those too.
+- **Should a fix be able to move a prize that the selected character can't reach from either side?** Here it can't, since that prize has no gap to narrow, just as it gets no suggestions. So "No single change helps." can depend on who is selected. The alternative is to count any spot that both teams reach as narrower.
 
 ## Rules that must always hold
 1. An arrival time is the exact whole number of ticks along the quickest legal path, and a place has no time only if no path leads there.
@@ -14,6 +13,9 @@
 7. A file that I open counts as saved only if its table has exactly its map's times.
 8. A prize's name never costs me a digit that I could see if it took only three columns.
 9. Undo and redo reach every map since I opened the file, exactly as it was.
+10. Taking a fix always lowers the imbalance, to exactly the number that was listed.
+11. A fix never cuts anyone off.
+12. A fix that I haven't taken is never in my map, my file or a rescued copy.
 
 ## Other rules
 Moving
@@ -33,15 +35,32 @@ Meeting and scoring
 - A prize's tilt is its gap divided by the sum of its two times, or 100% if only one team reaches it. The prizes' tilt is the average over those that anyone reaches. Tilts are cut to a tenth of a percent, toward zero.
 - A map is "even" if neither the ground nor the prizes tilt by over 3%. A prize that favors Red can be offset by one that favors Blue.
 - A map is "split" if the ground tilts over 3% to one team and the prizes over 3% to the other.
+- The imbalance is the points by which the ground's tilt and the prizes' tilt each go over 3%, either way, added up over every character. The Fairness panel always shows it, to a tenth.
 - The sidebar grows to show each time and gap whole. If the terminal is too narrow for that, the row ends in `…`.
 - The list shows a prize's name whole up to 16 columns, and ends a longer one in `…`. A tab in it shows as a space. The sidebar widens as far as the longest name needs, with the numbers under their headings.
 - On a narrow terminal the names give way, down to three columns, before they cost a number in the list or a suggested spot's digit on the map.
+- While I edit, names give way to nothing else. So one of 16 columns can leave none of the map in view at 44 columns or fewer, and cuts the title's "(unsaved)" below 55.
+- Rule 8 covers the times, gaps, scores, the cursor's place, the suggested spots and the list of fixes. It doesn't cover the digits in a name, so a wider sidebar can cut the 2 from "river2.json", or scroll a badge such as "P1" out of view.
 - With the cursor on a prize, the line under the map ends with its name, which is cut with `…` only if the terminal is too narrow.
 
 Suggestions
 - A suggestion moves only the prize, and never a start or a wall.
 - There are up to three, on free cells within four columns and rows of the prize, even across a wall. The smallest gap comes first, and then the nearest.
 - Both teams reach every suggested spot, which counts as narrower than a prize that only one reaches. A prize that nobody reaches has no gap, and gets no suggestions.
+
+Fixes
+- A fix is one change that lowers the imbalance. It moves a prize or a start to empty plain ground within four columns and rows, or paints ground, wall, mud or water on any cell that has no start, prize or pad.
+- A prize's move must narrow its gap for the selected character, as a suggestion does.
+- Each character on each team must still reach every prize and cell that they reach now, apart from the cell that's painted or that a start leaves. A prize that's moved must be reached where it ends up.
+- The best fix of a kind leaves the least imbalance. Ties go to the shorter move in a straight line, then the first new cell in reading order, then the first old cell, then ground, wall, mud and water in order.
+- `f` lifts the pen, even if it has nothing to offer, and the pen stays up afterward.
+- The search tries prizes, then starts, then paint, each outward from the cursor in a straight line, and shows its progress under the map. Esc stops it, within a second at 256 by 256, and offers the best so far with "Stopped early".
+- With nothing to offer, the line under the map gives the first that applies of "Place a start for each team first.", "Already even for everyone.", "Stopped before a fix was found." and "No single change helps."
+- The best fix of each kind is listed under the map, by least imbalance, and on a tie as prize, start, paint. Up and Down choose one, from the first, and stop at the ends.
+- The screen shows the map as the chosen fix would leave it, with the cursor on the new or painted cell, "(preview)" in the title and no suggested spots. "(unsaved)" is still about my own map.
+- A prize's name in the list of fixes is cut only if the terminal is too narrow for its row. In a preview, the sidebar's names also give way to the cursor's cell.
+- Enter takes the fix as one step of undo, and leaves the cursor there and the brush as it was. Esc leaves the map, the cursor, undo and redo as they were.
+- Other keys do nothing while I'm looking or choosing, and aren't kept for later. Ctrl-Z still suspends, and Ctrl-L redraws. Ctrl-C and signals wait only for the character that's being timed.
 
 Editing and saving
 - A cell holds one start or prize at most, and a wall can't be painted over one.
