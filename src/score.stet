@@ -74,3 +74,10 @@ pub fn Score.verdict(self) -> Verdict {
     (true, true) => :split
   }
 }
+
+// How far the two tilts go past even, together. It's in tenths of a point, as they are.
+pub fn Score.imbalance(self) -> Int {
+  claim result >= 0, (result == 0) == (@verdict() == :even)
+
+  max(@ground.abs() - largest_even_tilt, 0) + max(@prizes.abs() - largest_even_tilt, 0)
+}

@@ -32,6 +32,12 @@ test "a map is even up to 3% either way" {
   expect Score { ground: 0, prizes: -31 }.verdict() == :favors(:blue)
 }
 
+test "the imbalance is what each tilt has over 3%, either way" {
+  expect Score { ground: 30, prizes: -30 }.imbalance() == 0
+  expect Score { ground: -31, prizes: 0 }.imbalance() == 1
+  expect Score { ground: 100, prizes: -1000 }.imbalance() == 70 + 970
+}
+
 test "more ground doesn't make up for losing the prizes" {
   expect score_of("....R..AB").verdict() == :split
 }

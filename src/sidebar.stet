@@ -21,6 +21,7 @@ data PrizeList { heading: Run, lines: List<List<Run>>, focus: Int, width: Int }
 // It's widened to fit its numbers and the prizes' names. It shares `room` columns with the map's
 // cells.
 pub fn show(app: App, room: Int) {
+  imbalance = [caption("Imbalance"), Run { text: tenths_text(app.survey.imbalance()) }]
   summary = summary_lines(app)
   least_width = max(min_width, panel_width(summary))
 
@@ -30,6 +31,7 @@ pub fn show(app: App, room: Int) {
   ui.column(width: :fixed(max(least_width, prizes.width)), () => {
     ui.panel("Fairness", height: :fit, () => {
       characters(app)
+      ui.styled_text(imbalance, wraps: false)
       ui.separator()
       for line in summary { ui.styled_text(line, wraps: false) }
     })
@@ -163,8 +165,10 @@ fn verdict_run(verdict: Verdict) -> Run {
 
 fn tilt_run(tilt: Int) -> Run {
   if tilt == 0 { return Run { text: "level" } }
-  team_run(if tilt > 0 { :red } else { :blue }, "+{tilt.abs() / 10}.{tilt.abs() % 10}%")
+  team_run(if tilt > 0 { :red } else { :blue }, "+{tenths_text(tilt.abs())}%")
 }
+
+pub fn tenths_text(tenths: Size) -> Text { "{tenths / 10}.{tenths % 10}" }
 
 fn team_run(team: Team, detail: Str) -> Run {
   Run { text: "{team.title} {detail}", style: Style { color: team_color(team) } }

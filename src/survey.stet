@@ -44,6 +44,14 @@ pub fn Survey.of(take arena: Arena) -> Survey {
   Survey { arena, reports }
 }
 
+// How far the map is from being even for everyone, in tenths of a point.
+pub fn Survey.imbalance(self) -> Int {
+  claim result >= 0
+  claim (result == 0) == every report in @reports { report.score.verdict() == :even }
+
+  @reports.sum(report => report.score.imbalance())
+}
+
 // Prizes are in nobody's way, so moving one changes no times.
 pub proof fn same_times(a: Survey, b: Survey, index: Size, cell: Cell) {
   require identical(a.arena.terrain, b.arena.terrain), a.arena.characters == b.arena.characters

@@ -184,6 +184,13 @@ fn river_named(names: [Text]) -> App {
 
 fn line_under_map(screen: Str) -> Text { screen.lines()[21].trim_end() }
 
+test "the Fairness panel shows the imbalance of the whole cast, whoever is selected" {
+  var app = river_named(["A", "B", "C"])
+  expect words_after(press(edit app, each("", "c", "\t")), "Imbalance") == "59.0"
+  expect words_after(screen_after(""), "Imbalance") == "0.0"
+  expect words_after(screen_after("rp"), "Imbalance") == "388.0"
+}
+
 test "the list shows the prizes' names whole, and so does the line under the map" {
   var app = river_named(["Gold", "Goblet", "Rocket launcher"])
   screen = press(edit app, "")
@@ -234,7 +241,7 @@ test "any name is shown as far as 16 columns allow, with the numbers lined up" (
   names = random_names(edit rng)
   var app = river_named(names)
   lines = press(edit app, "\t", (62 + rng.below(80), 24)).lines()
-  rows = lines[11..18].map(line => "{line.cut_text("││").1 else panic("the sidebar is there")}")
+  rows = lines[12..19].map(line => "{line.cut_text("││").1 else panic("the sidebar is there")}")
   for index, row in [rows[1], rows[5], rows[6]] {
     name = names[index].replace("\t", " ").replace("\n", "?")
     expect row.contains(if tui.display_width(name) <= 16 { name } else { tui.truncate(name, 16) })
