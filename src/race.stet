@@ -48,7 +48,8 @@ pub spec fn narrows_gap(before: Arrivals, after: Arrivals) -> Bool {
   }
 }
 
-pub type Race { pub readonly red: Times, pub readonly blue: Times }
+// A team's times are shared by the maps that differ only in what they don't depend on.
+pub type Race { pub readonly red: Frozen<Times>, pub readonly blue: Frozen<Times> }
 
 pub spec fn Race.is_exact(self, arena: Arena, character: Character) -> Bool {
   @red.is_exact(arena.terrain, character, arena.starts(:red))
@@ -58,10 +59,30 @@ pub spec fn Race.is_exact(self, arena: Arena, character: Character) -> Bool {
 pub fn Race.run(arena: Arena, character: Character) -> Race {
   claim result.is_exact(arena, character)
 
+  Race { red: team_times(arena, character, :red), blue: team_times(arena, character, :blue) }
+}
+
+// The race on an edited map. A team is only timed again if the terrain or its starts have changed.
+pub fn Race.rerun(self, arena: Arena, edited: Arena, character: Character) -> Race {
+  proved require @is_exact(arena, character)
+  claim result.is_exact(edited, character)
+
   Race {
-    red: arrival_times(arena.terrain, character, arena.starts(:red)),
-    blue: arrival_times(arena.terrain, character, arena.starts(:blue)),
+    red: if keeps_times(arena, edited, :red) { @red } else { team_times(edited, character, :red) },
+    blue: if keeps_times(arena, edited, :blue) {
+      @blue
+    } else {
+      team_times(edited, character, :blue)
+    },
   }
+}
+
+fn keeps_times(arena: Arena, edited: Arena, team: Team) -> Bool {
+  arena.terrain == edited.terrain and arena.starts(team) == edited.starts(team)
+}
+
+fn team_times(arena: Arena, character: Character, team: Team) -> Frozen<Times> {
+  Frozen.of(arrival_times(arena.terrain, character, arena.starts(team)))
 }
 
 pub fn Race.at(self, cell: Cell) -> Arrivals {

@@ -17,10 +17,10 @@ pub spec fn Report.is_about(self, arena: Arena, character: Character) -> Bool {
     and @score == Score.of(arena, @race)
 }
 
-fn Report.of(arena: Arena, character: Character) -> Report {
+fn Report.of(arena: Arena, character: Character, take race: Race) -> Report {
+  proved require race.is_exact(arena, character)
   claim result.is_about(arena, character)
 
-  race = Race.run(arena, character)
   Report {
     character,
     meeting: first_meeting(race, arena.terrain),
@@ -40,7 +40,8 @@ pub fn Survey.of(take arena: Arena) -> Survey {
   claim terminates
   claim identical(result.arena, arena)
 
-  reports = arena.characters.map(character => Report.of(arena, character))
+  reports =
+    arena.characters.map(character => Report.of(arena, character, Race.run(arena, character)))
   Survey { arena, reports }
 }
 
@@ -49,7 +50,41 @@ pub fn Survey.imbalance(self) -> Int {
   claim result >= 0
   claim (result == 0) == every report in @reports { report.score.verdict() == :even }
 
-  @reports.sum(report => report.score.imbalance())
+  total_imbalance(@reports)
+}
+
+fn total_imbalance(reports: [Report]) -> Int { reports.sum(report => report.score.imbalance()) }
+
+// A survey of an edited map that's made one character at a time, so that keys can be read between.
+pub type Resurvey { earlier: Frozen<Survey>, pub readonly arena: Arena, reports: List<Report> = [] }
+  claim @arena.characters == @earlier.arena.characters, @reports.size <= @arena.characters.size
+  claim every i, report in @reports { report.is_about(@arena, @arena.characters[i]) }
+
+pub fn Resurvey.new(take earlier: Frozen<Survey>, take edited: Arena) -> Resurvey {
+  require edited.characters == earlier.arena.characters
+
+  Resurvey { earlier, arena: edited }
+}
+
+pub fn Resurvey.is_done(self) -> Bool { @reports.size == @arena.characters.size }
+
+pub fn Resurvey.add_character(edit self) {
+  require not @is_done()
+  claim identical(@arena, old @arena)
+
+  character = @arena.characters[@reports.size]
+  race = @earlier.reports[@reports.size].race.rerun(@earlier.arena, @arena, character)
+  @reports.push(Report.of(@arena, character, race))
+}
+
+// The characters that are still to come can only add to this.
+pub fn Resurvey.imbalance_so_far(self) -> Int { total_imbalance(@reports) }
+
+pub fn Resurvey.finish(take self) -> Survey {
+  require @is_done()
+  claim identical(result.arena, old @arena)
+
+  Survey { arena: @arena, reports: @reports }
 }
 
 // Prizes are in nobody's way, so moving one changes no times.
@@ -69,8 +104,8 @@ pub proof fn same_times(a: Survey, b: Survey, index: Size, cell: Cell) {
   map = a.arena.terrain
   character = a.arena.characters[index]
   exact_times_agree(
-    first.red,
-    second.red,
+    first.red.value,
+    second.red.value,
     map,
     character,
     a.arena.starts(:red),
@@ -78,8 +113,8 @@ pub proof fn same_times(a: Survey, b: Survey, index: Size, cell: Cell) {
     cell,
   )
   exact_times_agree(
-    first.blue,
-    second.blue,
+    first.blue.value,
+    second.blue.value,
     map,
     character,
     a.arena.starts(:blue),
