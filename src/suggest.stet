@@ -41,7 +41,7 @@ pub fn suggestions(arena: Arena, race: Race, prize: Cell) -> List<Cell> {
   ranked.map(entry => entry.spot)
 }
 
-fn nearby(center: Cell) -> List<Cell> {
+pub fn nearby(center: Cell) -> List<Cell> {
   claim every cell: Cell {
     result.has(cell)
       == (-reach <= cell.x - center.x <= reach and -reach <= cell.y - center.y <= reach)
@@ -59,7 +59,7 @@ fn nearby(center: Cell) -> List<Cell> {
   cells
 }
 
-fn squared_distance(a: Cell, b: Cell) -> Int {
+pub fn squared_distance(a: Cell, b: Cell) -> Int {
   (dx, dy) = (a.x - b.x, a.y - b.y)
   dx * dx + dy * dy
 }

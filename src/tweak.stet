@@ -1,0 +1,107 @@
+// The changes that may be tried as fixes, and their order when they're equally good.
+import ./arena { Arena }
+import ./change { Change }
+import ./grid { Cell }
+import ./race { Race, narrows_gap }
+import ./suggest { nearby, squared_distance }
+import ./terrain { Terrain }
+
+// The kinds are tried in this order, and listed in it on a tie.
+pub table Kind | title: Str {
+  prize        | "prizes"
+  start        | "starts"
+  paint        | "paint"
+}
+
+// Ties go to the first of these.
+pub table Paint | terrain: Terrain {
+  ground        | :ground
+  wall          | :wall
+  mud           | :mud
+  water         | :water
+}
+
+pub type Tweak = move(from: Cell, to: Cell) | paint(Cell, Paint)
+
+pub fn Tweak.change(self) -> Change {
+  match self {
+    :move(from, to) => :move(from, to)
+    :paint(cell, paint) => :paint(cell, paint.terrain)
+  }
+}
+
+// The cell that a marker leaves, or that's painted.
+pub fn Tweak.old_cell(self) -> Cell {
+  match self {
+    :move(cell, _) | :paint(cell, _) => cell
+  }
+}
+
+// The cell that a marker moves to, or that's painted.
+pub fn Tweak.new_cell(self) -> Cell {
+  match self {
+    :move(_, cell) | :paint(cell, _) => cell
+  }
+}
+
+// Of two tweaks of one kind that leave the same imbalance, the one with the lower rank is better.
+pub fn Tweak.rank(self) -> (Int, (Int, Int), (Int, Int), Int) {
+  (from, to) = (@old_cell(), @new_cell())
+  paint_order = if self is :paint(_, paint) { Int(paint) } else { 0 }
+  (squared_distance(from, to), (to.y, to.x), (from.y, from.x), paint_order)
+}
+
+// What a cell holds decides which kind of tweak can be made to it.
+pub fn kind_at(arena: Arena, cell: Cell) -> Kind {
+  match arena.markers.get(cell) {
+    some(:prize(_)) => :prize
+    some(:start(_)) => :start
+    none => :paint
+  }
+}
+
+// This says for itself what's nearby and what's free, so that one slip can't change both it and the
+// code. The race is the selected character's.
+pub spec fn Tweak.is_allowed(self, arena: Arena, race: Race) -> Bool {
+  match self {
+    :move(from, to) => arena.markers.has(from)
+      and -4 <= to.x - from.x <= 4
+      and -4 <= to.y - from.y <= 4
+      and arena.terrain.has(to)
+      and arena.terrain.at(to) == :ground
+      and not arena.markers.has(to)
+      and (arena.markers.get(from) is some(:start(_)) or narrows_gap(race.at(from), race.at(to)))
+    :paint(cell, paint) => arena.terrain.has(cell)
+      and not arena.markers.has(cell)
+      and arena.terrain.at(cell) is not :pad(_)
+      and arena.terrain.at(cell) != paint.terrain
+  }
+}
+
+// Every way to move what's on the cell, or else to paint it.
+pub fn tweaks_at(arena: Arena, race: Race, cell: Cell) -> List<Tweak> {
+  require arena.terrain.has(cell)
+  claim every tweak: Tweak {
+    result.has(tweak) == (tweak.old_cell() == cell and tweak.is_allowed(arena, race))
+  }
+
+  match kind_at(arena, cell) {
+    :prize => {
+      current = race.at(cell)
+      if current.outcome() is :unreached { return [] }  // There's no gap to narrow.
+      moves_from(arena, cell).filter(move => race.at(move.new_cell()).is_closer_than(current))
+    }
+    :start => moves_from(arena, cell)
+    :paint => {
+      terrain = arena.terrain.at(cell)
+      if terrain is :pad(_) { return [] }
+      Paint.all.filter(paint => paint.terrain != terrain).map(paint => Tweak.paint(cell, paint))
+    }
+  }
+}
+
+fn moves_from(arena: Arena, from: Cell) -> List<Tweak> {
+  spots =
+    nearby(from).filter(spot => arena.obstacle(spot) is none and arena.terrain.at(spot) is :ground)
+  spots.map(spot => Tweak.move(from, spot))
+}
