@@ -56,7 +56,11 @@ pub fn Survey.imbalance(self) -> Int {
 fn total_imbalance(reports: [Report]) -> Int { reports.sum(report => report.score.imbalance()) }
 
 // A survey of an edited map that's made one character at a time, so that keys can be read between.
-pub type Resurvey { earlier: Frozen<Survey>, pub readonly arena: Arena, reports: List<Report> = [] }
+pub type Resurvey {
+  pub readonly earlier: Frozen<Survey>,
+  pub readonly arena: Arena,
+  reports: List<Report> = [],
+}
   claim @arena.characters == @earlier.arena.characters, @reports.size <= @arena.characters.size
   claim every i, report in @reports { report.is_about(@arena, @arena.characters[i]) }
 
@@ -70,7 +74,7 @@ pub fn Resurvey.is_done(self) -> Bool { @reports.size == @arena.characters.size 
 
 pub fn Resurvey.add_character(edit self) {
   require not @is_done()
-  claim identical(@arena, old @arena)
+  claim identical(@arena, old @arena), identical(@earlier, old @earlier)
 
   character = @arena.characters[@reports.size]
   race = @earlier.reports[@reports.size].race.rerun(@earlier.arena, @arena, character)
