@@ -1,10 +1,10 @@
 // Draws the map. Each cell takes two columns, so that it looks square.
 import extra/tui { Color, Frame, Run, Style }
-import ./app { App }
 import ./arena { Marker, Team }
 import ./front { is_on_line }
 import ./grid { Cell }
 import ./race { Outcome }
+import ./scene { Scene }
 import ./survey { Report }
 import ./terrain { Terrain }
 
@@ -25,38 +25,36 @@ const meeting_style = Style { color: white, background: :numbered(163), bold: tr
 pub const suggestion_style = badge_style(:numbered(120))
 
 // Draws as much of the map as fits, around the cursor.
-pub fn draw(edit frame: Frame, app: App) {
-  terrain = app.survey.arena.terrain
+pub fn draw(edit frame: Frame, scene: Scene) {
+  terrain = scene.survey.arena.terrain
   columns = min(frame.columns / cell_columns, terrain.width)
   rows = min(frame.rows, terrain.height)
   corner = Cell {
-    x: first_visible(app.cursor.x, columns, terrain.width),
-    y: first_visible(app.cursor.y, rows, terrain.height),
+    x: first_visible(scene.cursor.x, columns, terrain.width),
+    y: first_visible(scene.cursor.y, rows, terrain.height),
   }
 
-  spots = app.suggestions()
   for row in 0..rows {
     for column in 0..columns {
-      draw_cell(edit frame, column * cell_columns, row, app, spots, corner.shifted(column, row))
+      draw_cell(edit frame, column * cell_columns, row, scene, corner.shifted(column, row))
     }
   }
 }
 
 // The fewest columns in which `draw` shows every suggested spot.
-pub fn columns_for_spots(app: App) -> Int {
-  spots = app.suggestions()
+pub fn columns_for_spots(scene: Scene) -> Int {
   var cells = 0
   loop {
-    first = first_visible(app.cursor.x, cells, app.survey.arena.terrain.width)
-    if spots.all(spot => first <= spot.x < first + cells) { return cells * cell_columns }
+    first = first_visible(scene.cursor.x, cells, scene.survey.arena.terrain.width)
+    if scene.spots.all(spot => first <= spot.x < first + cells) { return cells * cell_columns }
     cells += 1
   }
 }
 
-fn draw_cell(edit frame: Frame, column: Int, row: Int, app: App, spots: [Cell], cell: Cell) {
-  terrain = app.survey.arena.terrain.at(cell)
-  for (offset, layer) in layers(app, spots, cell) {
-    style = if cell == app.cursor { cursor_style(terrain) } else { layer.style }
+fn draw_cell(edit frame: Frame, column: Int, row: Int, scene: Scene, cell: Cell) {
+  terrain = scene.survey.arena.terrain.at(cell)
+  for (offset, layer) in layers(scene, cell) {
+    style = if cell == scene.cursor { cursor_style(terrain) } else { layer.style }
     frame.put(column + offset, row, layer.text, style)
   }
 }
@@ -64,16 +62,16 @@ fn draw_cell(edit frame: Frame, column: Int, row: Int, app: App, spots: [Cell], 
 // What a cell shows, from the bottom up, and the column in it where each layer starts. One that's
 // one column wide leaves the other showing. A badge and a mark take a column each, since the
 // fairest spots for a prize are just where the teams meet.
-fn layers(app: App, spots: [Cell], cell: Cell) -> List<(Int, Run)> {
-  outcome = app.report().race.at(cell).outcome()
-  mark = front_mark(app.report(), cell)
-  badge: Run? = if app.survey.arena.markers.get(cell) is some(marker) {
+fn layers(scene: Scene, cell: Cell) -> List<(Int, Run)> {
+  outcome = scene.report().race.at(cell).outcome()
+  mark = front_mark(scene.report(), cell)
+  badge: Run? = if scene.survey.arena.markers.get(cell) is some(marker) {
     badge_for(marker, if mark is none { cell_columns } else { 1 })
   } else {
-    spots.find(cell).map(index => Run { text: "{index + 1}", style: suggestion_style })
+    scene.spots.find(cell).map(index => Run { text: "{index + 1}", style: suggestion_style })
   }
 
-  var runs: List<(Int, Run)> = [(0, floor(app.survey.arena.terrain.at(cell), outcome))]
+  var runs: List<(Int, Run)> = [(0, floor(scene.survey.arena.terrain.at(cell), outcome))]
   if badge is some(run) { runs.push((0, run)) }
   if mark is some(run) {
     runs.push((if badge is none { 0 } else { 1 }, run))

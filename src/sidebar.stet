@@ -1,10 +1,10 @@
 // The numbers beside the map.
 import extra/term_ui as ui
 import extra/tui { Frame, Run, Style }
-import ./app { App }
 import ./arena { Prize, Team }
 import ./board { columns_for_spots, first_visible, suggestion_style, team_color }
 import ./race { Arrivals }
+import ./scene { Scene }
 import ./score { Verdict }
 
 const min_width = 30
@@ -20,17 +20,17 @@ data PrizeList { heading: Run, lines: List<List<Run>>, focus: Int, width: Int }
 
 // It's widened to fit its numbers and the prizes' names. It shares `room` columns with the map's
 // cells.
-pub fn show(app: App, room: Int) {
-  imbalance = [caption("Imbalance"), Run { text: tenths_text(app.survey.imbalance()) }]
-  summary = summary_lines(app)
+pub fn show(scene: Scene, room: Int) {
+  imbalance = [caption("Imbalance"), Run { text: tenths_text(scene.survey.imbalance()) }]
+  summary = summary_lines(scene)
   least_width = max(min_width, panel_width(summary))
 
   // A name mustn't push a number off the screen, or a suggested spot's digit off the map.
-  prizes = fit_prize_list(app, min(room, max(least_width, room - columns_for_spots(app))))
+  prizes = fit_prize_list(scene, min(room, max(least_width, room - columns_for_spots(scene))))
 
   ui.column(width: :fixed(max(least_width, prizes.width)), () => {
     ui.panel("Fairness", height: :fit, () => {
-      characters(app)
+      characters(scene)
       ui.styled_text(imbalance, wraps: false)
       ui.separator()
       for line in summary { ui.styled_text(line, wraps: false) }
@@ -40,22 +40,22 @@ pub fn show(app: App, room: Int) {
   })
 }
 
-fn characters(app: App) {
+fn characters(scene: Scene) {
   var lines = List<List<Run>>()
-  for index, report in app.survey.reports {
-    name = list_entry(report.character.name, name_width, index == app.character_index)
+  for index, report in scene.survey.reports {
+    name = list_entry(report.character.name, name_width, index == scene.character_index)
     lines.push([name, verdict_run(report.score.verdict())])
   }
 
   rows = min(lines.size, max_character_rows)
   ui.canvas(
     height: :fixed(rows),
-    (edit frame) => put_scrolled(edit frame, lines, app.character_index),
+    (edit frame) => put_scrolled(edit frame, lines, scene.character_index),
   )
 }
 
-fn summary_lines(app: App) -> List<List<Run>> {
-  report = app.report()
+fn summary_lines(scene: Scene) -> List<List<Run>> {
+  report = scene.report()
   meeting = if report.meeting is some(first) { "at tick {first.ticks}" } else { "never" }
   [
     [caption("Ground"), tilt_run(report.score.ground)],
@@ -74,25 +74,25 @@ fn prize_table(list: PrizeList) {
 }
 
 // Shortens the names, as far as they go, if the list would be wider than `max_width`.
-fn fit_prize_list(app: App, max_width: Int) -> PrizeList {
-  prizes = app.survey.arena.prizes()
+fn fit_prize_list(scene: Scene, max_width: Int) -> PrizeList {
+  prizes = scene.survey.arena.prizes()
   longest = prizes.map(prize => tui.display_width(without_tabs(prize.name))).max() else 0
   wanted = longest.clamp(min_prize_name_width, max_prize_name_width)
-  list = prize_list(app, prizes, wanted)
+  list = prize_list(scene, prizes, wanted)
   fitting = max(wanted - (list.width - max_width), min_prize_name_width)
-  if fitting < wanted { prize_list(app, prizes, fitting) } else { list }
+  if fitting < wanted { prize_list(scene, prizes, fitting) } else { list }
 }
 
-fn prize_list(app: App, prizes: [Prize], name_columns: Size) -> PrizeList {
+fn prize_list(scene: Scene, prizes: [Prize], name_columns: Size) -> PrizeList {
   padding = " ".repeat(name_columns - min_prize_name_width)
   var lines = List<List<Run>>(), focus = 0
   for prize in prizes {
-    is_selected = prize.cell == app.cursor
+    is_selected = prize.cell == scene.cursor
     name = list_entry(without_tabs(prize.name), name_columns, is_selected)
-    lines.push([name] + arrival_runs(app.report().race.at(prize.cell)))
+    lines.push([name] + arrival_runs(scene.report().race.at(prize.cell)))
     if is_selected {
       focus = lines.size + 1  // Among its suggestions, so that they're in view too.
-      lines.append(suggestion_lines(app, padding))
+      lines.append(suggestion_lines(scene, padding))
     }
   }
 
@@ -104,15 +104,15 @@ fn prize_list(app: App, prizes: [Prize], name_columns: Size) -> PrizeList {
 // A tab's width depends on where it's drawn, so it would put the numbers out of line.
 fn without_tabs(name: Str) -> Text { name.replace("\t", " ") }
 
-fn suggestion_lines(app: App, padding: Str) -> List<List<Run>> {
+fn suggestion_lines(scene: Scene, padding: Str) -> List<List<Run>> {
   var lines = List<List<Run>>()
-  for index, spot in app.suggestions() {
+  for index, spot in scene.spots {
     key: List<Run> = [
       Run { text: "  →" },
       Run { text: "{index + 1}", style: suggestion_style },
       Run { text: "{padding} " },
     ]
-    lines.push(key + arrival_runs(app.report().race.at(spot)))
+    lines.push(key + arrival_runs(scene.report().race.at(spot)))
   }
 
   if lines.is_empty() {

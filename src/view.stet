@@ -4,6 +4,7 @@ import extra/tui { Key, Run, Style }
 import ./app { App }
 import ./board
 import ./dialogs
+import ./scene { Scene }
 import ./sidebar { ticks_text }
 import ./terrain { Heading, describe }
 
@@ -17,9 +18,10 @@ pub fn show(edit app: App, title: Str) {
     false
   })
 
+  scene = Scene.of(app)
   ui.with_size((columns, _) => ui.row(height: :fill, () => {
-    ui.panel(title, width: :fill, () => ui.canvas((edit frame) => board.draw(edit frame, app)))
-    sidebar.show(app, columns - sidebar.border_columns)
+    ui.panel(title, width: :fill, () => ui.canvas((edit frame) => board.draw(edit frame, scene)))
+    sidebar.show(scene, columns - sidebar.border_columns)
   }))
 
   status_line(app)
