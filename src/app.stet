@@ -1,15 +1,30 @@
 // The editor's state, and what the designer can do to it. It knows nothing about the screen.
 import ./arena { Arena, Team }
 import ./change { Change, leads_to_one_map }
+import ./fix { Fix, cuts_nobody_off }
 import ./grid { Cell }
 import ./movement { Footing }
 import ./race { narrows_gap }
+import ./search { Search }
 import ./suggest { is_candidate, suggestions }
 import ./survey { Report, Survey, same_times }
 import ./terrain { Heading, Terrain, clockwise }
 
 // A dialog that's open over the map.
 pub type Dialog = help | paces(selected: Footing)
+
+// The fixes that are on offer, and the one that's previewed.
+pub data Offer { fixes: List<Fix>, selected: Size = 0, was_stopped: Bool }
+  where selected < fixes.size
+
+pub type Fixing = looking(Search) | choosing(Offer)
+
+spec fn Fixing.is_for(self, survey: Frozen<Survey>) -> Bool {
+  match self {
+    :looking(search) => identical(search.survey, survey)
+    :choosing(offer) => every fix in offer.fixes { identical(fix.before, survey) }
+  }
+}
 
 data Step { undo: Change, redo: Change }
 
@@ -33,6 +48,8 @@ pub type App {
   // The maps that those edits lead through. They're only for the claims, and take no memory.
   timeline: ProofOnly<List<Arena>>,
   pub dialog: Dialog? = none,
+  // A fix stays in here, away from the map and the cursor, until it's taken.
+  pub readonly fixing: Fixing? = none,
   // What came of the last key, such as why it did nothing.
   pub notice: Text = "",
 }
@@ -43,6 +60,8 @@ pub type App {
   // The map on the screen is the timeline's, and each step leads both ways between two of those.
   claim @survey.arena == @timeline[@done]
   claim every i, step in @steps { step.joins(@timeline[i], @timeline[i + 1]) }
+  // A fix that's been found is for the map as it is now.
+  claim if @fixing is some(fixing) { fixing.is_for(@survey) }
   // Whatever is done, undoing all of it leads to the map that was opened.
   claim every method { identical(@timeline[0], (old @timeline)[0]) }
 
@@ -79,20 +98,21 @@ fn App.change(edit self, take change: Change) {
     return
   }
 
-  if edited != @survey.arena { @keep(change, edited) }
+  if edited != @survey.arena { @keep(change, Frozen.of(Survey.of(edited))) }
 }
 
 // Every edit to the map ends here.
-fn App.keep(edit self, take change: Change, take edited: Arena) {
-  require edited.is_shaped_like(@survey.arena)
-  proved require change.leads(@survey.arena, edited)
-  claim identical(@timeline, (old @timeline)[..=old @done] + [edited])
+fn App.keep(edit self, take change: Change, take edited: Frozen<Survey>) {
+  require edited.arena.is_shaped_like(@survey.arena)
+  proved require change.leads(@survey.arena, edited.arena)
+  claim identical(@timeline, (old @timeline)[..=old @done] + [(old edited).arena])
   claim @done == old @done + 1
 
   step = Step { undo: change.inverse(@survey.arena), redo: change }
-  prove step.joins(@timeline[@done], edited)
-  @timeline = proof_only(@timeline[..=@done] + [edited])
-  @survey = Frozen.of(Survey.of(edited))
+  prove step.joins(@timeline[@done], edited.arena)
+  @timeline = proof_only(@timeline[..=@done] + [edited.arena])
+  @survey = edited
+  @fixing = none
   @steps.truncate(@done)
   @steps.push(Frozen.of(step))
   @done += 1
@@ -108,6 +128,7 @@ pub fn App.undo(edit self) {
   }
 
   @survey = replay(@steps[@done - 1].undo, @survey.arena, proof_only(@timeline[@done - 1]))
+  @fixing = none
   @done -= 1
 }
 
@@ -121,6 +142,7 @@ pub fn App.redo(edit self) {
   }
 
   @survey = replay(@steps[@done].redo, @survey.arena, proof_only(@timeline[@done + 1]))
+  @fixing = none
   @done += 1
 }
 
@@ -231,7 +253,94 @@ pub fn App.take_suggestion(edit self, index: Size) {
   spec before = @survey.value
   var edited = @survey.arena
   edited.move_marker(@cursor, spot)
-  @keep(:move(@cursor, spot), edited)
+  @keep(:move(@cursor, spot), Frozen.of(Survey.of(edited)))
   proof same_times(before, @survey.value, @character_index, spot)
   @cursor = spot
+}
+
+// The map, the history, the cursor and the brush are all as they were.
+spec fn App.has_same_work(self, earlier: App) -> Bool {
+  identical(@survey, earlier.survey)
+    and identical(@steps, earlier.steps)
+    and (@done, @cursor, @brush) == (earlier.done, earlier.cursor, earlier.brush)
+}
+
+pub fn App.look_for_fixes(edit self) {
+  claim @has_same_work(old self)
+
+  @is_pen_down = false
+  if Team.all.any(team => @survey.arena.starts(team).is_empty()) {
+    @notice = "Place a start for each team first."
+  } else if @survey.imbalance() == 0 {
+    @notice = "Already even for everyone."
+  } else {
+    @fixing = :looking(Search.new(@survey, @character_index, @cursor))
+  }
+}
+
+// Searches for a moment longer.
+pub fn App.keep_looking(edit self) {
+  claim @has_same_work(old self)
+
+  some(:looking(search)) = edit @fixing else return
+  search.advance()
+  if search.is_done() { @stop_looking() }
+}
+
+// Offers the best fixes that have been found.
+pub fn App.stop_looking(edit self) {
+  claim @has_same_work(old self)
+
+  some(:looking(search)) = @fixing else return
+  (fixes, was_stopped) = (search.fixes(), not search.is_done())
+  if fixes.is_empty() {
+    @fixing = none
+    @notice = if was_stopped {
+      "Stopped before a fix was found."
+    } else {
+      "No single change helps."
+    }
+  } else {
+    @fixing = :choosing(Offer { fixes, was_stopped })
+  }
+}
+
+// Selects the fix that's this many rows further down, stopping at the ends.
+pub fn App.select_fix(edit self, rows: Int) {
+  claim @has_same_work(old self)
+
+  some(:choosing(offer)) = @fixing else return
+  selected = (offer.selected + rows).clamp(0, offer.fixes.size - 1)
+  @fixing = :choosing(Offer { ..offer, selected })
+}
+
+pub fn App.decline_fixes(edit self) {
+  claim @has_same_work(old self)
+
+  @fixing = none
+}
+
+pub fn App.previewed_fix(self) -> read Fix? {
+  some(:choosing(offer)) = @fixing else return none
+  offer.fixes[offer.selected]
+}
+
+// Makes the previewed fix's change, and leaves the cursor on it.
+pub fn App.take_fix(edit self) {
+  claim never panics
+  claim @brush == old @brush
+  claim if (old self).previewed_fix() is some(fix) {
+    fix.tweak.change().leads((old @survey).arena, @survey.arena)
+      and @survey.imbalance() == fix.after.imbalance()
+      and @survey.imbalance() < (old @survey).imbalance()
+      and cuts_nobody_off(fix.tweak, (old @survey).value, @survey.value)
+      and @cursor == fix.tweak.new_cell()
+      and @done == old @done + 1
+  } else {
+    @has_same_work(old self)
+  }
+
+  fix = copy (@previewed_fix() else return)
+  @keep(fix.tweak.change(), fix.after)
+  @cursor = fix.tweak.new_cell()
 }

@@ -1,5 +1,6 @@
+import random
 import tasks
-import ./sketch { cell, sketch }
+import ./sketch { cell, random_marked_picture, sketch }
 
 // A map of 64 by 64, with a row of prizes at the top. The teams are shut in around the cursor, so
 // that it's quick to time.
@@ -48,4 +49,32 @@ test "no kind of edit, nor undoing it, keeps memory by the size of the map" {
     for _ in 0..400 { app.undo() }
     expect app.notice.is_empty()
   })
+}
+
+test "a fix that's taken, however soon the search is stopped, does what was listed" (seed: u64) {
+  var rng = random.new(seed)
+  opened = sketch(random_marked_picture(edit rng, 12, 10, "ACRRBB"))
+  var app = App.new(opened)
+  app.look_for_fixes()
+  for _ in 0..rng.below(12) { app.keep_looking() }
+  app.stop_looking()
+  app.select_fix(rng.below(3))
+  expect app.survey.arena == opened
+  fix = copy (app.previewed_fix() else return)
+
+  app.take_fix()
+  expect app.survey.value == Survey.of(app.survey.arena)
+  expect app.survey.imbalance() == fix.after.imbalance() < Survey.of(opened).imbalance()
+  expect app.cursor == fix.tweak.new_cell() and app.fixing is none
+  app.undo()
+  expect app.survey.arena == opened
+}
+
+test "an edit drops the fixes that were found for the map before it" {
+  var app = App.new(sketch("R.A...B"))
+  app.look_for_fixes()
+  app.keep_looking()
+  expect app.previewed_fix() is not none
+  app.paint(:mud)
+  expect app.previewed_fix() is none
 }

@@ -34,8 +34,21 @@ pub fn Search.is_done(self) -> Bool {
   @trial is none and @waiting.is_empty() and @cells_begun == @cells.size
 }
 
+// Timing this many cells for one character takes about 20 ms, which a key can wait for.
+const cells_at_a_time = 50_000
+
+// Goes on for a moment, or on a large map for one step.
+pub fn Search.advance(edit self) {
+  claim identical(@survey, old @survey)
+
+  for _ in 0..=cells_at_a_time / @cells.size {
+    if @is_done() { return }
+    @step()
+  }
+}
+
 // Does the next piece of the work, which is at most to time one character on one map.
-pub fn Search.step(edit self) {
+fn Search.step(edit self) {
   require not @is_done()
   claim identical(@survey, old @survey)
 
