@@ -41,8 +41,9 @@ pub fn draw(edit frame: Frame, scene: Scene) {
   }
 }
 
-// The fewest columns in which `draw` shows every suggested spot.
+// The fewest columns in which `draw` shows every suggested spot, or the cell of a previewed fix.
 pub fn columns_for_spots(scene: Scene) -> Int {
+  if scene.is_preview { return cell_columns }
   var cells = 0
   loop {
     first = first_visible(scene.cursor.x, cells, scene.survey.arena.terrain.width)

@@ -21,6 +21,7 @@ const help_text = """
   x           remove a start or a prize
   Tab         go to the next prize, and see fairer spots for it
   1 2 3       move that prize to a suggested spot
+  f           find fixes that lower the imbalance, and preview them
   c C         select the next or previous character
   e           edit that character's speed
   u U         undo or redo
@@ -31,6 +32,7 @@ const help_text = """
 
   Times are in ticks. A map is even if neither the ground nor the
   prizes tilt by over 3%, and split if they tilt opposite ways.
+  The imbalance adds up every character's tilts beyond that 3%.
 
   A new map may have 1,048,576 cells at most, which is 1024 by 1024.
   """

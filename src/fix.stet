@@ -65,7 +65,7 @@ pub fn Trial.finish(take self) -> Fix? {
   require @resurvey.is_done()
   claim if result is some(fix) { identical(fix.before, old @resurvey.earlier) }
 
-  before = @resurvey.earlier
+  before = copy @resurvey.earlier
   after = @resurvey.finish()
   if after.imbalance() >= before.imbalance() or not keeps_reach(@tweak, before.value, after) {
     return none

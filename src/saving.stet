@@ -40,6 +40,7 @@ pub fn Saving.show(edit self, edit app: App) {
     not overwrites or last ui.is_pressed(:char('o')) returned true
   }
 
+  if app.fixing is not none { return }  // The fixes have keys of their own.
   if ui.is_pressed(:char('s')) { _ = @try_save(edit app, overwrites: false) }
   if ui.is_pressed(:char('q')) {
     if @document.holds(app.survey.arena) { ui.quit() } else { @question = :save_before_quitting }

@@ -10,7 +10,7 @@ import ./score { Verdict }
 const min_width = 30
 pub const border_columns = 2
 const name_width = 12
-const min_prize_name_width = 3
+pub const min_prize_name_width = 3
 const max_prize_name_width = 16
 const max_character_rows = 5
 const heading_style = Style { dim: true }
@@ -92,7 +92,7 @@ fn prize_list(scene: Scene, prizes: [Prize], name_columns: Size) -> PrizeList {
     lines.push([name] + arrival_runs(scene.report().race.at(prize.cell)))
     if is_selected {
       focus = lines.size + 1  // Among its suggestions, so that they're in view too.
-      lines.append(suggestion_lines(scene, padding))
+      if not scene.is_preview { lines.append(suggestion_lines(scene, padding)) }
     }
   }
 
@@ -102,7 +102,7 @@ fn prize_list(scene: Scene, prizes: [Prize], name_columns: Size) -> PrizeList {
 }
 
 // A tab's width depends on where it's drawn, so it would put the numbers out of line.
-fn without_tabs(name: Str) -> Text { name.replace("\t", " ") }
+pub fn without_tabs(name: Str) -> Text { name.replace("\t", " ") }
 
 fn suggestion_lines(scene: Scene, padding: Str) -> List<List<Run>> {
   var lines = List<List<Run>>()

@@ -4,6 +4,7 @@ import extra/tui { Key, Run, Style }
 import ./app { App }
 import ./board
 import ./dialogs
+import ./fix_list
 import ./scene { Scene }
 import ./sidebar { ticks_text }
 import ./terrain { Heading, describe }
@@ -19,16 +20,27 @@ pub fn show(edit app: App, title: Str) {
   })
 
   scene = Scene.of(app)
+  mark = if scene.is_preview { "(preview) " } else { "" }
   ui.with_size((columns, _) => ui.row(height: :fill, () => {
-    ui.panel(title, width: :fill, () => ui.canvas((edit frame) => board.draw(edit frame, scene)))
+    ui.panel(
+      "{mark}{title}",
+      width: :fill,
+      () => ui.canvas((edit frame) => board.draw(edit frame, scene)),
+    )
     sidebar.show(scene, columns - sidebar.border_columns)
   }))
+
+  if app.fixing is some(fixing) {
+    fix_list.show(fixing)
+    return fix_list.keys(edit app)
+  }
 
   status_line(app)
   hint_line(painting_hints)
   hint_line(other_hints)
   painting_keys(edit app)
   marker_keys(edit app)
+  if ui.is_pressed(:char('f')) { app.look_for_fixes() }
   if ui.is_pressed(:char('c')) { app.select_character(1) }
   if ui.is_pressed(:char('C')) { app.select_character(-1) }
   if ui.is_pressed(:char('e')) { app.dialog = :paces(:ground) }
@@ -59,7 +71,7 @@ const painting_hints =
   "[g]round [w]all [m]ud w[a]ter [j]ump  [Space] pen  [r]ed [b]lue [p]rize  [x] remove"
 
 const other_hints =
-  "[Tab] next prize  [123] move it  [c]haracter  sp[e]ed  [u]ndo  [s]ave  [q]uit  [?] help"
+  "[Tab] next prize  [123] move it  [f]ix  [c]haracter  sp[e]ed  [u]ndo  [s]ave  [q]uit  [?] help"
 
 fn hint_line(hints: Str) {
   var runs = List<Run>()

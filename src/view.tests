@@ -371,6 +371,7 @@ test "the hints and the help fit on a small terminal" {
   expect screen_after("").contains("x remove") and screen_after("").contains("? help")
   expect screen_after("?").contains("opposite ways.") and not screen_after("?").contains("…")
   expect screen_after("?").contains("1,048,576 cells at most")
+  expect screen_after("").contains("  fix  ") and screen_after("?").contains("find fixes")
   expect not screen_after("?w\r").contains("██")
 }
 

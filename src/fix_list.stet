@@ -1,0 +1,85 @@
+// The lines under the map, and the keys, while fixes are being looked for or chosen from.
+import extra/term_ui as ui
+import extra/tui { Style }
+import ./app { App, Fixing, Offer }
+import ./fix { Fix }
+import ./grid { Cell }
+import ./search { Progress }
+import ./sidebar { min_prize_name_width, tenths_text, without_tabs }
+import ./terrain { describe }
+
+// As many as there are while editing, so that the map stays where it is.
+const usual_rows = 3
+const hint_style = Style { dim: true }
+
+pub fn show(fixing: Fixing) {
+  match fixing {
+    :looking(search) => show_progress(search.progress())
+    :choosing(offer) => show_offer(offer)
+  }
+}
+
+pub fn keys(edit app: App) {
+  if app.fixing is some(:looking(_)) {
+    if ui.is_pressed(:escape) { app.stop_looking() }
+    if ui.every("search", 1ms) { app.keep_looking() }
+  } else {
+    if ui.is_pressed(:up) { app.select_fix(-1) }
+    if ui.is_pressed(:down) { app.select_fix(1) }
+    if ui.is_pressed(:enter) { app.take_fix() }
+    if ui.is_pressed(:escape) { app.decline_fixes() }
+  }
+}
+
+fn show_progress(progress: Progress) {
+  cells = "cell {progress.cells_begun.with_commas()} of {progress.cells.with_commas()}"
+  changes = "change {progress.tweaks_begun.with_commas()}"
+  ui.label("Looking for fixes: {progress.kind.title} · {cells} · {changes}", style: Style {
+    bold: true,
+  })
+
+  ui.progress_bar(progress.cells_begun, progress.cells)
+  ui.label("Esc stops, and offers the best so far.", style: hint_style)
+}
+
+// The hints get whatever room the list leaves.
+fn show_offer(offer: Offer) {
+  rows = max(offer.fixes.size + Int(offer.was_stopped), usual_rows)
+  ui.with_size(height: :fixed(rows), (columns, _) => ui.row(gap: 2, () => {
+    ui.column(width: :fit, () => {
+      if offer.was_stopped { ui.label("Stopped early", style: Style { bold: true }) }
+      for index, fix in offer.fixes {
+        is_selected = index == offer.selected
+        ui.label(fix_row(fix, is_selected, columns), style: Style { bold: is_selected })
+      }
+    })
+
+    ui.column(width: :fill, () => {
+      for hint in ["↑↓ choose", "Enter take it", "Esc go back"] {
+        ui.label(hint, style: hint_style, align: :right)
+      }
+    })
+  }))
+}
+
+fn fix_row(fix: Fix, is_selected: Bool, columns: Int) -> Text {
+  pointer = if is_selected { "▸" } else { " " }
+  start = "{pointer}{tenths_text(fix.after.imbalance()).pad_start(5)}  "
+  match fix.tweak {
+    :paint(cell, paint) => "{start}Paint {describe(paint.terrain)} at {cell_text(cell)}"
+    :move(from, to) => {
+      route = "from {cell_text(from)} to {cell_text(to)}"
+      mover = match fix.after.arena.markers[to] {
+        :start(team) => "{team.title} start"
+        :prize(name) => {
+          room = columns - tui.display_width("{start}Move  {route}")
+          tui.truncate(without_tabs(name), max(room, min_prize_name_width))
+        }
+      }
+
+      "{start}Move {mover} {route}"
+    }
+  }
+}
+
+fn cell_text(cell: Cell) -> Text { "{cell.x},{cell.y}" }
