@@ -1,6 +1,6 @@
 // The lines under the map, and the keys, while fixes are being looked for or chosen from.
 import extra/term_ui as ui
-import extra/tui { Style }
+import extra/tui { Run, Style }
 import ./app { App, Fixing, Offer }
 import ./fix { Fix }
 import ./grid { Cell }
@@ -10,7 +10,14 @@ import ./terrain { describe }
 
 // As many as there are while editing, so that the map stays where it is.
 const usual_rows = 3
+
+const hints = ["↑↓    choose", "Enter take it", "Esc   go back"]
+const hint_columns = 13
 const hint_style = Style { dim: true }
+
+// The search goes on a little at each beat. That usually takes longer than this, so it costs no
+// time. A shorter one could cut off every slow read of the keys.
+const search_period = 5ms
 
 pub fn show(fixing: Fixing) {
   match fixing {
@@ -22,7 +29,7 @@ pub fn show(fixing: Fixing) {
 pub fn keys(edit app: App) {
   if app.fixing is some(:looking(_)) {
     if ui.is_pressed(:escape) { app.stop_looking() }
-    if ui.every("search", 1ms) { app.keep_looking() }
+    if ui.every("search", search_period) { app.keep_looking() }
   } else {
     if ui.is_pressed(:up) { app.select_fix(-1) }
     if ui.is_pressed(:down) { app.select_fix(1) }
@@ -42,24 +49,36 @@ fn show_progress(progress: Progress) {
   ui.label("Esc stops, and offers the best so far.", style: hint_style)
 }
 
-// The hints get whatever room the list leaves.
 fn show_offer(offer: Offer) {
   rows = max(offer.fixes.size + Int(offer.was_stopped), usual_rows)
-  ui.with_size(height: :fixed(rows), (columns, _) => ui.row(gap: 2, () => {
-    ui.column(width: :fit, () => {
-      if offer.was_stopped { ui.label("Stopped early", style: Style { bold: true }) }
-      for index, fix in offer.fixes {
-        is_selected = index == offer.selected
-        ui.label(fix_row(fix, is_selected, columns), style: Style { bold: is_selected })
-      }
-    })
+  ui.with_size(height: :fixed(rows), (columns, _) => {
+    var lines = List<Run>()
+    if offer.was_stopped {
+      lines.push(Run { text: "Stopped early", style: Style { bold: true } })
+    }
 
-    ui.column(width: :fill, () => {
-      for hint in ["↑↓ choose", "Enter take it", "Esc go back"] {
-        ui.label(hint, style: hint_style, align: :right)
+    for index, fix in offer.fixes {
+      is_selected = index == offer.selected
+      lines.push(Run {
+        text: fix_row(fix, is_selected, columns),
+        style: Style { bold: is_selected },
+      })
+    }
+
+    // The hints mustn't take room from the list.
+    has_hints = lines.all(line => tui.display_width(line.text) + hint_columns < columns)
+    ui.row(() => {
+      ui.column(width: :fill, () => {
+        for line in lines { ui.label(line.text, style: line.style) }
+      })
+
+      if has_hints {
+        ui.column(width: :fixed(hint_columns), () => {
+          for hint in hints { ui.label(hint, style: hint_style) }
+        })
       }
     })
-  }))
+  })
 }
 
 fn fix_row(fix: Fix, is_selected: Bool, columns: Int) -> Text {

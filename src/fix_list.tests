@@ -1,8 +1,9 @@
 // The whole view, from `f` onward.
+import random
 import ./arena { Arena }
-import ./keys { down, up }
+import ./keys { down, left, random_keys, shift_right, up }
 import ./map_file
-import ./sketch { sketch }
+import ./sketch { cell, sketch }
 import ./view
 
 type Editor { app: App, session: ui.Session }
@@ -11,19 +12,24 @@ fn Editor.new(take arena: Arena, size: (Int, Int) = (80, 24)) -> Editor {
   Editor { app: App.new(arena), session: ui.Session.new(size) }
 }
 
+fn Editor.frame(edit self) -> tui.Frame {
+  @session.render((edit provider) => with ui.View = edit provider {
+    view.show(edit @app, "arena.json")
+  })
+}
+
 // Types the keys with no time passing, and returns the text on the screen.
 fn Editor.press(edit self, keys: Str) -> Text {
   @session.send_keys(keys, uses_alt: false)
-  frame = @session.render((edit provider) => with ui.View = edit provider {
-    view.show(edit @app, "arena.json")
-  })
-
-  frame.text()
+  @frame().text()
 }
+
+// What the cursor's cell shows, if it's in view.
+fn Editor.under_cursor(edit self) -> Text { ui.highlighted_text(@frame()).trim() }
 
 // Lets the search go on for a moment.
 fn Editor.wait(edit self) -> Text {
-  @session.advance(1ms)
+  @session.advance(search_period)
   @press("")
 }
 
@@ -69,7 +75,7 @@ test "the river example's fixes are listed and previewed, and Esc puts everythin
   second = editor.press(down)
   expect second.contains("▸ 38.1") and second.contains("▸Soldier      split")
   expect second.contains("Ground       Blue +5.4%") and second.contains("Prizes       Red +6.7%")
-  expect editor.press("wc") == second
+  expect editor.under_cursor() == "B⚑" and editor.press("wc") == second
   expect editor.press(down.repeat(3)).contains("▸ 48.5") and editor.press(up) == second
   expect editor.press("\x1b") == opened and editor.press("u").contains("Nothing to undo.")
 }
@@ -137,4 +143,102 @@ test "with nothing to offer it says why, and goes back to editing" {
   var editor = Editor(small_map(picture))
   expect editor.find().lines()[21].trim_end() == reason
   expect editor.press("u").contains("Nothing to undo.")
+}
+
+test "Esc stops the search, and offers the best so far if there is one" {
+  var editor = Editor(river_map())
+  expect editor.press("f").contains("Looking for fixes: prizes · cell 0 of 456")
+  expect editor.press("\x1b").lines()[21].trim_end() == "Stopped before a fix was found."
+
+  var screen = editor.press("f")
+  while not screen.contains("Looking for fixes: paint") { screen = editor.wait() }
+  screen = editor.press("\x1b")
+  expect screen.contains("Stopped early")
+  expect listed(screen)[..2]
+    == ["37.3 Move B from 6,5 to 10,5", "38.1 Move Blue start from 21,16 to 23,13"]
+  expect editor.press("\r").contains("Imbalance    37.3")
+}
+
+test "Enter is one step of undo, and keeps the prize's name and my brush" {
+  var arena = small_map("R.....B")
+  arena.place(cell(2, 0), :prize("Gold"))
+  var editor = Editor(arena)
+  _ = editor.press("g ")
+  expect listed(editor.find())[0] == "0.0 Move Gold from 2,0 to 3,0"
+  expect editor.press("\r").contains("3,0 ground · Red 30, Blue 30 · brush: ground, pen up · Gold")
+
+  _ = editor.press("u")
+  expect editor.app.survey.arena == arena and listed(editor.find())[1] == "22.4 Paint mud at 1,0"
+  expect editor.press("{down}\r").contains("1,0 mud · Red 20, Blue 60 · brush: ground, pen up")
+  expect editor.press("U").contains("Nothing to redo.")
+  expect editor.press("uu").contains("Nothing to undo.") and editor.app.survey.arena == arena
+}
+
+test "Esc leaves undo and redo as they were" {
+  var editor = Editor(small_map("R.A...B"))
+  watered = editor.press("ma")
+  muddied = editor.press("u")
+  expect listed(editor.find()).size > 0
+  expect editor.press("{down}\x1b") == muddied and editor.press("U") == watered
+  expect not editor.press("uu").contains("Nothing")
+    and editor.app.survey.arena == small_map("R.A...B")
+}
+
+test "f lifts the pen, even with nothing to offer" {
+  var editor = Editor(small_map("..."))
+  expect editor.press(" f{left}").contains("0,0 ground")
+}
+
+test "a preview hides the numbered spots" {
+  var editor = Editor(small_map("RA......B"))
+  expect editor.press("\t").contains("R⚑A · 2 1✕3 - - B⚑")
+  screen = editor.find()
+  expect screen.contains("R⚑· · · A✕- - - B⚑") and screen.contains("▸A      40    40  tie")
+  expect not screen.contains("→1") and not screen.contains("No better spot")
+}
+
+test "other keys do nothing while I'm looking or choosing" (seed: u64, is_choosing: Bool) {
+  var rng = random.new(seed), editor = Editor(small_map("R.A...B"))
+  editing = editor.press("m\t")
+  screen = if is_choosing { editor.find() } else { editor.press("f") }
+  var keys = "f{random_keys(edit rng, 30)}"
+  if is_choosing {
+    keys = keys.replace(up, "").replace(down, "").replace("\r", "")
+  }
+
+  expect editor.press(keys) == screen and editor.press("\x1b{shift_right}\t") == editing
+}
+
+// The prize is out of sight of the cursor, which begins in the middle.
+fn wide_map(name: Str) -> Arena {
+  var arena = small_map("R{".".repeat(100)}B")
+  arena.place(cell(99, 0), :prize(name))
+  arena
+}
+
+test "a preview scrolls to its cell, however long the prize's name is" {
+  name = each("A", "Invisibility cloak")
+  var editor = Editor(wide_map(name), (each(80, 44), 24))
+  screen = editor.find()
+  expect screen.contains("from 99,0 to 95,0") and screen.contains("Imbalance")
+  expect editor.under_cursor().starts_with(name[..1])
+}
+
+test "a prize's name in the list is whole if there's room, and never costs a digit" {
+  var named = Editor(wide_map("Invisibility cloak")), lettered = Editor(wide_map("Inv"))
+  expect listed(named.find()).any(row => row.ends_with("Move Invisibility cloak from 99,0 to 95,0"))
+  _ = lettered.find()
+  for columns in 20..=80 {
+    named.session.resize((columns, 24))
+    lettered.session.resize((columns, 24))
+    expect named.press("").bytes.filter(byte => byte.is_digit())
+      == lettered.press("").bytes.filter(byte => byte.is_digit())
+  }
+}
+
+test "looking and choosing can be drawn on a screen of any size" (columns: u8, rows: u8) {
+  var editor = Editor(small_map("R.A...B"), (Int(columns), Int(rows)))
+  _ = editor.press("f")
+  _ = editor.wait()
+  expect editor.app.previewed_fix() is not none
 }

@@ -5,9 +5,9 @@ import extra/tui
 import server/scenarios {
   HostProcess, becomes_true, main_host, read_file, run_command, start_command, write_file,
 }
-import ./keys { left, random_keys, up }
+import ./keys { down, left, random_keys, up }
 import ./model { model_team_times }
-import ./sketch { random_marked_picture, sketch }
+import ./sketch { cell, random_marked_picture, sketch }
 import ./survey { Survey }
 
 fn screen(editor: HostProcess) -> Text {
@@ -454,5 +454,61 @@ test "a new map of over 1,048,576 cells is refused, with the limit" with scenari
 test "the help gives the limit on a new map's size" with scenarios {
   scenarios.run(main, autostart: false, () => {
     expect run_command("--help").stdout.contains("1,048,576 cells at most")
+  })
+}
+
+test "while fixes are listed, s and q do nothing, and after Esc there's nothing to save"
+    with scenarios {
+  scenarios.run(main, autostart: false, () => {
+    write_file("arena.json", river)
+    editor = start()
+    opened = screen(editor)
+    press(editor, "fsq", "Move B from 6,5 to 10,5")
+    write_file("arena.json", "someone else's")
+    press(editor, "sq{down}", "▸ 38.1")
+    expect not screen(editor).contains("(unsaved)")
+    press(editor, "\x1b", "12,9 water")
+    expect screen(editor) == opened
+    press(editor, "u", "Nothing to undo.")
+    expect exit_after(editor, "q") == 0 and read_file("arena.json") == "someone else's"
+  })
+}
+
+test "a fix that's taken is saved" with scenarios {
+  scenarios.run(main, autostart: false, () => {
+    write_file("arena.json", file_for("R.A...B"))
+    editor = start()
+    press(editor, "f", "(preview) arena.json")
+    press(editor, "\r", "(unsaved)")
+    expect exit_after(editor, "sq") == 0 and read_file("arena.json") == file_for("R..A..B")
+  })
+}
+
+test "Ctrl-C in a preview of the river example rescues my wall and no fix" with scenarios {
+  has_wall = each(true, false)
+  var walled = map_file.decode(river).0
+  walled.paint(cell(12, 9), :wall)
+  scenarios.run(main, autostart: false, () => {
+    write_file("arena.json", river)
+    editor = start()
+    press(editor, if has_wall { "wf" } else { "f" }, "(preview)")
+    expect exit_after(editor, "\x03") == 130 and read_file("arena.json") == river.utf8_lossy()
+    expect read_file("unsaved-arena-1.json")
+      == if has_wall { some(map_file.encode(Survey.of(walled))) } else { none }
+  })
+}
+
+test "any interruption, while looking or choosing, rescues my map and no fix" with scenarios {
+  (how, is_choosing) = (each(Interruption.all), each(false, true))
+  walls = " {"#".repeat(16)}".repeat(if is_choosing { 0 } else { 100 })
+  scenarios.run(main, autostart: false, () => {
+    write_file("arena.json", file_for("R.A............B{walls}"))
+    editor = start()
+    editor.type_text("{up.repeat(100)}mf")
+    shown = if is_choosing { "(preview)" } else { "fixes: paint" }
+    while not screen(editor).contains(shown) { expect editor.wait_for_exit(10ms) is none }
+    interrupt(editor, how)
+    expect editor.wait_for_exit(100ms) is not none
+    expect read_file("unsaved-arena-1.json") == file_for("R.A.....%......B{walls}")
   })
 }

@@ -34,8 +34,8 @@ pub fn Search.is_done(self) -> Bool {
   @trial is none and @waiting.is_empty() and @cells_begun == @cells.size
 }
 
-// Timing this many cells for one character takes about 20 ms, which a key can wait for.
-const cells_at_a_time = 50_000
+// Timing this many cells for one character takes about 25 ms, which a key can wait for.
+const cells_at_a_time = 100_000
 
 // Goes on for a moment, or on a large map for one step.
 pub fn Search.advance(edit self) {
