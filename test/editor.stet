@@ -25,6 +25,14 @@ pub fn Editor.on_large_map(folder: Path = ".", width: Size = 1000, height: Size 
   editor
 }
 
+// Starts it on an arena.json with these contents.
+pub fn Editor.on_file(contents: [u8]) -> Editor {
+  io.save("arena.json", contents)
+  var editor = Editor.start("{program()} arena.json", ".")
+  editor.press("", "pen up")
+  editor
+}
+
 // Starts it on an arena.json that doesn't exist yet.
 pub fn Editor.on_new_map(width: Size, height: Size) -> Editor {
   var editor = Editor.start("{program()} arena.json --width {width} --height {height}", ".")
@@ -74,8 +82,21 @@ pub fn Editor.press(edit self, keys: Str, text: Str) {
   }
 }
 
+// Keeps up with an editor that's busy drawing, and returns what's on the screen by the end.
+pub fn Editor.watch(edit self, time: Duration) -> Text {
+  end = Clock.monotonic() + time
+  while Clock.monotonic() < end { _ = @screen.push(@next_output() else panic("it has ended")) }
+  @text()
+}
+
+pub fn Editor.text(self) -> Text { @screen.frame(0).text() }
+
 pub fn Editor.hang_up(self) {
   if Exec.signal(@child, :hup, false) is not :done { panic("it didn't get the signal") }
+}
+
+pub fn Editor.terminate(self) {
+  if Exec.signal(@child, :term, false) is not :done { panic("it didn't get the signal") }
 }
 
 pub fn Editor.wait_for_end(self) -> exec.StopResult {
