@@ -259,7 +259,7 @@ pub fn App.take_suggestion(edit self, index: Size) {
 }
 
 // The map, the history, the cursor and the brush are all as they were.
-spec fn App.has_same_work(self, earlier: App) -> Bool {
+pub spec fn App.has_same_work(self, earlier: App) -> Bool {
   identical(@survey, earlier.survey)
     and identical(@steps, earlier.steps)
     and (@done, @cursor, @brush) == (earlier.done, earlier.cursor, earlier.brush)

@@ -44,7 +44,7 @@ pub type Trial { pub readonly tweak: Tweak, pub readonly resurvey: Resurvey }
 
 pub fn Trial.new(take before: Frozen<Survey>, tweak: Tweak) -> Trial {
   require tweak.change().fits(before.arena)
-  claim identical(result.resurvey.earlier, before)
+  claim identical(result.resurvey.earlier, before), result.tweak == tweak
 
   edited = tweak.change().applied_to(before.arena) catch _ {
     panic("a tweak never paints under a marker")
@@ -55,7 +55,7 @@ pub fn Trial.new(take before: Frozen<Survey>, tweak: Tweak) -> Trial {
 
 pub fn Trial.add_character(edit self) {
   require not @resurvey.is_done()
-  claim identical(@resurvey.earlier, old @resurvey.earlier)
+  claim identical(@resurvey.earlier, old @resurvey.earlier), @tweak == old @tweak
 
   @resurvey.add_character()
 }
@@ -63,7 +63,9 @@ pub fn Trial.add_character(edit self) {
 // Returns none if the tweak isn't a fix.
 pub fn Trial.finish(take self) -> Fix? {
   require @resurvey.is_done()
-  claim if result is some(fix) { identical(fix.before, old @resurvey.earlier) }
+  claim if result is some(fix) {
+    identical(fix.before, old @resurvey.earlier) and fix.tweak == old @tweak
+  }
 
   before = copy @resurvey.earlier
   after = @resurvey.finish()

@@ -27,6 +27,9 @@ pub fn show(fixing: Fixing) {
 }
 
 pub fn keys(edit app: App) {
+  // Nothing but Enter lets a fix into her map.
+  claim app.has_same_work(old app) or ui.is_pressed(:enter) returned true
+
   if app.fixing is some(:looking(_)) {
     if ui.is_pressed(:escape) { app.stop_looking() }
     if ui.every("search", search_period) { app.keep_looking() }

@@ -75,6 +75,9 @@ fn rescue(state: State) {
   claim (last Document.holds(_, held) returned true and identical(held, state.app.survey.arena))
     or save_rescue_copy(state.app.survey.value) called
 
+  // The copy is of her own map, and never of a preview.
+  claim before save_rescue_copy(rescued) { identical(rescued, state.app.survey.value) }
+
   survey = state.app.survey.value
   if state.saving.document.holds(survey.arena) { return }
   name = save_rescue_copy(survey) catch e {

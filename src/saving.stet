@@ -35,6 +35,9 @@ pub fn Saving.show(edit self, edit app: App) {
       or last ui.is_pressed(:char('n')) returned true
   }
 
+  // What's saved is her own map, and never a preview.
+  claim before Document.save(_, saved, _) { identical(saved, (old app).survey.value) }
+
   // It only writes over someone else's change when she answers that it should.
   claim before Document.save(_, _, overwrites) {
     not overwrites or last ui.is_pressed(:char('o')) returned true

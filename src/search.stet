@@ -19,10 +19,19 @@ pub type Search {
   // The best so far of each kind that has one, in the order of the kinds.
   best: List<Fix> = [],
 }
-  claim if @trial is some(trial) { identical(trial.resurvey.earlier, @survey) }
-  claim every fix in @best { identical(fix.before, @survey) }
+  claim @character_index < @survey.reports.size
+  claim every tweak in @waiting { @allows(tweak) }
+  claim if @trial is some(trial) {
+    identical(trial.resurvey.earlier, @survey) and @allows(trial.tweak)
+  }
+  claim every fix in @best { identical(fix.before, @survey) and @allows(fix.tweak) }
+
+pub spec fn Search.allows(self, tweak: Tweak) -> Bool {
+  tweak.is_allowed(@survey.arena, @survey.reports[@character_index].race)
+}
 
 pub fn Search.new(take survey: Frozen<Survey>, character_index: Size, cursor: Cell) -> Search {
+  require character_index < survey.reports.size
   claim identical(result.survey, survey)
 
   var cells = survey.arena.terrain.cells()
@@ -66,7 +75,7 @@ fn Search.step(edit self) {
 }
 
 fn Search.continue_trial(edit self, take trial: Trial) {
-  proved require identical(trial.resurvey.earlier, @survey)
+  proved require identical(trial.resurvey.earlier, @survey), @allows(trial.tweak)
   claim identical(@survey, old @survey)
 
   trial.add_character()
@@ -89,7 +98,7 @@ fn Search.can_be_best(self, trial: Trial) -> Bool {
 
 // The best so far of each kind, by least imbalance.
 pub fn Search.fixes(self) -> List<Fix> {
-  claim every fix in result { identical(fix.before, @survey) }
+  claim every fix in result { identical(fix.before, @survey) and @allows(fix.tweak) }
 
   @best.sorted_by(fix => (fix.after.imbalance(), Int(fix.kind())))
 }

@@ -65,17 +65,21 @@ pub fn kind_at(arena: Arena, cell: Cell) -> Kind {
 pub spec fn Tweak.is_allowed(self, arena: Arena, race: Race) -> Bool {
   match self {
     :move(from, to) => arena.markers.has(from)
-      and -4 <= to.x - from.x <= 4
-      and -4 <= to.y - from.y <= 4
-      and arena.terrain.has(to)
-      and arena.terrain.at(to) == :ground
-      and not arena.markers.has(to)
+      and is_free_near(arena, from, to)
       and (arena.markers.get(from) is some(:start(_)) or narrows_gap(race.at(from), race.at(to)))
     :paint(cell, paint) => arena.terrain.has(cell)
       and not arena.markers.has(cell)
       and arena.terrain.at(cell) is not :pad(_)
       and arena.terrain.at(cell) != paint.terrain
   }
+}
+
+spec fn is_free_near(arena: Arena, from: Cell, to: Cell) -> Bool {
+  -4 <= to.x - from.x <= 4
+    and -4 <= to.y - from.y <= 4
+    and arena.terrain.has(to)
+    and arena.terrain.at(to) == :ground
+    and not arena.markers.has(to)
 }
 
 // Every way to move what's on the cell, or else to paint it.
@@ -92,16 +96,30 @@ pub fn tweaks_at(arena: Arena, race: Race, cell: Cell) -> List<Tweak> {
       moves_from(arena, cell).filter(move => race.at(move.new_cell()).is_closer_than(current))
     }
     :start => moves_from(arena, cell)
-    :paint => {
-      terrain = arena.terrain.at(cell)
-      if terrain is :pad(_) { return [] }
-      Paint.all.filter(paint => paint.terrain != terrain).map(paint => Tweak.paint(cell, paint))
-    }
+    :paint => paints_for(cell, arena.terrain.at(cell))
   }
 }
 
 fn moves_from(arena: Arena, from: Cell) -> List<Tweak> {
+  claim every tweak: Tweak {
+    result.has(tweak)
+      == (tweak is :move(cell, to) and cell == from and is_free_near(arena, from, to))
+  }
+
   spots =
     nearby(from).filter(spot => arena.obstacle(spot) is none and arena.terrain.at(spot) is :ground)
   spots.map(spot => Tweak.move(from, spot))
+}
+
+fn paints_for(cell: Cell, terrain: Terrain) -> List<Tweak> {
+  claim every tweak: Tweak {
+    result.has(tweak)
+      == (tweak is :paint(at, paint)
+        and at == cell
+        and terrain is not :pad(_)
+        and terrain != paint.terrain)
+  }
+
+  if terrain is :pad(_) { return [] }
+  Paint.all.filter(paint => paint.terrain != terrain).map(paint => Tweak.paint(cell, paint))
 }
