@@ -106,7 +106,7 @@ fn App.keep(edit self, take change: Change, take edited: Frozen<Survey>) {
   require edited.arena.is_shaped_like(@survey.arena)
   proved require change.leads(@survey.arena, edited.arena)
   claim identical(@timeline, (old @timeline)[..=old @done] + [(old edited).arena])
-  claim @done == old @done + 1
+  claim @done == old @done + 1, identical(@survey, old edited)
 
   step = Step { undo: change.inverse(@survey.arena), redo: change }
   prove step.joins(@timeline[@done], edited.arena)

@@ -7,8 +7,8 @@ pub const right = "\x1b[C"
 pub const left = "\x1b[D"
 pub const shift_right = "\x1b[1;2C"
 
-// Any keys but those that save and quit, with no dialog left open. Generated lists are short, so
-// these are drawn from a seed.
+// Any keys but those that save, quit and find fixes, with no dialog left open. Generated lists are
+// short, so these are drawn from a seed.
 pub fn random_keys(edit rng: random.Rng, count: Size) -> Text {
   // A prize needs a team on each side before a digit does anything, so those keys come more often.
   singles = "gwmaj  rrbbppx\t123cCuuU"

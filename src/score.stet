@@ -7,11 +7,13 @@ import ./race { Arrivals, Race }
 pub const full_tilt = 1000
 const largest_even_tilt = 30
 
+pub type Tilt = Int where -full_tilt <= it <= full_tilt
+
 pub data Score {
   // The difference between the teams' shares of the ground that anyone reaches.
-  ground: Int,
+  ground: Tilt,
   // The average tilt of the prizes that anyone reaches.
-  prizes: Int,
+  prizes: Tilt,
 }
 
 // A map is split if the ground favors one team and the prizes favor the other.
@@ -30,6 +32,7 @@ pub type Stake = ground | prize
 
 pub fn average_tilt(race: Race, cells: [Cell], stake: Stake) -> Int {
   claim never panics
+  claim -full_tilt <= result <= full_tilt
 
   reached = cells.count(cell => race.at(cell).outcome() != :unreached)
   if reached == 0 { 0 } else { cells.sum(cell => tilt(race.at(cell), stake)) / reached }

@@ -47,6 +47,7 @@ pub fn Survey.of(take arena: Arena) -> Survey {
 
 // How far the map is from being even for everyone, in tenths of a point.
 pub fn Survey.imbalance(self) -> Int {
+  claim never panics
   claim result >= 0
   claim (result == 0) == every report in @reports { report.score.verdict() == :even }
 
