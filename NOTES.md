@@ -1,7 +1,7 @@
 # Notes
 
 ## Open questions about the spec
-- **Should a fix be able to move a prize that the selected character can't reach from either side?** Here it can't, since that prize has no gap to narrow, just as it gets no suggestions. So "No single change helps." can depend on who is selected. The alternative is to count any spot that both teams reach as narrower.
+- **Should a fix be able to move a prize that neither team reaches with the selected character?** Here it can't, since that prize has no gap to narrow, just as it gets no suggestions. So "No single change helps." can depend on who is selected. The alternative is to count any spot that both teams reach as narrower.
 
 ## Rules that must always hold
 1. An arrival time is the exact whole number of ticks along the quickest legal path, and a place has no time only if no path leads there.
@@ -60,7 +60,7 @@ Fixes
 - The screen shows the map as the chosen fix would leave it, with the cursor on the new or painted cell, "(preview)" in the title and no suggested spots. "(unsaved)" is still about my own map.
 - A prize's name in the list of fixes is cut only if the terminal is too narrow for its row. In a preview, the sidebar's names also give way to the cursor's cell.
 - Enter takes the fix as one step of undo, and leaves the cursor there and the brush as it was. Esc leaves the map, the cursor, undo and redo as they were.
-- Other keys do nothing while I'm looking or choosing, and aren't kept for later. Ctrl-Z still suspends, and Ctrl-L redraws. Ctrl-C and signals wait only for the character that's being timed.
+- Other keys do nothing while I'm looking or choosing, and aren't kept for later. Ctrl-Z still suspends, and Ctrl-L redraws. Esc, Ctrl-C and signals wait only a moment, or on a large map until one character has been timed once.
 
 Editing and saving
 - A cell holds one start or prize at most, and a wall can't be painted over one.

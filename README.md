@@ -10,6 +10,8 @@ A new map may have 1,048,576 cells at most, which is 1024 by 1024, and a side ma
 
 The ground is shaded red or blue by which team arrives first, for the selected character. `●` is the line where they meet, and `✕` is the first meeting. The sidebar scores the map for every character, and lists the arrival times at each prize. To even out a prize, press Tab until you're on it, and then the digit of a suggested spot.
 
+The Fairness panel also shows the imbalance, which adds up how far each character's two tilts go over 3%. It's 0.0 just when the map is even for everyone. Press `f` to find the prize's move, the start's move and the painted cell that each lower it most, without cutting anyone off. Up and Down preview them, Enter takes one and Esc goes back. Esc also stops a long search, and offers the best so far.
+
 | Keys | What they do |
 |-|-|
 | arrows | Move the cursor, five cells with Shift |
@@ -18,6 +20,7 @@ The ground is shaded red or blue by which team arrives first, for the selected c
 | Space | Lower or lift the pen, which paints as you move |
 | `r` `b` `p` `x` | Place a Red start, a Blue start or a prize, or remove one |
 | Tab, `1` `2` `3` | Go to the next prize, and move it to a suggested spot |
+| `f` | Find fixes that even the map for everyone |
 | `c` `C` `e` | Select the next or previous character, or edit their speed |
 | `u` `U` | Undo or redo |
 | `s` `q` `?` | Save, quit or show help |
@@ -25,6 +28,8 @@ The ground is shaded red or blue by which team arrives first, for the selected c
 A map is saved as JSON, with a table of each character's arrival times at each prize. To add or rename characters, or to name prizes, edit that file. If that leaves the table out of date, the map opens as unsaved, and `s` writes the new times. Its terrain is `.` ground, `#` wall, `%` mud, `~` water and `^ > v <` jump pads. [NOTES.md](NOTES.md) has the rules for moving and scoring.
 
 Each edit times the whole map again. With four characters that takes about 10 ms at 64 by 64, 0.1 s at 256 by 256, and 1.5 s and 250 MB at 1000 by 1000. Undo has no limit, and keeps only what each edit changed, which is under a kilobyte for a painted cell. Painting 10,240 cells of a 256 by 256 map leaves the editor at about 30 MB.
+
+A search for fixes times the map again for nearly every change that it tries. With four characters that takes under a second on the river example, about a minute at 64 by 64, and hours at 256 by 256, where one prize and two starts take the first six seconds. Esc stops it in 0.1 s there, however many characters there are, and in 0.5 s at 1024 by 1024. It keeps the times of the best fixes, so it can take a few times the editor's usual memory.
 
 ## What's proved
 The proofs assume that memory doesn't run out, which it does long before the largest map that a file can hold.
@@ -50,6 +55,13 @@ Editing
 - The cursor is always on the map.
 - No new map has over 1,048,576 cells. That those within the limit open is only tested.
 
+Fixes
+- The imbalance is zero just when the map is even for every character, and adding it up never overflows. Its size otherwise is only tested.
+- The changes that are listed for trying at a cell are just those of the three kinds, and no other change is offered. So a prize's move narrows its gap for the character that the search was given. That the search goes through all of them, and picks the best, is only tested.
+- Every change is checked before it's offered, and one that passes lowers the imbalance and cuts nobody off, by the exact times on the map that it leaves.
+- Taking a fix makes just that change to the map as it is now, as one step of undo, and never panics. It leaves the imbalance that was found for it, the cursor on its cell and the brush as it was. That the list shows that number is only tested.
+- Looking, stopping, choosing and going back leave the map, the cursor, the brush, undo and redo as they were. Of the fixes' keys, only Enter changes any of those. A save or a rescued copy is of that map, and never of a preview.
+
 Saving
 - The table that's written has one row for each character at each prize, with the exact times on the map that's saved beside it.
 - The terrain, starts, prizes and characters that are written are the map's, and never read back as a different map. This and the table's proof stop at the rows: turning those into JSON and back, that the file gets that JSON, and that a saved file is accepted at all, are only tested.
@@ -65,6 +77,7 @@ Saving
 ## What's only tested
 - The score of a map that isn't mirrored, and which suggestions are shown, in what order. These are compared with slow, separate models on random maps, as are the times, the first meeting, the line and the table in the JSON.
 - The screen, what each key does, and how much one undo takes back. That includes that the meeting and the line are always marked, that no number is cut short without a sign, and that a prize's name never costs a digit of a time, a score or a suggested spot. Long random runs of keys are undone and redone, and saved and opened again.
+- Which fixes are offered, and in what order, which is compared with a slow model on random maps. Also the order of the search, that it ends without a panic, the preview, that other keys do nothing meanwhile, and how soon Esc, Ctrl-C or a signal stops it.
 - That what undo keeps doesn't grow with the map's size.
 - That a save leaves the old map or the new one after a power cut or a disk error at any point.
 - That unsaved work survives Ctrl-C, a signal, several of those, one that comes while the editor is busy, a failed save, a full disk and a second editor.
