@@ -29,7 +29,7 @@ A map is saved as JSON, with a table of each character's arrival times at each p
 
 Each edit times the whole map again. With four characters that takes about 10 ms at 64 by 64, 0.1 s at 256 by 256, and 1.5 s and 250 MB at 1000 by 1000. Undo has no limit, and keeps only what each edit changed, which is under a kilobyte for a painted cell. Painting 10,240 cells of a 256 by 256 map leaves the editor at about 30 MB.
 
-A search for fixes times the map again for nearly every change that it tries. With four characters that takes under a second on the river example, about a minute at 64 by 64, and hours at 256 by 256, where one prize and two starts take the first six seconds. Esc stops it in 0.1 s there, however many characters there are, and in 0.5 s at 1024 by 1024. It keeps the times of the best fixes, so it can take a few times the editor's usual memory.
+A search for fixes times the map again for nearly every change that it tries. With four characters that takes under a second on the river example, about a minute at 64 by 64, and hours at 256 by 256, where one prize and two starts take the first six seconds. Esc stops it in 0.1 s there, even with 64 characters, and in 0.5 s at 1024 by 1024. It keeps the times of the best fixes, so it can take a few times the editor's usual memory.
 
 ## What's proved
 The proofs assume that memory doesn't run out, which it does long before the largest map that a file can hold.
