@@ -1,7 +1,8 @@
 # Notes
 
 ## Open questions about the spec
-- **Should a fix be able to move a prize that neither team reaches with the selected character?** Here it can't, since that prize has no gap to narrow, just as it gets no suggestions. So "No single change helps." can depend on who is selected. The alternative is to count any spot that both teams reach as narrower.
+- **Should `l` ask before it replaces changes that I haven't saved?** The ticket asks for one key, and doesn't mention them. Here it asks, since a load also clears undo, and rule 6 says that my work isn't thrown away without asking. The alternative is to make `l` an exception to that rule.
+- **Should my map count as unsaved after a load fails?** Here it does, by rule 6, since the screen may have the only good copy. So `q` asks, and Ctrl-C keeps a copy. The alternative is that `q` quits at once, as it does if I haven't pressed `l`.
 
 ## Rules that must always hold
 1. An arrival time is the exact whole number of ticks along the quickest legal path, and a place has no time only if no path leads there.
@@ -12,10 +13,12 @@
 6. A saved map opens just as I left it, and my work isn't thrown away or written over without asking.
 7. A file that I open counts as saved only if its table has exactly its map's times.
 8. A prize's name never costs me a digit that I could see if it took only three columns.
-9. Undo and redo reach every map since I opened the file, exactly as it was.
+9. Undo and redo reach every map since I opened or last loaded the file, exactly as it was.
 10. Taking a fix always lowers the imbalance, to exactly the number that was listed.
 11. A fix never cuts anyone off.
 12. A fix that I haven't taken is never in my map, my file or a rescued copy.
+13. After a load, the map and its times are just those that opening the file would show.
+14. A load that fails leaves my map, undo and redo as they were.
 
 ## Other rules
 Moving
@@ -50,7 +53,7 @@ Suggestions
 
 Fixes
 - A fix is one change that lowers the imbalance. It moves a prize or a start to empty plain ground within four columns and rows, or paints ground, wall, mud or water on any cell that has no start, prize or pad.
-- A prize's move must narrow its gap for the selected character, as a suggestion does.
+- A prize's move must narrow its gap for the selected character, as a suggestion does. No fix moves a prize that neither team reaches with the selected character.
 - Each character on each team must still reach every prize and cell that they reach now, apart from the cell that's painted or that a start leaves. A prize that's moved must be reached where it ends up.
 - The best fix of a kind leaves the least imbalance. Ties go to the shorter move in a straight line, then the first new cell in reading order, then the first old cell, then ground, wall, mud and water in order.
 - `f` lifts the pen, even if it has nothing to offer, and the pen stays up afterward.
@@ -64,12 +67,20 @@ Fixes
 
 Editing and saving
 - A cell holds one start or prize at most, and a wall can't be painted over one.
-- Undo goes back one cell, marker or tick of pace at a time, as far as when the map was opened. What it keeps for an edit depends on the edit, and not on the map's size. Tab lifts the pen.
+- Undo goes back one cell, marker or tick of pace at a time, as far as when the map was opened or loaded. What it keeps for an edit depends on the edit, and not on the map's size. Tab lifts the pen.
 - A side is 1 to 65,535 cells and a pace is 1 to 65,535 ticks, which keeps the times from overflowing. A map's size is set when it's made.
 - A new map has 1,048,576 cells at most, counting the default for a side that isn't given. A larger one is refused as a bad option, with the limit. A file that exists opens whatever its size, if there's memory for it.
 - In the file, (0, 0) is the top left cell, and a null time means never. A time that's left out of a row is read as null. An unknown field, or a blank or repeated name, is refused.
-- The table is worked out again on opening. If the file's has a wrong time, or a missing, extra or repeated row, the map is unsaved until a save succeeds, whatever is undone. The line under the map says so until the first key. No table is the same as an empty one, and the order of the rows and the file's layout don't matter.
-- Quitting asks about unsaved changes, and doesn't read the file again. Saving asks if something else has changed the file since it was opened or saved.
-- After a save fails, or finds that something else has changed the file, the map counts as unsaved until one succeeds, even if the edits are undone. The file may no longer have it.
+- The table is worked out again on opening. If the file's has a wrong time, or a missing, extra or repeated row, the map is unsaved until a save or another load succeeds, whatever is undone. The line under the map says so until the first key. No table is the same as an empty one, and the order of the rows and the file's layout don't matter.
+- Quitting asks about unsaved changes, and doesn't read the file again. Saving asks if something else has changed the file since it was opened, loaded or saved.
+- After a save fails, or finds that something else has changed the file, the map counts as unsaved until a save or a load succeeds, even if the edits are undone. The file may no longer have it.
 - After Ctrl-C or a signal, unsaved changes go to a new file, unsaved-arena-N.json, in the working folder. If they can't be written there, they're printed, and no other folder is tried. Ctrl-C and signals are ignored while that's being done.
-- After a signal, the edit or save in hand is finished however long it takes, and any keys still waiting are skipped. It also waits for a terminal that has stopped reading. Only SIGKILL, or a further SIGINT sent during that wait, ends it sooner and loses unsaved work.
+- After a signal, the edit, save or load in hand is finished however long it takes, and any keys still waiting are skipped. It also waits for a terminal that has stopped reading. Only SIGKILL, or a further SIGINT sent during that wait, ends it sooner and loses unsaved work.
+
+Loading
+- `l` reads the file again, and counts as opening it, even if the size or the cast has changed. Undo and redo start afresh. The line under the map says "Loaded from the file.", or has the notice about an out-of-date table.
+- The cursor stays on its cell, or goes to the nearest if the map has shrunk past it. The character with the same name stays selected, or else the first is. The brush stays as it was, and the pen lifts.
+- `l` asks first if the file has a different map from mine, and I've changed mine since it was opened, loaded or saved, or my last save didn't go through. `d` discards my changes and loads the file as it is by then. Esc keeps them, and leaves everything as it was.
+- An out-of-date table or a failed load never makes `l` ask, though the title says "(unsaved)". Nor do edits that I've undone.
+- If the file is missing, can't be read or isn't a valid map, `l` asks nothing, and the line under the map says "Not loaded: " and the reason. My place and the pen stay as they were.
+- After a load fails, the map counts as unsaved until a save or a load succeeds, unless it's a new map that has never been in a file.
