@@ -131,6 +131,14 @@ test "a prize is only moved if that narrows its gap for the selected character" 
   expect listed(editor.find()) == ["50.6 Paint mud at 5,0", "66.4 Move A from 4,0 to 3,0"]
 }
 
+test "no fix moves a prize that neither team reaches with the selected character" {
+  var editor = Editor(small_map("R...B~A", ["Tank", "Diver"]))
+  expect editor.press("").contains("▸Tank")
+  expect not listed(editor.find()).any(row => row.contains("Move A"))
+  _ = editor.press("\x1bc")
+  expect listed(editor.find()).any(row => row.contains("Move A from 6,0 to 2,0"))
+}
+
 test "with nothing to offer it says why, and goes back to editing" {
   (picture, reason) = each(
     ("...", "Place a start for each team first."),
