@@ -72,6 +72,36 @@ pub fn App.new(take arena: Arena) -> App {
   App { timeline: proof_only([arena]), survey: Frozen.of(Survey.of(arena)), cursor }
 }
 
+// Starts afresh on another map, but keeps her place.
+pub fn App.reopened(self, take arena: Arena) -> App {
+  claim never panics
+  claim identical(result.timeline, [arena]), identical(result.survey.arena, arena)
+  claim result.brush == @brush, not result.is_pen_down
+
+  // No cell of the map is nearer to where the cursor was, either across or down.
+  claim every cell: Cell {
+    if arena.terrain.has(cell) {
+      (result.cursor.x - @cursor.x).abs() <= (cell.x - @cursor.x).abs()
+        and (result.cursor.y - @cursor.y).abs() <= (cell.y - @cursor.y).abs()
+    }
+  }
+
+  claim if arena.characters.any(character => character.name == @report().character.name) {
+    result.report().character.name == @report().character.name
+  } else {
+    result.character_index == 0
+  }
+
+  name = @report().character.name
+  character_index = arena.characters.find_where(character => character.name == name) else 0
+  cursor = Cell {
+    x: min(@cursor.x, arena.terrain.width - 1),
+    y: min(@cursor.y, arena.terrain.height - 1),
+  }
+
+  App { ..App.new(arena), character_index, cursor, brush: @brush }
+}
+
 // The results for the selected character.
 pub fn App.report(self) -> read Report {
   claim never panics

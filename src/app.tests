@@ -1,5 +1,6 @@
 import random
 import tasks
+import ./movement { Character }
 import ./sketch { cell, random_marked_picture, sketch }
 
 // A map of 64 by 64, with a row of prizes at the top. The teams are shut in around the cursor, so
@@ -77,4 +78,37 @@ test "an edit drops the fixes that were found for the map before it" {
   expect app.previewed_fix() is not none
   app.paint(:mud)
   expect app.previewed_fix() is none
+}
+
+test "on reopening, the cursor stays on its cell or goes to the nearest" {
+  (width, height, expected) = each(
+    (20, 20, cell(4, 2)),
+    (5, 3, cell(4, 2)),
+    (4, 3, cell(3, 2)),
+    (5, 2, cell(4, 1)),
+    (1, 1, cell(0, 0)),
+  )
+
+  expect App.new(Arena.new(9, 5)).reopened(Arena.new(width, height)).cursor == expected
+}
+
+test "on reopening, the character of the same name stays selected, or else the first is" {
+  var app = App.new(sketch("RAB")), arena = sketch("RAB")
+  app.select_character(3)
+  arena.characters = arena.characters[1..].map(character => Character { ..character, mud: 1 })
+  expect app.reopened(arena).report().character.name == "Diver"
+  arena.characters[2].name = "Frogman"
+  expect app.reopened(arena).report().character.name == "Scout"
+}
+
+test "reopening keeps the brush, lifts the pen, and leaves nothing to undo or redo" {
+  var app = App.new(sketch("R.A...B"))
+  app.paint(:water)
+  app.toggle_pen()
+  app.move_cursor(:east, 2)
+  app.undo()
+  app = app.reopened(sketch("R%.A..B"))
+  expect app.brush == :water and not app.is_pen_down
+  if each(true, false) { app.undo() } else { app.redo() }
+  expect app.notice.starts_with("Nothing to") and app.survey.value == Survey.of(sketch("R%.A..B"))
 }
