@@ -16,13 +16,15 @@ pub type Document {
   failed_saves: List<Frozen<List<u8>>> = [],
   // From when a save is begun until one succeeds, the file may not have `saved_arena` any more.
   is_in_doubt: Bool = false,
+  // The file couldn't be opened again, so the editor may have the only good copy of its map.
+  is_lost: Bool = false,
 }
 
 pub data ChangedOnDisk {}
 
 // Starts from `blank()` if there's no such file yet. Otherwise nothing counts as saved until
 // `check_table` has been called.
-pub fn Document.open<E>(take path: Path, blank: fn() -> Arena fails E) -> Document {
+pub fn Document.open<E>(take path: Path, blank: fn() -> Arena fails E | io.Error) -> Document {
   claim never uses files except [files.read]
   claim if succeeds and not result.is_new() {
     result.suspect_table is some(ours) and any map_file.decode(_) returned decoded {
@@ -40,6 +42,22 @@ pub fn Document.open<E>(take path: Path, blank: fn() -> Arena fails E) -> Docume
     contents: Frozen.of(contents),
     saved_arena: Frozen.of(arena),
     suspect_table: Frozen.of(times),
+  }
+}
+
+// Opens the file as it is now. A missing one is a failure here, and not a new map.
+pub fn Document.open_again(edit self) -> Document {
+  claim if succeeds {
+    not result.is_new() and any Document.open(_, _) returned opened { identical(result, opened) }
+  }
+
+  claim if fails and not @is_new() {
+    every arena: Arena { not @holds(arena) }
+  }
+
+  Document.open(@path, () => fail io.error(@path, :missing)) catch e {
+    @is_lost = not @is_new()
+    fail e
   }
 }
 
@@ -63,7 +81,13 @@ pub fn Document.arena(self) -> Arena { @saved_arena.value }
 pub fn Document.holds(self, arena: Arena) -> Bool {
   claim if result { arena == @arena() and @suspect_table is none }
 
-  not @is_in_doubt and @suspect_table is none and @saved_arena.value == arena
+  not @is_lost and @suspect_table is none and not @has_missed_edits(arena)
+}
+
+// Whether this map has work of hers that may never have reached the file. A table that's out of
+// date is no work of hers, and nor is damage to the file.
+pub fn Document.has_missed_edits(self, arena: Arena) -> Bool {
+  @is_in_doubt or @saved_arena.value != arena
 }
 
 // Whether this editor read these bytes from the file, or may have written them.
@@ -97,6 +121,7 @@ pub fn Document.save(edit self, survey: Survey, overwrites: Bool) {
   @suspect_table = none
   @failed_saves.clear()
   @is_in_doubt = false
+  @is_lost = false
 }
 
 // Saves the map under a new name in the working folder, and returns that name.

@@ -57,3 +57,27 @@ test "someone else's change is still noticed after a save has failed" {
   expect try_save(edit document, after) fails ChangedOnDisk {}
   expect io.read_text("arena.json") == "theirs"
 }
+
+test "a file that's opened again has someone else's change, and a save only minds a later one" {
+  var document = opened()
+  io.save("arena.json", map_file.encode(Survey.of(sketch(after))))
+  document = document.open_again()
+  expect document.arena() == sketch(after) and try_save(edit document, "R~AB")
+  document = document.open_again()
+  io.save("arena.json", map_file.encode(Survey.of(sketch(after))))
+  expect try_save(edit document, before) fails ChangedOnDisk {}
+}
+
+test "a map whose file can't be opened again is unsaved until it's saved, but has no edits" {
+  var document = opened()
+  io.remove("arena.json")
+  expect document.open_again() fails io.Error { reason: :missing, .. }
+  expect not document.holds(sketch(before)) and not document.has_missed_edits(sketch(before))
+  expect try_save(edit document, before) and document.holds(sketch(before))
+}
+
+test "a blank map that has never had a file has nothing to lose" {
+  var document = Document.open("arena.json", () => Arena.new(1, 1))
+  expect document.open_again() fails io.Error { reason: :missing, .. }
+  expect document.holds(Arena.new(1, 1))
+}
