@@ -512,3 +512,146 @@ test "any interruption, while looking or choosing, rescues my map and no fix" wi
     expect read_file("unsaved-arena-1.json") == file_for("R.A.....%......B{walls}")
   })
 }
+
+const loaded = "Loaded from the file."
+const asks_to_load = "Loading would lose your unsaved changes"
+
+fn start_on_river() -> HostProcess {
+  write_file("arena.json", river)
+  start()
+}
+
+fn shows(editor: HostProcess, text: Str) -> Bool { screen(editor).contains(text) }
+
+fn line_under_map(editor: HostProcess) -> Text { screen(editor).lines()[21].trim_end() }
+
+fn saved_file() -> Text { read_file("arena.json") else panic("there's no file") }
+
+test "l shows a prize that's been renamed in the file" with scenarios {
+  scenarios.run(main, autostart: false, () => {
+    editor = start_on_river()
+    write_file("arena.json", river_with(`"A"`, `"Rocket"`))
+    press(editor, "l", "Rocket   170   122")
+    expect line_under_map(editor) == loaded and not shows(editor, "(unsaved)")
+    expect exit_after(editor, "q") == 0
+  })
+}
+
+test "a table that's out of date is loaded as it's opened, and s mends it" with scenarios {
+  scenarios.run(main, autostart: false, () => {
+    editor = start_on_river()
+    write_file("arena.json", river_with(`"water":30`, `"water":15`))
+    press(editor, "l", "Imbalance    60.5")
+    expect shows(editor, " C     168   138") and shows(editor, "(unsaved)")
+    expect line_under_map(editor) == out_of_date
+    press(editor, "s", "Saved")
+    expect saved_file().contains(`{"character":"Soldier","prize":"C","red":168,"blue":138}`)
+  })
+}
+
+test "l keeps my character, cell and brush, lifts the pen and starts undo afresh" with scenarios {
+  scenarios.run(main, autostart: false, () => {
+    editor = start_on_river()
+    press(editor, "ccm s", "Saved")
+    var (arena, _) = map_file.decode(saved_file())
+    arena.characters = [copy arena.characters[2], copy arena.characters[0]]
+    write_file("arena.json", map_file.encode(Survey.of(arena)))
+    press(editor, "l", loaded)
+    expect screen(editor).lines()[1].contains("▸Tank") and not shows(editor, "Scout")
+    expect shows(editor, "Imbalance    40.1") and shows(editor, " C     273   537")
+    press(editor, "u", "Nothing to undo.")
+    press(editor, "x", "12,9 mud")
+    expect shows(editor, "brush: mud, pen up")
+  })
+}
+
+test "l takes a smaller map with another cast, and f finds that map's fixes" with scenarios {
+  var arena = sketch("R.A...B")
+  arena.characters = [copy map_file.decode(river).0.characters[0]]
+  scenarios.run(main, autostart: false, () => {
+    editor = start_on_river()
+    press(editor, "C", "▸Diver")
+    write_file("arena.json", map_file.encode(Survey.of(arena)))
+    press(editor, "l", loaded)
+    expect shows(editor, "▸Soldier") and shows(editor, "Imbalance    30.3")
+    expect screen_after(editor, "").contains("\n6,0 ground")
+    press(editor, "f", "▸  0.0  Move A from 2,0 to 3,0")
+  })
+}
+
+test "a file that's cut off isn't loaded, and leaves my map, undo and redo" with scenarios {
+  scenarios.run(main, autostart: false, () => {
+    editor = start_on_river()
+    press(editor, "ms", "Saved")
+    half = copy saved_file().first_bytes(saved_file().size / 2)
+    write_file("arena.json", half)
+    press(editor, "l", "\nNot loaded: ")
+    expect shows(editor, "Imbalance    58.7") and saved_file() == half
+    press(editor, "u", "Imbalance    59.0")
+    press(editor, "l", "\nNot loaded: ")
+    press(editor, "U", "Imbalance    58.7")
+  })
+}
+
+test "a file that's missing isn't loaded as a new map" with scenarios {
+  scenarios.run(main, autostart: false, () => {
+    editor = start_on_river()
+    main_host().edit_disk(disk => { _ = disk.files.swap_remove("arena.json") })
+    press(editor, "l", "Not loaded: ")
+    expect line_under_map(editor) == `Not loaded: "arena.json": no such file or folder`
+    expect shows(editor, "Imbalance    59.0") and read_file("arena.json") is none
+  })
+}
+
+test "a save still warns about a change that came after the load" with scenarios {
+  scenarios.run(main, autostart: false, () => {
+    editor = start_on_river()
+    write_file("arena.json", river_with(`"A"`, `"Rocket"`))
+    press(editor, "l", loaded)
+    write_file("arena.json", river_with(`"A"`, `"Armor"`))
+    press(editor, "ws", "Something else has changed the file")
+    press(editor, "\x1b", "12,9 wall")
+    expect not screen_after(editor, "").contains("Something else")
+    expect saved_file() == river_with(`"A"`, `"Armor"`)
+  })
+}
+
+test "l does nothing while I'm looking for a fix or choosing one" with scenarios {
+  scenarios.run(main, autostart: false, () => {
+    editor = start_on_river()
+    write_file("arena.json", river_with(`"A"`, `"Rocket"`))
+    press(editor, "fl", "▸ 37.3")
+    press(editor, "l{down}", "▸ 38.1")
+    press(editor, "\x1b", "12,9 water")
+    expect shows(editor, " A     170   122") and not shows(editor, "Rocket")
+    press(editor, "l", "Rocket   170   122")
+  })
+}
+
+test "l asks before it loses my changes, and Esc keeps them, with undo and redo" with scenarios {
+  scenarios.run(main, autostart: false, () => {
+    editor = start_on_river()
+    editing = screen_after(editor, "m wu")
+    write_file("arena.json", river_with(`"A"`, `"Rocket"`))
+    press(editor, "l", asks_to_load)
+    expect shows(editor, "d discard and load") and shows(editor, "keep them")
+    expect screen_after(editor, "lynoswq\r\x1b") == editing
+    press(editor, "U", "12,9 wall")
+    press(editor, "uu", "12,9 water")
+    press(editor, "s", "Something else")
+  })
+}
+
+test "d discards my changes, and loads the file as it is by then" with scenarios {
+  scenarios.run(main, autostart: false, () => {
+    editor = start_on_river()
+    press(editor, "wl", asks_to_load)
+    write_file("arena.json", "")
+    press(editor, "d", "Not loaded: ")
+    expect screen_after(editor, "").contains("12,9 wall")
+    write_file("arena.json", river_with(`"A"`, `"Rocket"`))
+    press(editor, "ld", loaded)
+    expect shows(editor, "Rocket") and screen_after(editor, "").contains("12,9 water")
+    expect exit_after(editor, "q") == 0
+  })
+}

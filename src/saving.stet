@@ -1,10 +1,11 @@
-// The keys that save and quit, and the questions that they may ask first.
+// The keys that save, load and quit, and the questions that they may ask first.
 import io
 import extra/term_ui as ui
 import ./app { App }
 import ./document { ChangedOnDisk, Document }
+import ./map_file
 
-type Question = save_before_quitting | overwrite
+type Question = save_before_quitting | overwrite | discard_before_loading
 
 pub type Saving { pub readonly document: Document, question: Question? = none }
 
@@ -53,7 +54,10 @@ pub fn Saving.show(edit self, edit app: App) {
     none => {}
     some(:save_before_quitting) => @ask_before_quitting(edit app)
     some(:overwrite) => @ask_before_overwriting(edit app)
+    some(:discard_before_loading) => @ask_before_loading(edit app)
   }
+
+  if ui.is_pressed(:char('l')) { @try_load(edit app, discards: false) }
 }
 
 fn Saving.ask_before_quitting(edit self, edit app: App) {
@@ -76,6 +80,15 @@ fn Saving.ask_before_overwriting(edit self, edit app: App) {
   })
 }
 
+// The key isn't `y`, which keeps her changes when she quits.
+fn Saving.ask_before_loading(edit self, edit app: App) {
+  ui.dialog("load", "Loading would lose your unsaved changes", () => {
+    if ui.is_pressed(:char('d'), help: "discard and load") { @try_load(edit app, discards: true) }
+    if ui.is_pressed(:escape, help: "keep them") { @question = none }
+    ui.key_help()
+  })
+}
+
 // Returns true if the map was saved. Otherwise it tells the designer why not.
 fn Saving.try_save(edit self, edit app: App, overwrites: Bool) -> Bool {
   @question = none
@@ -90,4 +103,28 @@ fn Saving.try_save(edit self, edit app: App, overwrites: Bool) -> Bool {
 
   app.notice = "Saved, with the table of arrival times."
   true
+}
+
+// Unless `discards` is set, this asks before it replaces work of hers. It reads the file first,
+// since there's nothing to ask if that can't be loaded.
+fn Saving.try_load(edit self, edit app: App, discards: Bool) {
+  @question = none
+  opened = @document.open_again() catch e {
+    app.notice = match e {
+      io.Error(problem) => "Not loaded: {problem}"
+      map_file.Invalid(invalid) => "Not loaded: {invalid.reason}"
+    }
+
+    return
+  }
+
+  loses_work = @document.has_missed_edits(app.survey.arena) and opened.arena() != app.survey.arena
+  if loses_work and not discards {
+    @question = :discard_before_loading
+    return
+  }
+
+  app = app.reopened(opened.arena())
+  app.notice = "Loaded from the file."
+  self = Saving.new(opened, edit app)
 }
