@@ -25,7 +25,7 @@ const help_text = """
   c C         select the next or previous character
   e           edit that character's speed
   u U         undo or redo
-  s q         save or quit
+  s l q       save, load the file again, or quit
 
   ·  Red is first      -  Blue is first      =  a tie
   ●  the line where the teams meet           ✕  the first meeting

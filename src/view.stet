@@ -68,10 +68,10 @@ fn status_line(app: App) {
 
 // The key that each hint is about is in brackets.
 const painting_hints =
-  "[g]round [w]all [m]ud w[a]ter [j]ump  [Space] pen  [r]ed [b]lue [p]rize  [x] remove"
+  "[g]round [w]all [m]ud w[a]ter [j]ump  [Space] pen  [r]ed [b]lue [p]rize  [x] remove  [u]ndo"
 
 const other_hints =
-  "[Tab] next prize  [123] move it  [f]ix  [c]haracter  sp[e]ed  [u]ndo  [s]ave  [q]uit  [?] help"
+  "[Tab] next prize  [123] move it  [f]ix  [c]haracter  sp[e]ed  [s]ave  [l]oad  [q]uit  [?] help"
 
 fn hint_line(hints: Str) {
   var runs = List<Run>()

@@ -372,6 +372,10 @@ test "the hints and the help fit on a small terminal" {
   expect screen_after("?").contains("opposite ways.") and not screen_after("?").contains("…")
   expect screen_after("?").contains("1,048,576 cells at most")
   expect screen_after("").contains("  fix  ") and screen_after("?").contains("find fixes")
+  expect screen_after("").contains("  undo") and screen_after("").contains("  load  ")
+  expect screen_after("?").contains("load the file again") and not screen_after("").contains("…")
+  expect screen_after("?").lines()[0].contains("Help")
+    and screen_after("?").lines()[23].contains("╯")
   expect not screen_after("?w\r").contains("██")
 }
 
