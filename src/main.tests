@@ -655,3 +655,149 @@ test "d discards my changes, and loads the file as it is by then" with scenarios
     expect exit_after(editor, "q") == 0
   })
 }
+
+test "l doesn't ask when I have no work to lose" with scenarios {
+  (opened, keys) = each(
+    (quick_soldier_file(), ""),
+    (quick_soldier_file(), "wu"),
+    (river.utf8_lossy(), "wu"),
+    (river.utf8_lossy(), "ws"),
+  )
+
+  scenarios.run(main, autostart: false, () => {
+    write_file("arena.json", opened)
+    editor = start()
+    _ = screen_after(editor, keys)
+    write_file("arena.json", river_with(`"A"`, `"Rocket"`))
+    press(editor, "l", loaded)
+    press(editor, "U", "Nothing to redo.")
+    expect exit_after(editor, "q") == 0
+  })
+}
+
+test "of two editors, one that loads the other's save can save over it" with scenarios {
+  scenarios.run(main, autostart: false, () => {
+    (first, second) = (start("arena.json --width 3 --height 1"), start())
+    press(first, "rs", "Saved")
+    press(second, "l", loaded)
+    press(first, "{left}b", "(unsaved)")
+    press(second, "{left}{left}bs", "Saved")
+    press(first, "l", loaded)  // Both made the same change, so there's none to lose.
+    expect exit_after(first, "q") == 0 and saved_file() == file_for("BR.")
+  })
+}
+
+test "a load during another editor's save gets one whole map, and guards the other" with scenarios {
+  pause = each(0..8)
+  scenarios.run(main, autostart: false, () => {
+    write_file("arena.json", file_for("R.B"))
+    (saver, loader) = (start(), start())
+    main_host().set_disk_fault(:slow(10ms))
+    saver.type_text("ms")
+    _ = saver.wait_for_exit(30ms * pause)
+    press(loader, "l", loaded)
+    press(saver, "", "Saved")
+    has_mud = shows(loader, "░")
+    press(loader, "as", if has_mud { "Saved" } else { "Something else" })
+    expect saved_file() == file_for(if has_mud { "R~B" } else { "R%B" })
+  })
+}
+
+test "l asks about work that a save found written over, even after a failed load" with scenarios {
+  scenarios.run(main, autostart: false, () => {
+    write_file("arena.json", file_for("R.B"))
+    editor = start()
+    press(editor, "ws", "Saved")
+    write_file("arena.json", "milk")
+    press(editor, "s", "Something else")
+    press(editor, "\x1bl", "Not loaded: ")
+    write_file("arena.json", file_for("R~B"))
+    press(editor, "l", asks_to_load)
+    expect exit_after(editor, "\x03") == 130
+      and read_file("unsaved-arena-1.json") == file_for("R#B")
+  })
+}
+
+type Damage = missing | denied | empty | invalid
+
+// Returns the reason that a load should give.
+fn damage_file(damage: Damage) -> Str {
+  match damage {
+    :missing => main_host().edit_disk(disk => { _ = disk.files.swap_remove("arena.json") })
+    :denied => main_host().edit_disk(disk => disk.denied = ["arena.json"])
+    :empty => write_file("arena.json", "")
+    :invalid => write_file("arena.json", file_for("R.B").replace("...", "..#"))
+  }
+
+  match damage {
+    :missing => "no such file"
+    :denied => "denied"
+    :empty => "must be JSON, but is empty"
+    :invalid => "at 2,0: a start or a prize can't be in a wall"
+  }
+}
+
+test "a load that fails says why, changes nothing else, and can be tried again" with scenarios {
+  damage = each(Damage.all)
+  scenarios.run(main, autostart: false, () => {
+    write_file("arena.json", file_for("R.B"))
+    editor = start()
+    editing = screen_after(editor, "cm s")
+    reason = damage_file(damage)
+    press(editor, "l", "\nNot loaded: ")
+    expect line_under_map(editor).contains(reason) and shows(editor, "(unsaved)")
+    expect screen_after(editor, "").lines()[1..] == editing.lines()[1..]
+
+    main_host().edit_disk(disk => disk.denied = [])
+    write_file("arena.json", file_for("R~B"))
+    press(editor, "l", loaded)
+    expect shows(editor, "≈") and exit_after(editor, "q") == 0
+  })
+}
+
+test "after a load fails, the only good copy of my map isn't given up" with scenarios {
+  (damage, uses_ctrl_c) = (each(Damage.all), each(false, true))
+  scenarios.run(main, autostart: false, () => {
+    write_file("arena.json", file_for("R.B"))
+    editor = start()
+    press(editor, "ws", "Saved")
+    _ = damage_file(damage)
+    press(editor, "l", "Not loaded: ")
+    if uses_ctrl_c {
+      expect exit_after(editor, "\x03") == 130
+      expect read_file("unsaved-arena-1.json") == file_for("R#B")
+    } else {
+      press(editor, "q", "Save your changes?")
+    }
+  })
+}
+
+test "l does nothing while a dialog is open" with scenarios {
+  (key, title) = each(("?", "Help (Esc"), ("e", "ticks for a step"), ("q", "Save your changes?"))
+  scenarios.run(main, autostart: false, () => {
+    write_file("arena.json", quick_soldier_file())
+    editor = start()
+    write_file("arena.json", river_with(`"A"`, `"Rocket"`))
+    press(editor, key, title)
+    expect not screen_after(editor, "l\x1b").contains("Rocket")
+  })
+}
+
+test "after any keys, a load shows just what opening the file does" (seed: u64) with scenarios {
+  var rng = random.new(seed)
+  files = List.filled_by(2, _ => {
+    file_for(random_marked_picture(edit rng, 1 + rng.below(9), 1 + rng.below(9), "RBAC"))
+  })
+
+  later = if rng.below(2) == 0 { copy files[1] } else { files[1].replace(":10,", ":7,") }
+  keys = random_keys(edit rng, 40)
+  scenarios.run(main, autostart: false, () => {
+    write_file("arena.json", files[0])
+    editor = start()
+    _ = screen_after(editor, keys)
+    write_file("arena.json", later)
+    expect screen_after(editor, "ld").contains("pen up")  // `d` does nothing unless it has asked.
+    expect views_of_map(editor) == views_of_map(start()) and saved_file() == later
+    press(editor, "u", "Nothing to undo.")
+  })
+}
