@@ -56,7 +56,7 @@ fn Editor.start(command: exec.Command, folder: Path) -> Editor {
   Editor { child, screen: tui.Pane.new(80, 24, 0) }
 }
 
-fn blank_map(width: Size, height: Size) -> Text {
+pub fn blank_map(width: Size, height: Size) -> Text {
   terrain = json.encode(List.filled(height, ".".repeat(width)))
   characters = `[{"name":"Soldier","ground":10,"mud":20,"water":30}]`
   "\{\"terrain\":{terrain},\"starts\":[],\"prizes\":[],\"characters\":{characters}}"

@@ -1,0 +1,26 @@
+// Loads the largest new map over a small one, and then the small one again. Each file is a new one
+// that's renamed into place, as text editors save them.
+import io
+import ./editor { Editor, blank_map, left }
+
+const river: [u8] = embed "../examples/river.json"
+
+fn main() {
+  var editor = Editor.on_file(river)
+  io.save("arena.json", blank_map(1024, 1024))
+  editor.press("l", "Loaded from the file.")
+  editor.press("r{left}b", "11,9 ground · Red 10, Blue 0")
+  editor.press("s", "Saved")
+
+  io.save("arena.json", io.read_text("arena.json").replace(`"ground":10`, `"ground":7`))
+  editor.press("l", "Loaded from the file.")
+  editor.press("u", "Nothing to undo.")
+  editor.press(left, "10,9 ground · Red 14, Blue 7")
+
+  io.remove("arena.json")
+  editor.press("l", "Not loaded: ")
+  io.save("arena.json", river)
+  editor.press("l", "Imbalance    59.0")
+  editor.type_keys("q")
+  if not editor.wait_for_end() is :exited(0) { panic("it didn't end cleanly") }
+}
