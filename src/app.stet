@@ -72,11 +72,15 @@ pub fn App.new(take arena: Arena) -> App {
   App { timeline: proof_only([arena]), survey: Frozen.of(Survey.of(arena)), cursor }
 }
 
+// It shows this map, and there's nothing to undo or redo.
+pub spec fn App.is_fresh_on(self, arena: Arena) -> Bool {
+  identical(@survey.arena, arena) and @steps.size == 0
+}
+
 // Starts afresh on another map, but keeps her place.
 pub fn App.reopened(self, take arena: Arena) -> App {
   claim never panics
-  claim identical(result.timeline, [arena]), identical(result.survey.arena, arena)
-  claim result.brush == @brush, not result.is_pen_down
+  claim result.is_fresh_on(arena), result.brush == @brush, not result.is_pen_down
 
   // No cell of the map is nearer to where the cursor was, either across or down.
   claim every cell: Cell {

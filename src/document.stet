@@ -24,7 +24,7 @@ pub data ChangedOnDisk {}
 
 // Starts from `blank()` if there's no such file yet. Otherwise nothing counts as saved until
 // `check_table` has been called.
-pub fn Document.open<E>(take path: Path, blank: fn() -> Arena fails E | io.Error) -> Document {
+pub fn Document.open<E>(take path: Path, blank: fn() -> Arena fails E) -> Document {
   claim never uses files except [files.read]
   claim if succeeds and not result.is_new() {
     result.suspect_table is some(ours) and any map_file.decode(_) returned decoded {
@@ -32,10 +32,23 @@ pub fn Document.open<E>(take path: Path, blank: fn() -> Arena fails E | io.Error
     }
   }
 
-  contents = io.read(path) catch io.Error { reason: :missing, .. } {
-    return Document { path, contents: none, saved_arena: Frozen.of(blank()) }
+  Document.read(path) catch io.Error { reason: :missing, .. } {
+    Document { path, contents: none, saved_arena: Frozen.of(blank()) }
+  }
+}
+
+// Opening and loading both come here, so they can't differ over a file.
+pub fn Document.read(take path: Path) -> Document {
+  claim never uses files except [files.read]
+  claim if succeeds {
+    not result.is_new() and any map_file.decode(_) returned decoded {
+      identical(result.arena(), decoded.0)
+        and result.suspect_table is some(ours)
+        and identical(ours.value, decoded.1)
+    }
   }
 
+  contents = io.read(path)
   (arena, times) = map_file.decode(contents)
   Document {
     path,
@@ -48,14 +61,14 @@ pub fn Document.open<E>(take path: Path, blank: fn() -> Arena fails E | io.Error
 // Opens the file as it is now. A missing one is a failure here, and not a new map.
 pub fn Document.open_again(edit self) -> Document {
   claim if succeeds {
-    not result.is_new() and any Document.open(_, _) returned opened { identical(result, opened) }
+    any Document.read(_) returned opened { identical(result, opened) }
   }
 
   claim if fails and not @is_new() {
     every arena: Arena { not @holds(arena) }
   }
 
-  Document.open(@path, () => fail io.error(@path, :missing)) catch e {
+  Document.read(@path) catch e {
     @is_lost = not @is_new()
     fail e
   }
@@ -87,6 +100,8 @@ pub fn Document.holds(self, arena: Arena) -> Bool {
 // Whether this map has work of hers that may never have reached the file. A table that's out of
 // date is no work of hers, and nor is damage to the file.
 pub fn Document.has_missed_edits(self, arena: Arena) -> Bool {
+  claim if not result { arena == @arena() }
+
   @is_in_doubt or @saved_arena.value != arena
 }
 

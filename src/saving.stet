@@ -44,6 +44,15 @@ pub fn Saving.show(edit self, edit app: App) {
     not overwrites or last ui.is_pressed(:char('o')) returned true
   }
 
+  // A load only replaces work of hers that never reached the file when she answers that it should.
+  claim app.survey.arena == (old app).survey.arena
+    or not (old @document).has_missed_edits((old app).survey.arena)
+    or Document.save returned _
+    or ui.is_pressed(:char('d')) returned true
+
+  // Nothing is loaded while she's looking for a fix or choosing one.
+  claim if (old app).fixing is not none { identical(app, old app) }
+
   if app.fixing is not none { return }  // The fixes have keys of their own.
   if ui.is_pressed(:char('s')) { _ = @try_save(edit app, overwrites: false) }
   if ui.is_pressed(:char('q')) {
@@ -108,6 +117,17 @@ fn Saving.try_save(edit self, edit app: App, overwrites: Bool) -> Bool {
 // Unless `discards` is set, this asks before it replaces work of hers. It reads the file first,
 // since there's nothing to ask if that can't be loaded.
 fn Saving.try_load(edit self, edit app: App, discards: Bool) {
+  claim never uses files except [files.read]
+
+  // The map is the file's, with its own times and no history, unless she has to be asked first.
+  claim every Document.open_again(_) returned opened {
+    @question == :discard_before_loading
+      or (app.is_fresh_on(opened.arena()) and identical(@document.arena(), opened.arena()))
+  }
+
+  // Failing or asking leaves her map, undo, redo and place as they were.
+  claim (Document.open_again returned _ and @question is none) or app.has_same_work(old app)
+
   @question = none
   opened = @document.open_again() catch e {
     app.notice = match e {
