@@ -60,6 +60,7 @@ pub fn Document.read(take path: Path) -> Document {
 
 // Opens the file as it is now. A missing one is a failure here, and not a new map.
 pub fn Document.open_again(edit self) -> Document {
+  claim never uses files except [files.read]
   claim if succeeds {
     any Document.read(_) returned opened { identical(result, opened) }
   }
@@ -68,7 +69,14 @@ pub fn Document.open_again(edit self) -> Document {
     every arena: Arena { not @holds(arena) }
   }
 
-  Document.read(@path) catch e {
+  {
+    // Reading a pipe would hold up the editor until something wrote to it.
+    if io.stat(@path) is some(found) and found.kind is not :file | :folder {
+      fail io.error(@path, :not_file)
+    }
+
+    Document.read(@path)
+  } catch e {
     @is_lost = not @is_new()
     fail e
   }

@@ -81,3 +81,10 @@ test "a blank map that has never had a file has nothing to lose" {
   expect document.open_again() fails io.Error { reason: :missing, .. }
   expect document.holds(Arena.new(1, 1))
 }
+
+test "a folder in the file's place is refused as one" {
+  var document = opened()
+  io.remove("arena.json")
+  io.make_folders("arena.json")
+  expect document.open_again() fails io.Error { reason: :is_folder, .. }
+}

@@ -46,7 +46,7 @@ fn Options.blank_map(self) -> Arena {
 const time_to_stop = forever
 
 // No other code touches a file, so none can write over her work.
-claim never uses files except [Document.read, Document.save, save_rescue_copy]
+claim never uses files except [Document.read, Document.open_again, Document.save, save_rescue_copy]
 
 type State { app: App, saving: Saving }
 

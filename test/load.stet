@@ -1,5 +1,6 @@
 // Loads the largest new map over a small one, and then the small one again. Each file is a new one
 // that's renamed into place, as text editors save them.
+import file_details
 import io
 import ./editor { Editor, blank_map, left }
 
@@ -18,7 +19,13 @@ fn main() {
   editor.press(left, "10,9 ground · Red 14, Blue 7")
 
   io.remove("arena.json")
-  editor.press("l", "Not loaded: ")
+  editor.press("l", "no such file")
+
+  // Nothing writes to this, so reading it would never end.
+  file_details.make_pipe("arena.json", 0x180)
+  editor.press("l", "Not loaded: \"arena.json\": it's a pipe")
+  io.remove("arena.json")
+
   io.save("arena.json", river)
   editor.press("l", "Imbalance    59.0")
   editor.type_keys("q")
