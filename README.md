@@ -35,13 +35,13 @@ Each edit times the whole map again. With four characters that takes about 10 ms
 A search for fixes times the map again for nearly every change that it tries. With four characters that takes under a second on the river example, about a minute at 64 by 64, and hours at 256 by 256, where one prize and two starts take the first six seconds. Esc stops it in 0.1 s there, even with 64 characters, and in 0.5 s at 1024 by 1024. It keeps the times of the best fixes, so it can take a few times the editor's usual memory.
 
 ## What's proved
-The proofs assume that memory doesn't run out, which it does long before the largest map that a file can hold.
+The proofs assume that memory doesn't run out, which it does long before the largest map that a file can hold. A map "counts as saved" when the title has no "(unsaved)". That goes by what the editor last read or wrote, so something else may have changed the file since.
 
 Moving and timing
 - A move is allowed exactly when the rules in NOTES.md allow it, and takes the ticks that they give. [src/move_rules.stet](src/move_rules.stet) has those rules, written apart from the code.
 - Each arrival time is that of a real path of legal moves, no such path is quicker, and a cell has no time only if no path leads there.
 - No move enters a wall or squeezes diagonally between two that touch, and only a jump pad skips a cell. No start or prize is in a wall.
-- A straight or diagonal line right across the map, of wall or of water that a character can't swim, keeps a team on its own side unless there's a pad there.
+- A straight or diagonal line right across the map, of wall or of water that a character can't swim, keeps a team on its own side unless that side has a jump pad.
 - Timing and scoring any map ends, and never panics or overflows.
 
 Meeting and scoring
@@ -60,25 +60,27 @@ Editing
 
 Fixes
 - The imbalance is zero just when the map is even for every character, and adding it up never overflows. Its size otherwise is only tested.
-- The changes that are listed for trying at a cell are just those of the three kinds, and no other change is offered. So a prize's move narrows its gap for the character that the search was given. That the search goes through all of them, and picks the best, is only tested.
+- A fix is always a prize's move, a start's move or a painted cell, within the limits in NOTES.md. That the search tries every one, and picks the best, is only tested.
+- A prize's move narrows its gap for one character. That it's the selected one is only tested.
 - Every change is checked before it's offered, and one that passes lowers the imbalance and cuts nobody off, by the exact times on the map that it leaves.
 - Taking a fix makes just that change to the map as it is now, as one step of undo, and never panics. It leaves the imbalance that was found for it, the cursor on its cell and the brush as it was. That the list shows that number is only tested.
 - Looking, stopping, choosing and going back leave the map, the cursor, the brush, undo and redo as they were. Of the fixes' keys, only Enter changes any of those. A save or a rescued copy is of that map, and never of a preview.
 
 Saving
 - The table that's written has one row for each character at each prize, with the exact times on the map that's saved beside it.
-- The terrain, starts, prizes and characters that are written are the map's, and never read back as a different map. This and the table's proof stop at the rows: turning those into JSON and back, that the file gets that JSON, and that a saved file is accepted at all, are only tested.
+- The terrain, starts, prizes and characters that are written are the map's, and never read back as a different map.
+- Both of those are about what the editor sets out to write. Turning that into JSON, getting it into the file and opening it again are only tested.
 - A file that's opened counts as saved only if its table, as read from the JSON, has just the rows that a save would write. That a right table is accepted, in any order, is only tested.
 - `q` only quits if the map counts as saved, or on `n` to discard it. After a save fails, on a disk error or because someone else has changed the file, no map counts as saved.
 - If the editor ends by Ctrl-C, a signal or a terminal error while the map counts as unsaved, it tries to save a copy of that map, unless it's killed first. That the copy gets written is only tested.
-- A save is only told to overwrite someone else's change on `o`. Noticing such a change is only tested.
+- Only `o` gives a save permission to overwrite someone else's change. That a save notices such a change, and stops to ask, is only tested.
 - Opening and loading only read, the copy of unsaved work never replaces a file, and nothing but those and saving touches one.
 
 Loading
-- A load reads the file by the same code as opening. It leaves the editor with that map and its exact times, and nothing to undo or redo.
+- A load uses the same code as opening. One that goes through leaves the editor with the map that was read, its exact times, and nothing to undo or redo. That `l` reads the right file, and loads a valid one, is only tested.
 - A load that fails, or stops to ask, leaves the map, undo, redo, the cursor and the brush as they were. After one fails, no map counts as saved, unless it's a new one that has never had a file.
-- A map that differs from the one last opened, loaded or saved is only replaced by another on `d`. That `l` also asks after a failed save, and doesn't ask otherwise, is only tested.
-- When the editor starts afresh on a loaded map, the cursor goes to the nearest cell, which is its own if that's still there. The character of the same name is selected, or else the first. The brush is kept, and the pen is up.
+- If you've changed the map since it was opened, loaded or saved, a load only discards those changes on `d`. That `l` also asks after a failed save, and doesn't ask otherwise, is only tested.
+- The code that keeps your place leaves the cursor on its cell, or the nearest if the map has shrunk. It selects the character of the same name, or else the first, keeps the brush and lifts the pen. That `l` uses this code is only tested.
 - Nothing is loaded while fixes are being looked for or chosen from.
 
 ## What's checked at run time
