@@ -1,5 +1,31 @@
 # Reviews
 
+## 2027-01-09, at 5ed7963
+**No bug found.** This one looked where the review below didn't.
+
+### What I tried
+All of it was in the built program, on a terminal.
+- 150 random maps, each with about 200 random keys and some resizing, against a separate model of the screen. The keys painted, placed, took suggestions, changed paces, undid, redid and saved. The shading, the line, the meeting, the spots, the sidebar, the title, each saved file and the copy after a hangup all agreed.
+- Taking fixes until the river example was even, which took seven, and undoing them all. Searches with 200 prizes, 200 starts and 64 characters each ended within 13 seconds at 24 by 19. With 5,000 prizes at 256 by 256, Esc took 0.1 s.
+- Files and folders that I couldn't write or read, a limit on a file's size, a missing folder, a name of 255 bytes, and piped input and output. Links, a folder and a pipe in the way of the copy of unsaved work.
+- Ctrl-Z, followed by `fg`, `bg`, `kill`, `exit` or closing the terminal. Unsaved work survived each.
+- Two editors saving at once, 15 times. One always saved, and the other asked.
+- 1,500 arrows queued behind slow edits, 14 hand edits to the file, and shrinking to 1 by 1 with each dialog open.
+
+I didn't check what README.md calls proved, since the issue left that out.
+
+### For the owner to decide
+These could hurt a user, worst first, and are in addition to the eleven below. None breaks SPEC.md.
+1. **A suggestion can put a prize out of another character's reach, and the map then scores better.** On the river example, press Tab twice and `1`. B goes into the river at 10,9, where neither team's Tank can reach it. The imbalance falls from 59.0 to 40.3, and there's no warning unless I select Tank. All three of Soldier's spots for B are in the water. Should a suggestion cut nobody off, as a fix doesn't?
+2. **A map can be "even" while each prize is far from it,** since prizes offset each other, as NOTES.md says. Take the first fix on the river example seven times. It's then "even for everyone", but Blue's Soldier reaches A in 88 ticks and Red's in 186, where it was 122 and 170. A map with the teams walled apart, each with one prize, is even too.
+3. **Nothing tells me about the copy of unsaved work after a hangup.** Paint, close the terminal, and open the map again. It shows the old map, with no word of unsaved-arena-1.json.
+4. **I don't learn that a map can't be saved until I press `s`.** A read-only file, or a new one in a folder that doesn't exist, opens as usual. There's no saving under another name, and "Not saved" doesn't say that Ctrl-C would keep a copy.
+5. **Undo can change something that isn't in view, and doesn't say what.** Raise Soldier's pace on ground from 10 to 12, select Tank and press `u`. Soldier's pace is now 11, with no notice.
+6. **Some rare signals lose unsaved work.** SIGUSR1, SIGUSR2, SIGALRM, SIGXCPU and SIGPWR each ended the editor with no copy. NOTES.md promises one after "a signal", which is true of SIGINT, SIGTERM, SIGHUP and SIGQUIT.
+7. **Ctrl-C waits for every key that's ahead of it.** After 20 arrows with the pen down at 1024 by 1024, it took 19 seconds.
+8. **An arrow that's split by a slow connection can edit the map.** With the cursor on A, I sent Shift-Right with a pause of 0.2 s after its first byte or its second. The rest was read as `1`, `2` and `C`, which moved the prize and selected Diver.
+9. **The copy of a private map isn't private.** The map's file had mode 600, and the copy after Ctrl-C had 644.
+
 ## 2027-01-09, at 41b471a
 **No bug found.**
 
