@@ -5,7 +5,7 @@ import extra/tui
 import server/scenarios {
   HostProcess, becomes_true, main_host, read_file, run_command, start_command, write_file,
 }
-import ./keys { down, left, random_keys, up }
+import ./keys { down, left, random_keys, shift_right, up }
 import ./model { model_team_times }
 import ./sketch { cell, random_marked_picture, sketch }
 import ./survey { Survey }
@@ -799,5 +799,67 @@ test "after any keys, a load shows just what opening the file does" (seed: u64) 
     expect screen_after(editor, "ld").contains("pen up")  // `d` does nothing unless it has asked.
     expect views_of_map(editor) == views_of_map(start()) and saved_file() == later
     press(editor, "u", "Nothing to undo.")
+  })
+}
+
+// Types the keys, and expects the screen to have all of the texts once it has dealt with them.
+fn expect_after(editor: HostProcess, keys: Str, texts: [Str]) {
+  shown = screen_after(editor, keys)
+  for text in texts { expect shown.contains(text) }
+}
+
+fn delete_file() {
+  main_host().edit_disk(disk => { _ = disk.files.swap_remove("arena.json") })
+}
+
+test "u brings back saved work that a load replaced, with its earlier steps" with scenarios {
+  scenarios.run(main, autostart: false, () => {
+    editor = start_on_river()
+    expect_after(editor, "ws", ["Imbalance    57.8"])
+    write_file("arena.json", river_with(`"A"`, `"Rocket"`))
+    expect_after(editor, "l", ["│ Rocket ", "Imbalance    59.0"])
+    expect_after(editor, "u", ["│ A ", "12,9 wall", "Imbalance    57.8", "(unsaved)"])
+    press(editor, "q", "Save your changes?")
+    expect_after(editor, "\x1bu", ["│ A ", "Imbalance    59.0"])
+    expect_after(editor, "UU", ["│ Rocket "])
+    expect not shows(editor, "(unsaved)")
+  })
+}
+
+test "a load is undone after one that failed or on d, and the same map is no step" with scenarios {
+  scenarios.run(main, autostart: false, () => {
+    editor = start_on_river()
+    press(editor, "ws", "Saved")
+    delete_file()
+    press(editor, "l", "Not loaded: ")
+    write_file("arena.json", river)
+    expect_after(editor, "l", ["Imbalance    59.0"])
+    expect_after(editor, "u", ["Imbalance    57.8"])
+    press(editor, "s", "Saved")
+    expect map_file.decode(saved_file()).0.terrain.at(cell(12, 9)) == :wall
+
+    press(editor, "ul", asks_to_load)
+    expect_after(editor, "d", ["Imbalance    57.8"])
+    expect_after(editor, "u", ["Imbalance    59.0"])
+    write_file("arena.json", river)
+    press(editor, "l", loaded)
+    expect_after(editor, "U", ["Imbalance    57.8"])
+  })
+}
+
+test "undo and redo keep my place across a load of another size and cast" with scenarios {
+  var row = sketch("R.A...B")
+  row.characters = [copy map_file.decode(river).0.characters[0]]
+  scenarios.run(main, autostart: false, () => {
+    editor = start_on_river()
+    press(editor, "C", "▸Diver")
+    write_file("arena.json", map_file.encode(Survey.of(row)))
+    expect_after(editor, "l", ["Imbalance    30.3"])
+    expect_after(editor, "u", ["Imbalance    59.0", "\n6,0 ground", "▸Soldier"])
+    expect_after(editor, "{shift_right.repeat(2)}{left.repeat(4)}{down.repeat(9)}cc", [
+      "\n12,9 water", "▸Tank",
+    ])
+    delete_file()
+    expect_after(editor, "U", ["Imbalance    30.3", "\n6,0 ground", "▸Soldier"])
   })
 }
