@@ -72,6 +72,13 @@ pub fn App.new(take arena: Arena) -> App {
   App { timeline: proof_only([arena]), survey: Frozen.of(Survey.of(arena)), cursor }
 }
 
+// Undo leads back through the map that was on the screen then, and all of those before it.
+pub spec fn App.can_undo_to(self, earlier: App) -> Bool {
+  earlier.done <= @done and every i in 0..=earlier.done {
+    identical(@timeline[i], earlier.timeline[i])
+  }
+}
+
 // It shows this map, and there's nothing to undo or redo.
 pub spec fn App.is_fresh_on(self, arena: Arena) -> Bool {
   identical(@survey.arena, arena) and @steps.size == 0

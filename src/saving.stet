@@ -50,6 +50,9 @@ pub fn Saving.show(edit self, edit app: App) {
     or Document.save returned _
     or ui.is_pressed(:char('d')) returned true
 
+  // Whatever she answers, and whatever the file holds, no map that she's had is put beyond undo.
+  claim app.can_undo_to(old app)
+
   // Nothing is loaded while she's looking for a fix or choosing one.
   claim if (old app).fixing is not none { identical(app, old app) }
 
