@@ -1,7 +1,7 @@
 # Notes
 
 ## Open questions about the spec
-- **Should `l` ask before it replaces changes that I haven't saved?** The ticket asks for one key, and doesn't mention them. Here it asks, since a load also clears undo, and rule 6 says that my work isn't thrown away without asking. The alternative is to make `l` an exception to that rule.
+- **Should `l` ask before it replaces changes that I haven't saved?** The ticket asks for one key, and doesn't mention them. Here it asks, since rule 6 says that my work isn't thrown away without asking. The alternative is to make `l` an exception to that rule.
 - **Should my map count as unsaved after a load fails?** Here it does, by rule 6, since the screen may have the only good copy. So `q` asks, and Ctrl-C keeps a copy. The alternative is that `q` quits at once, as it does if I haven't pressed `l`.
 
 ## Rules that must always hold
@@ -13,7 +13,7 @@
 6. A saved map opens just as I left it, and my work isn't thrown away or written over without asking.
 7. A file that I open counts as saved only if its table has exactly its map's times.
 8. A prize's name never costs me a digit that I could see if it took only three columns.
-9. Undo and redo reach every map since I opened or last loaded the file, exactly as it was.
+9. Undo and redo reach every map since I opened the file, across loads, exactly as it was and with its own times.
 10. Taking a fix always lowers the imbalance, to exactly the number that was listed.
 11. A fix never cuts anyone off.
 12. A fix that I haven't taken is never in my map, my file or a rescued copy.
@@ -67,7 +67,7 @@ Fixes
 
 Editing and saving
 - A cell holds one start or prize at most, and a wall can't be painted over one.
-- Undo goes back one cell, marker or tick of pace at a time, as far as when the map was opened or loaded. What it keeps for an edit depends on the edit, and not on the map's size. Tab lifts the pen.
+- Undo goes back one cell, marker, tick of pace or load at a time, as far as when the file was opened. What it keeps for an edit depends on the edit, and not on the map's size. Tab lifts the pen.
 - A side is 1 to 65,535 cells and a pace is 1 to 65,535 ticks, which keeps the times from overflowing. A map's size is set when it's made.
 - A new map has 1,048,576 cells at most, counting the default for a side that isn't given. A larger one is refused as a bad option, with the limit. A file that exists opens whatever its size, if there's memory for it.
 - In the file, (0, 0) is the top left cell, and a null time means never. A time that's left out of a row is read as null. An unknown field, or a blank or repeated name, is refused.
@@ -78,9 +78,11 @@ Editing and saving
 - After a signal, the edit, save or load in hand is finished however long it takes, and any keys still waiting are skipped. It also waits for a terminal that has stopped reading. Only SIGKILL, or a further SIGINT sent during that wait, ends it sooner and loses unsaved work.
 
 Loading
-- `l` reads the file again, and counts as opening it, even if the size or the cast has changed. Undo and redo start afresh. The line under the map says "Loaded from the file.", or has the notice about an out-of-date table.
-- The cursor stays on its cell, or goes to the nearest if the map has shrunk past it. The character with the same name stays selected, or else the first is. The brush stays as it was, and the pen lifts.
-- `l` asks first if the file has a different map from mine, and I've changed mine since it was opened, loaded or saved, or my last save didn't go through. `d` discards my changes and loads the file as it is by then. Esc keeps them, and leaves everything as it was.
+- `l` reads the file again, and counts as opening it, even if the size or the cast has changed. The line under the map says "Loaded from the file.", or has the notice about an out-of-date table.
+- A load that changes the map is one step of undo, even after `d`, and clears redo like any edit. The step keeps both maps, but not their times. A load that finds the same map leaves undo and redo alone.
+- `u` brings back the map that I had, with its earlier steps. It's unsaved, and `s` writes it as usual. `U` returns to the loaded map without reading the file.
+- In a load, and in undoing or redoing one, the cursor stays on its cell, or goes to the nearest if the map has shrunk past it. The character with the same name stays selected, or else the first is. The brush stays as it was, and the pen lifts.
+- `l` asks first if the file has a different map from mine, and I've changed mine since it was opened, loaded or saved, or my last save didn't go through. `d` loads the file as it is by then, in place of my changes. Esc keeps them, and leaves everything as it was.
 - An out-of-date table or a failed load never makes `l` ask, though the title says "(unsaved)". Nor do edits that I've undone.
 - If the file is missing, can't be read or isn't a valid map, `l` asks nothing, and the line under the map says "Not loaded: " and the reason. My place and the pen stay as they were.
 - After a load fails, the map counts as unsaved until a save or a load succeeds, unless it's a new map that has never been in a file.

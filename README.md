@@ -28,7 +28,7 @@ The Fairness panel also shows the imbalance, which adds up how far each characte
 
 A map is saved as JSON, with a table of each character's arrival times at each prize. To add or rename characters, or to name prizes, edit that file and press `l`. If that leaves the table out of date, the map loads or opens as unsaved, and `s` writes the new times. Its terrain is `.` ground, `#` wall, `%` mud, `~` water and `^ > v <` jump pads. [NOTES.md](NOTES.md) has the rules for moving and scoring.
 
-`l` keeps your cursor, character and brush, lifts the pen, and starts undo afresh. If it would lose changes that you haven't saved, it asks first: `d` discards them, and Esc keeps them. If the file can't be loaded, the editor says why and keeps your map, which then counts as unsaved. Mend the file and press `l` again. A load takes as long as opening, and holds both maps for a moment, which is about a second and 200 MB for four characters at 1024 by 1024.
+`l` keeps your cursor, character and brush, and lifts the pen. A load that changes the map is one step of undo, so `u` brings back the map that you had, even if the size or the cast differs. If it would replace changes that you haven't saved, it asks first: `d` discards them, and Esc keeps them. If the file can't be loaded, the editor says why and keeps your map, which then counts as unsaved. Mend the file and press `l` again. A load, or undoing one, takes as long as opening, and holds both maps' times for a moment, which is about a second and 200 MB for four characters at 1024 by 1024. Undo then keeps about 4 MB for each load at that size.
 
 Each edit times the whole map again. With four characters that takes about 10 ms at 64 by 64, 0.1 s at 256 by 256, and 1.5 s and 250 MB at 1000 by 1000. Undo has no limit, and keeps only what each edit changed, which is under a kilobyte for a painted cell. Painting 10,240 cells of a 256 by 256 map leaves the editor at about 30 MB.
 
@@ -54,7 +54,7 @@ Meeting and scoring
 Editing
 - The times, scores and first meeting that the editor holds always belong to the map as it is now.
 - Taking a suggestion moves that prize, changes nothing else on the map, and leaves it with a narrower gap for the selected character, as timed on the new map. One is offered whenever a free cell within four columns and rows would narrow it. Neither finding nor taking one panics.
-- Undo and redo each go one step through the same history of maps, and lose none. Each gives back just the terrain, starts, prizes and characters that the map had then. Whatever is done, undoing all of it gives the map that was opened or last loaded.
+- Undo and redo each go one step through the same history of maps, and lose none. Each gives back just the terrain, starts, prizes and characters that the map had then. Whatever is done, undoing all of it gives the map that was opened, across any loads.
 - The cursor is always on the map.
 - No new map has over 1,048,576 cells. That those within the limit open is only tested.
 
@@ -77,10 +77,11 @@ Saving
 - Opening and loading only read, the copy of unsaved work never replaces a file, and nothing but those and saving touches one.
 
 Loading
-- A load uses the same code as opening. One that goes through leaves the editor with the map that was read, its exact times, and nothing to undo or redo. That `l` reads the right file, and loads a valid one, is only tested.
+- A load uses the same code as opening. One that goes through leaves the editor with the map that was read, and its exact times. That `l` reads the right file, and loads a valid one, is only tested.
+- No save or load puts the map on the screen, or any before it, beyond undo. Loading a different map is one step and clears redo, and loading the same map leaves undo and redo alone.
 - A load that fails, or stops to ask, leaves the map, undo, redo, the cursor and the brush as they were. After one fails, no map counts as saved, unless it's a new one that has never had a file.
-- If you've changed the map since it was opened, loaded or saved, a load only discards those changes on `d`. That `l` also asks after a failed save, and doesn't ask otherwise, is only tested.
-- The code that keeps your place leaves the cursor on its cell, or the nearest if the map has shrunk. It selects the character of the same name, or else the first, keeps the brush and lifts the pen. That `l` uses this code is only tested.
+- If you've changed the map since it was opened, loaded or saved, a load only replaces those changes on `d`. That `l` also asks after a failed save, and doesn't ask otherwise, is only tested.
+- A load, and undoing or redoing one, leaves the cursor on its cell, or the nearest if the map has shrunk. It selects the character of the same name, or else the first, keeps the brush and lifts the pen.
 - Nothing is loaded while fixes are being looked for or chosen from.
 
 ## What's checked at run time
@@ -90,8 +91,8 @@ Loading
 - The score of a map that isn't mirrored, and which suggestions are shown, in what order. These are compared with slow, separate models on random maps, as are the times, the first meeting, the line and the table in the JSON.
 - The screen, what each key does, and how much one undo takes back. That includes that the meeting and the line are always marked, that no number is cut short without a sign, and that a prize's name never costs a digit of a time, a score or a suggested spot. Long random runs of keys are undone and redone, and saved and opened again.
 - Which fixes are offered, and in what order, which is compared with a slow model on random maps. Also the order of the search, that it ends without a panic, the preview, that other keys do nothing meanwhile, and how soon Esc, Ctrl-C or a signal stops it.
-- What the line under the map says after `l`, and that a later save warns about just the changes since the load. After random keys, a load is compared with opening the same file.
-- That what undo keeps doesn't grow with the map's size.
+- What the line under the map says after `l`, and that a later save warns about just the changes since the load. After random keys, a load is compared with opening the same file. Random edits, saves, loads, undos and redos are compared with a plain list of maps.
+- That what undo keeps for an edit doesn't grow with the map's size, and that it keeps no times for a load.
 - That a save leaves the old map or the new one after a power cut or a disk error at any point.
 - That unsaved work survives Ctrl-C, a signal, several of those, one that comes while the editor is busy, a failed save, a full disk and a second editor.
 - That a damaged file never causes a panic, and that an invalid one is refused with its reason.

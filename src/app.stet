@@ -26,12 +26,16 @@ spec fn Fixing.is_for(self, survey: Frozen<Survey>) -> Bool {
   }
 }
 
-data Step { undo: Change, redo: Change }
+// A load keeps both maps whole, since they may have nothing in common, but not their times.
+type Step = change(undo: Change, redo: Change) | load(before: Frozen<Arena>, after: Frozen<Arena>)
 
 spec fn Step.joins(self, earlier: Arena, later: Arena) -> Bool {
   opaque
 
-  @redo.leads(earlier, later) and @undo.leads(later, earlier)
+  match self {
+    :change(undo, redo) => redo.leads(earlier, later) and undo.leads(later, earlier)
+    :load(before, after) => before.value == earlier and after.value == later
+  }
 }
 
 pub type App {
@@ -42,10 +46,10 @@ pub type App {
   pub readonly brush: Terrain = :wall,
   // While the pen is down, the cursor paints each cell that it moves onto.
   pub readonly is_pen_down: Bool = false,
-  // Every edit that undo and redo can reach, in order. The first `done` of them are on the map.
+  // Every step that undo and redo can reach, in order. The first `done` of them are on the map.
   steps: List<Frozen<Step>> = [],
   done: Size = 0,
-  // The maps that those edits lead through. They're only for the claims, and take no memory.
+  // The maps that those steps lead through. They're only for the claims, and take no memory.
   timeline: ProofOnly<List<Arena>>,
   pub dialog: Dialog? = none,
   // A fix stays in here, away from the map and the cursor, until it's taken.
@@ -56,7 +60,6 @@ pub type App {
   // The cursor is on the map and a character is selected, wherever undo and redo lead.
   claim @survey.arena.terrain.has(@cursor), @character_index < @survey.arena.characters.size
   claim @timeline.size == @steps.size + 1, @done <= @steps.size
-  claim every arena in @timeline { arena.is_shaped_like(@survey.arena) }
   // The map on the screen is the timeline's, and each step leads both ways between two of those.
   claim @survey.arena == @timeline[@done]
   claim every i, step in @steps { step.joins(@timeline[i], @timeline[i + 1]) }
@@ -74,43 +77,77 @@ pub fn App.new(take arena: Arena) -> App {
 
 // Undo leads back through the map that was on the screen then, and all of those before it.
 pub spec fn App.can_undo_to(self, earlier: App) -> Bool {
-  earlier.done <= @done and every i in 0..=earlier.done {
-    identical(@timeline[i], earlier.timeline[i])
-  }
+  earlier.done <= @done
+    and every i in 0..=earlier.done { identical(@timeline[i], earlier.timeline[i]) }
 }
 
-// It shows this map, and there's nothing to undo or redo.
-pub spec fn App.is_fresh_on(self, arena: Arena) -> Bool {
-  identical(@survey.arena, arena) and @steps.size == 0
-}
-
-// Starts afresh on another map, but keeps her place.
-pub fn App.reopened(self, take arena: Arena) -> App {
-  claim never panics
-  claim result.is_fresh_on(arena), result.brush == @brush, not result.is_pen_down
+// The cursor, the character and the brush are as near to what they were as this map allows, and the
+// pen is up.
+spec fn App.keeps_place_of(self, earlier: App) -> Bool {
+  arena = @survey.arena
+  name = earlier.survey.arena.characters[earlier.character_index].name
 
   // No cell of the map is nearer to where the cursor was, either across or down.
-  claim every cell: Cell {
+  is_nearest = every cell: Cell {
     if arena.terrain.has(cell) {
-      (result.cursor.x - @cursor.x).abs() <= (cell.x - @cursor.x).abs()
-        and (result.cursor.y - @cursor.y).abs() <= (cell.y - @cursor.y).abs()
+      (@cursor.x - earlier.cursor.x).abs() <= (cell.x - earlier.cursor.x).abs()
+        and (@cursor.y - earlier.cursor.y).abs() <= (cell.y - earlier.cursor.y).abs()
     }
   }
 
-  claim if arena.characters.any(character => character.name == @report().character.name) {
-    result.report().character.name == @report().character.name
+  keeps_character = if arena.characters.any(character => character.name == name) {
+    arena.characters[@character_index].name == name
   } else {
-    result.character_index == 0
+    @character_index == 0
   }
 
+  is_nearest and keeps_character and @brush == earlier.brush and not @is_pen_down
+}
+
+// It shows this map, with her place kept. That took one step and cleared redo, unless it's the map
+// that she had.
+pub spec fn App.has_loaded(self, arena: Arena, earlier: App) -> Bool {
+  has_right_steps = if arena == earlier.survey.arena {
+    identical(@steps, earlier.steps) and @done == earlier.done
+  } else {
+    @steps.size == @done == earlier.done + 1
+  }
+
+  identical(@survey.arena, arena) and @keeps_place_of(earlier) and has_right_steps
+}
+
+// Puts the file's map in place of hers.
+pub fn App.load(edit self, take arena: Arena) {
+  claim never panics
+  claim @has_loaded(old arena, old self), @can_undo_to(old self)
+
+  if arena == @survey.arena { return @switch_to(arena, @done) }
+  step = Step.load(Frozen.of(@survey.arena), Frozen.of(arena))
+  prove step.joins(@timeline[@done], arena)
+  @timeline = proof_only(@timeline[..=@done] + [arena])
+  @steps.truncate(@done)
+  @steps.push(Frozen.of(step))
+  @switch_to(arena, @done + 1)
+}
+
+// Goes to a map of the history that may have another size or cast, and keeps her place.
+fn App.switch_to(edit self, take arena: Arena, done: Size) {
+  proved require done <= @steps.size, arena == @timeline[done]
+  claim never panics
+  claim identical(@survey.arena, old arena), @keeps_place_of(old self)
+  claim identical(@timeline, old @timeline), identical(@steps, old @steps), @done == done
+
   name = @report().character.name
-  character_index = arena.characters.find_where(character => character.name == name) else 0
-  cursor = Cell {
+  @character_index = arena.characters.find_where(character => character.name == name) else 0
+  @cursor = Cell {
     x: min(@cursor.x, arena.terrain.width - 1),
     y: min(@cursor.y, arena.terrain.height - 1),
   }
 
-  App { ..App.new(arena), character_index, cursor, brush: @brush }
+  @is_pen_down = false
+  @survey = Frozen.of(Survey.of(arena))
+  @fixing = none
+  @done = done
 }
 
 // The results for the selected character.
@@ -149,7 +186,7 @@ fn App.keep(edit self, take change: Change, take edited: Frozen<Survey>) {
   claim identical(@timeline, (old @timeline)[..=old @done] + [(old edited).arena])
   claim @done == old @done + 1, identical(@survey, old edited)
 
-  step = Step { undo: change.inverse(@survey.arena), redo: change }
+  step = Step.change(change.inverse(@survey.arena), change)
   prove step.joins(@timeline[@done], edited.arena)
   @timeline = proof_only(@timeline[..=@done] + [edited.arena])
   @survey = edited
@@ -162,40 +199,48 @@ fn App.keep(edit self, take change: Change, take edited: Frozen<Survey>) {
 pub fn App.undo(edit self) {
   claim never panics
   claim identical(@timeline, old @timeline), @done == max(old @done - 1, 0)
+  claim if @done < old @done and @steps[@done].value is :load(_, _) { @keeps_place_of(old self) }
 
   if @done == 0 {
     @notice = "Nothing to undo."
     return
   }
 
-  @survey = replay(@steps[@done - 1].undo, @survey.arena, proof_only(@timeline[@done - 1]))
-  @fixing = none
-  @done -= 1
+  match @steps[@done - 1].value {
+    :change(undo, _) => @replay(undo, @done - 1)
+    :load(before, _) => @switch_to(before.value, @done - 1)
+  }
 }
 
 pub fn App.redo(edit self) {
   claim never panics
   claim identical(@timeline, old @timeline), @done == min(old @done + 1, @steps.size)
+  claim if @done > old @done and @steps[old @done].value is :load(_, _) {
+    @keeps_place_of(old self)
+  }
 
   if @done == @steps.size {
     @notice = "Nothing to redo."
     return
   }
 
-  @survey = replay(@steps[@done].redo, @survey.arena, proof_only(@timeline[@done + 1]))
-  @fixing = none
-  @done += 1
+  match @steps[@done].value {
+    :change(_, redo) => @replay(redo, @done + 1)
+    :load(_, after) => @switch_to(after.value, @done + 1)
+  }
 }
 
-// Makes a change from the history, and surveys the map that it gives.
-fn replay(change: Change, arena: Arena, expected: ProofOnly<Arena>) -> Frozen<Survey> {
-  proved require change.leads(arena, expected)
+// Goes to a map of the history that's one change away.
+fn App.replay(edit self, change: Change, done: Size) {
+  proved require done <= @steps.size, change.leads(@survey.arena, @timeline[done])
   claim never panics
-  claim result.arena == expected
+  claim identical(@timeline, old @timeline), identical(@steps, old @steps), @done == done
 
-  edited = change.applied_to(arena) catch _ { panic("undo and redo are never refused") }
-  proof leads_to_one_map(change, arena, edited, expected)
-  Frozen.of(Survey.of(edited))
+  edited = change.applied_to(@survey.arena) catch _ { panic("undo and redo are never refused") }
+  proof leads_to_one_map(change, @survey.arena, edited, @timeline[done])
+  @survey = Frozen.of(Survey.of(edited))
+  @fixing = none
+  @done = done
 }
 
 // The cursor stops at the edge of the map.

@@ -80,7 +80,12 @@ test "an edit drops the fixes that were found for the map before it" {
   expect app.previewed_fix() is none
 }
 
-test "on reopening, the cursor stays on its cell or goes to the nearest" {
+fn after_loading(take app: App, arena: Arena) -> App {
+  app.load(arena)
+  app
+}
+
+test "on loading, the cursor stays on its cell or goes to the nearest" {
   (width, height, expected) = each(
     (20, 20, cell(4, 2)),
     (5, 3, cell(4, 2)),
@@ -89,26 +94,55 @@ test "on reopening, the cursor stays on its cell or goes to the nearest" {
     (1, 1, cell(0, 0)),
   )
 
-  expect App.new(Arena.new(9, 5)).reopened(Arena.new(width, height)).cursor == expected
+  expect after_loading(App.new(Arena.new(9, 5)), Arena.new(width, height)).cursor == expected
 }
 
-test "on reopening, the character of the same name stays selected, or else the first is" {
+test "on loading, the character of the same name stays selected, or else the first is" {
   var app = App.new(sketch("RAB")), arena = sketch("RAB")
   app.select_character(3)
   arena.characters = arena.characters[1..].map(character => Character { ..character, mud: 1 })
-  expect app.reopened(arena).report().character.name == "Diver"
+  expect after_loading(app, arena).report().character.name == "Diver"
   arena.characters[2].name = "Frogman"
-  expect app.reopened(arena).report().character.name == "Scout"
+  expect after_loading(app, arena).report().character.name == "Scout"
 }
 
-test "reopening keeps the brush, lifts the pen, and leaves nothing to undo or redo" {
+test "a load keeps the brush and lifts the pen, and clears redo unless it's the same map" {
+  (picture, redone) = each(("R%.A..B", "R%.A..B"), ("R.A~~.B", "R.A~~~B"))
   var app = App.new(sketch("R.A...B"))
   app.paint(:water)
   app.toggle_pen()
   app.move_cursor(:east, 2)
   app.undo()
-  app = app.reopened(sketch("R%.A..B"))
+  app.load(sketch(picture))
   expect app.brush == :water and not app.is_pen_down
-  if each(true, false) { app.undo() } else { app.redo() }
-  expect app.notice.starts_with("Nothing to") and app.survey.value == Survey.of(sketch("R%.A..B"))
+  app.redo()
+  expect app.survey.value == Survey.of(sketch(redone))
+}
+
+test "undoing or redoing a load follows the character's name, keeps the brush and lifts the pen" {
+  var app = App.new(sketch("R#B")), arena = sketch("R#B")
+  arena.characters = arena.characters.reversed()
+  app.load(arena)
+  app.select_character(2)
+  for is_undo in [true, false] {
+    app.toggle_pen()  // There's a wall there already, so it paints nothing.
+    if is_undo { app.undo() } else { app.redo() }
+    expect app.report().character.name == "Tank" and app.character_index == 1 + Int(is_undo)
+    expect app.brush == :wall and not app.is_pen_down
+  }
+}
+
+// Each of these maps takes a few kilobytes, and its times take hundreds.
+test "what undo keeps for a load doesn't include the times" {
+  tasks.isolated(limits: tasks.Limits { memory: 4 << 20 }, () => {
+    var app = App.new(Arena.new(64, 64))
+    for x in 0..64 {
+      var arena = Arena.new(64, 64)
+      arena.place(cell(x, 0), :start(:red))
+      app.load(arena)
+    }
+
+    for _ in 0..64 { app.undo() }
+    expect app.notice.is_empty() and app.survey.arena == Arena.new(64, 64)
+  })
 }

@@ -549,7 +549,7 @@ test "a table that's out of date is loaded as it's opened, and s mends it" with 
   })
 }
 
-test "l keeps my character, cell and brush, lifts the pen and starts undo afresh" with scenarios {
+test "l keeps my character, cell and brush, and lifts the pen" with scenarios {
   scenarios.run(main, autostart: false, () => {
     editor = start_on_river()
     press(editor, "ccm s", "Saved")
@@ -559,9 +559,9 @@ test "l keeps my character, cell and brush, lifts the pen and starts undo afresh
     press(editor, "l", loaded)
     expect screen(editor).lines()[1].contains("▸Tank") and not shows(editor, "Scout")
     expect shows(editor, "Imbalance    40.1") and shows(editor, " C     273   537")
-    press(editor, "u", "Nothing to undo.")
     press(editor, "x", "12,9 mud")
     expect shows(editor, "brush: mud, pen up")
+    expect_after(editor, "u", [" Scout", "▸Tank", "\n12,9 mud", "brush: mud, pen up"])
   })
 }
 
@@ -596,7 +596,7 @@ test "a file that's cut off isn't loaded, and leaves my map, undo and redo" with
 test "a file that's missing isn't loaded as a new map" with scenarios {
   scenarios.run(main, autostart: false, () => {
     editor = start_on_river()
-    main_host().edit_disk(disk => { _ = disk.files.swap_remove("arena.json") })
+    delete_file()
     press(editor, "l", "Not loaded: ")
     expect line_under_map(editor) == `Not loaded: "arena.json": no such file or folder`
     expect shows(editor, "Imbalance    59.0") and read_file("arena.json") is none
@@ -723,7 +723,7 @@ type Damage = missing | denied | empty | invalid
 // Returns the reason that a load should give.
 fn damage_file(damage: Damage) -> Str {
   match damage {
-    :missing => main_host().edit_disk(disk => { _ = disk.files.swap_remove("arena.json") })
+    :missing => delete_file()
     :denied => main_host().edit_disk(disk => disk.denied = ["arena.json"])
     :empty => write_file("arena.json", "")
     :invalid => write_file("arena.json", file_for("R.B").replace("...", "..#"))
@@ -798,7 +798,6 @@ test "after any keys, a load shows just what opening the file does" (seed: u64) 
     write_file("arena.json", later)
     expect screen_after(editor, "ld").contains("pen up")  // `d` does nothing unless it has asked.
     expect views_of_map(editor) == views_of_map(start()) and saved_file() == later
-    press(editor, "u", "Nothing to undo.")
   })
 }
 

@@ -122,10 +122,10 @@ fn Saving.try_save(edit self, edit app: App, overwrites: Bool) -> Bool {
 fn Saving.try_load(edit self, edit app: App, discards: Bool) {
   claim never uses files except [files.read]
 
-  // The map is the file's, with its own times and no history, unless she has to be asked first.
+  // The map is the file's, with its own times, unless she has to be asked first.
   claim every Document.open_again(_) returned opened {
     @question == :discard_before_loading
-      or (app.is_fresh_on(opened.arena()) and identical(@document.arena(), opened.arena()))
+      or (app.has_loaded(opened.arena(), old app) and identical(@document.arena(), opened.arena()))
   }
 
   // Failing or asking leaves her map, undo, redo and place as they were.
@@ -147,7 +147,7 @@ fn Saving.try_load(edit self, edit app: App, discards: Bool) {
     return
   }
 
-  app = app.reopened(opened.arena())
+  app.load(opened.arena())
   app.notice = "Loaded from the file."
   self = Saving.new(opened, edit app)
 }

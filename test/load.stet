@@ -1,5 +1,5 @@
-// Loads the largest new map over a small one, and then the small one again. Each file is a new one
-// that's renamed into place, as text editors save them.
+// Loads the largest new map over a small one, undoes and redoes that, and then loads the small one
+// again. Each file is a new one that's renamed into place, as text editors save them.
 import file_details
 import io
 import ./editor { Editor, blank_map, left }
@@ -15,8 +15,11 @@ fn main() {
 
   io.save("arena.json", io.read_text("arena.json").replace(`"ground":10`, `"ground":7`))
   editor.press("l", "Loaded from the file.")
-  editor.press("u", "Nothing to undo.")
   editor.press(left, "10,9 ground · Red 14, Blue 7")
+  editor.press("u", "10,9 ground · Red 20, Blue 10")
+  editor.press("uuu", "Imbalance    59.0")
+  editor.press("u", "Nothing to undo.")
+  editor.press("UUUU", "10,9 ground · Red 14, Blue 7")
 
   io.remove("arena.json")
   editor.press("l", "no such file")
