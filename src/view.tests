@@ -388,3 +388,33 @@ test "no keys break the editor" (choices: List<u8>) {
     expect app.survey.arena.terrain.has(app.cursor)
   }
 }
+
+test "no spot for B on the river example is in the river, where Tank can't go" {
+  var app = river_named(["A", "B", "C"])
+  screen = press(edit app, "\t\t")
+  expect app.suggestions() == [cell(10, 7), cell(10, 6), cell(10, 5)]
+  expect screen.contains("→1   104   146") and screen.contains("→2   100   150")
+  expect screen.contains("→3    96   154")
+  expect words_after(press(edit app, "1"), "Imbalance") == "37.4"
+  expect press(edit app, "cc").contains("▸B     156   219")
+  _ = press(edit app, "cc\t")
+  expect app.suggestions() == [cell(7, 14), cell(9, 13), cell(10, 12)]
+}
+
+// One row with water in the middle, for Soldier and Tank, with the cursor on the prize.
+fn ford(prize_x: Int) -> App {
+  var arena = sketch("R.~~~.B")
+  arena.place(cell(prize_x, 0), :prize("A"))
+  arena.characters = [copy arena.characters[0], copy arena.characters[2]]
+  var app = App.new(arena)
+  app.visit_next_prize()
+  app
+}
+
+test "a prize that Tank reaches stays out of the water, and one that he doesn't may move in it" {
+  var ashore = ford(1), afloat = ford(2)
+  screen = press(edit ashore, "")
+  expect screen.contains("No better spot nearby.") and press(edit ashore, "1") == screen
+  expect press(edit afloat, "").contains("→1    70    70")
+  expect afloat.suggestions() == [cell(3, 0)]
+}
