@@ -4,7 +4,7 @@ import ./change { Change, leads_to_one_map }
 import ./fix { Fix, cuts_nobody_off }
 import ./grid { Cell }
 import ./movement { Footing }
-import ./race { narrows_gap }
+import ./race { loses_no_team, narrows_gap }
 import ./search { Search }
 import ./suggest { is_candidate, suggestions }
 import ./survey { Report, Survey, same_times }
@@ -318,6 +318,11 @@ pub fn App.take_suggestion(edit self, index: Size) {
   claim if index < (old self).suggestions().size {
     @survey.arena.markers.get(@cursor) == (old @survey).arena.markers.get(old @cursor)
       and narrows_gap((old self).report().race.at(old @cursor), @report().race.at(@cursor))
+  }
+
+  // Everyone who could get the prize still can, whoever is selected.
+  claim every i, report in (old @survey).reports {
+    loses_no_team(report.race.at(old @cursor), @survey.reports[i].race.at(@cursor))
   }
 
   // It gets there by moving that prize, and by nothing else.

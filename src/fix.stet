@@ -1,6 +1,6 @@
 // A tweak that lowers the imbalance and cuts nobody off. One can only be made by passing a trial.
 import ./grid { Cell }
-import ./race { Arrivals }
+import ./race { Arrivals, loses_no_team }
 import ./survey { Resurvey, Survey }
 import ./tweak { Kind, Tweak, kind_at }
 
@@ -32,10 +32,6 @@ pub spec fn cuts_nobody_off(tweak: Tweak, before: Survey, after: Survey) -> Bool
       }
     }
   }
-}
-
-spec fn loses_no_team(before: Arrivals, after: Arrivals) -> Bool {
-  (before.red is none or after.red is not none) and (before.blue is none or after.blue is not none)
 }
 
 // A tweak that's being timed, to see whether it's a fix.

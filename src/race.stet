@@ -48,6 +48,11 @@ pub spec fn narrows_gap(before: Arrivals, after: Arrivals) -> Bool {
   }
 }
 
+// Each team that arrived before still does.
+pub spec fn loses_no_team(before: Arrivals, after: Arrivals) -> Bool {
+  (before.red is none or after.red is not none) and (before.blue is none or after.blue is not none)
+}
+
 // A team's times are shared by the maps that differ only in what they don't depend on.
 pub type Race { pub readonly red: Frozen<Times>, pub readonly blue: Frozen<Times> }
 
