@@ -19,6 +19,7 @@
 12. A fix that I haven't taken is never in my map, my file or a rescued copy.
 13. After a load, the map and its times are just those that opening the file would show.
 14. A load that fails leaves my map, undo and redo as they were.
+15. A suggestion never takes a prize out of anyone's reach, and one is offered whenever a free cell within four columns and rows would narrow the gap without doing so.
 
 ## Other rules
 Moving
@@ -48,8 +49,9 @@ Meeting and scoring
 
 Suggestions
 - A suggestion moves only the prize, and never a start or a wall.
-- There are up to three, on free cells within four columns and rows of the prize, even across a wall. The smallest gap comes first, and then the nearest.
-- Both teams reach every suggested spot, which counts as narrower than a prize that only one reaches. A prize that nobody reaches has no gap, and gets no suggestions.
+- A spot is suggested only if each character on each team who reaches the prize also reaches the spot.
+- There are up to three, on free cells within four columns and rows of the prize, even across a wall. The smallest gap comes first, and then the nearest. If there are none, the list says "No better spot nearby."
+- Both teams reach every suggested spot with the selected character, which counts as narrower than a prize that only one reaches. A prize that nobody reaches has no gap, and gets no suggestions.
 
 Fixes
 - A fix is one change that lowers the imbalance. It moves a prize or a start to empty plain ground within four columns and rows, or paints ground, wall, mud or water on any cell that has no start, prize or pad.

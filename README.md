@@ -8,7 +8,7 @@ Paint a lopsided multiplayer map in the terminal, and see where the teams would 
 
 A new map may have 1,048,576 cells at most, which is 1024 by 1024, and a side may be up to 65,535. A file that exists opens whatever its size.
 
-The ground is shaded red or blue by which team arrives first, for the selected character. `●` is the line where they meet, and `✕` is the first meeting. The sidebar scores the map for every character, and lists the arrival times at each prize. To even out a prize, press Tab until you're on it, and then the digit of a suggested spot.
+The ground is shaded red or blue by which team arrives first, for the selected character. `●` is the line where they meet, and `✕` is the first meeting. The sidebar scores the map for every character, and lists the arrival times at each prize. To even out a prize, press Tab until you're on it, and then the digit of a suggested spot. Everyone who can reach the prize can reach those spots too.
 
 The Fairness panel also shows the imbalance, which adds up how far each character's two tilts go over 3%. It's 0.0 just when the map is even for everyone. Press `f` to find the prize's move, the start's move and the painted cell that each lower it most, without cutting anyone off. Up and Down preview them, Enter takes one and Esc goes back. Esc also stops a long search, and offers the best so far.
 
@@ -53,7 +53,7 @@ Meeting and scoring
 
 Editing
 - The times, scores and first meeting that the editor holds always belong to the map as it is now.
-- Taking a suggestion moves that prize, changes nothing else on the map, and leaves it with a narrower gap for the selected character, as timed on the new map. One is offered whenever a free cell within four columns and rows would narrow it. Neither finding nor taking one panics.
+- Taking a suggestion moves that prize, changes nothing else on the map, and leaves it with a narrower gap for the selected character, as timed on the new map. Each character on each team who reached the prize still does. One is offered whenever a free cell within four columns and rows would narrow the gap and keep the prize in their reach. Neither finding nor taking one panics.
 - Undo and redo each go one step through the same history of maps, and lose none. Each gives back just the terrain, starts, prizes and characters that the map had then. Whatever is done, undoing all of it gives the map that was opened, across any loads.
 - The cursor is always on the map.
 - No new map has over 1,048,576 cells. That those within the limit open is only tested.

@@ -300,14 +300,14 @@ pub fn App.suggestions(self) -> List<Cell> {
   // Offering nothing would keep the rule that suggestions narrow the gap, but not this.
   claim if @survey.arena.markers.get(@cursor) is some(:prize(_)) {
     every spot: Cell {
-      if is_candidate(@survey.arena, @survey.reports[@character_index].race, @cursor, spot) {
+      if is_candidate(@survey.value, @survey.reports[@character_index].race, @cursor, spot) {
         result.size > 0
       }
     }
   }
 
   if @survey.arena.markers.get(@cursor) is not some(:prize(_)) { return [] }
-  suggestions(@survey.arena, @report().race, @cursor)
+  suggestions(@survey.value, @report().race, @cursor)
 }
 
 // Moves the prize under the cursor to one of its suggested spots, and the cursor with it.
@@ -345,7 +345,12 @@ pub fn App.take_suggestion(edit self, index: Size) {
   var edited = @survey.arena
   edited.move_marker(@cursor, spot)
   @keep(:move(@cursor, spot), Frozen.of(Survey.of(edited)))
-  proof same_times(before, @survey.value, @character_index, spot)
+  prove every i, report in before.reports {
+    report.race.at(spot) == @survey.reports[i].race.at(spot)
+  } by {
+    same_times(before, @survey.value, i, spot)
+  }
+
   @cursor = spot
 }
 

@@ -1,6 +1,6 @@
 // A tweak that lowers the imbalance and cuts nobody off. One can only be made by passing a trial.
 import ./grid { Cell }
-import ./race { Arrivals, loses_no_team }
+import ./race { drops_a_team, loses_no_team }
 import ./survey { Resurvey, Survey }
 import ./tweak { Kind, Tweak, kind_at }
 
@@ -90,8 +90,4 @@ fn keeps_reach(tweak: Tweak, before: Survey, after: Survey) -> Bool {
   }
 
   true
-}
-
-fn drops_a_team(before: Arrivals, after: Arrivals) -> Bool {
-  (before.red is not none and after.red is none) or (before.blue is not none and after.blue is none)
 }

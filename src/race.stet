@@ -48,6 +48,10 @@ pub spec fn narrows_gap(before: Arrivals, after: Arrivals) -> Bool {
   }
 }
 
+pub fn drops_a_team(before: Arrivals, after: Arrivals) -> Bool {
+  (before.red is not none and after.red is none) or (before.blue is not none and after.blue is none)
+}
+
 // Each team that arrived before still does.
 pub spec fn loses_no_team(before: Arrivals, after: Arrivals) -> Bool {
   (before.red is none or after.red is not none) and (before.blue is none or after.blue is not none)

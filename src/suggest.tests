@@ -3,9 +3,12 @@ import ./model { model_team_times }
 import ./movement { Character }
 import ./sketch { cell, random_marked_picture, sketch, swimmer, walker }
 
-fn spots_for(picture: Str, character: Character = walker) -> List<Cell> {
-  arena = sketch(picture)
-  suggestions(arena, Race.run(arena, character), arena.prizes()[0].cell)
+// The first of the cast is selected.
+fn spots_for(picture: Str, cast: [Character] = [walker]) -> List<Cell> {
+  var arena = sketch(picture)
+  arena.characters = copy cast
+  survey = Survey.of(arena)
+  suggestions(survey, survey.reports[0].race, arena.prizes()[0].cell)
 }
 
 test "the most even spots come first, and among equals the nearest" {
@@ -22,8 +25,8 @@ test "a spot is free, and at most four cells away" {
 }
 
 test "the spots depend on the character" {
-  expect spots_for("R~~~A...B", swimmer) == [cell(5, 0), cell(6, 0)]  // 21 becomes 1 or 19.
-  expect spots_for("R~~~A...B", walker) == []
+  expect spots_for("R~~~A...B", [swimmer]) == [cell(5, 0), cell(6, 0)]  // 21 becomes 1 or 19.
+  expect spots_for("R~~~A...B", [walker]) == []
 }
 
 test "a prize that one team can't reach is moved to where both can" {
@@ -32,11 +35,18 @@ test "a prize that one team can't reach is moved to where both can" {
 
 test "a prize that nobody reaches has no gap to narrow" { expect spots_for("R.B#A") == [] }
 
+test "a spot on dry ground isn't suggested if one team's walker is then cut off from it" {
+  expect spots_for("RA~....B", [swimmer]) == [cell(4, 0), cell(3, 0), cell(5, 0)]
+  expect spots_for("RA~....B", [swimmer, walker]) == []
+  expect spots_for("BA~....R", [swimmer, walker]) == []
+}
+
 // Ranks every free cell of the picture, with ties in reading order.
-fn model_spots(picture: Str) -> List<Cell> {
+fn model_spots(picture: Str, cast: [Character]) -> List<Cell> {
   rows = picture.words().list()
-  red = model_team_times(picture, walker, 'R')
-  blue = model_team_times(picture, walker, 'B')
+  everyone =
+    cast.flat_map(character => "RB".bytes.map(team => model_team_times(picture, character, team)))
+  (red, blue) = (everyone[0], everyone[1])
   prize_y = rows.find_where(row => row.has('A')) else panic("there's a prize")
   prize = (rows[prize_y].find_or_end('A'), prize_y)
   if not red.has(prize) and not blue.has(prize) { return [] }
@@ -49,6 +59,7 @@ fn model_spots(picture: Str) -> List<Cell> {
   var ranked = List<(Int, Int, Int, Int)>()
   for (x, y), ticks in red {
     gap = (ticks - (blue.get((x, y)) else continue)).abs()
+    if everyone.any(times => times.has(prize) and not times.has((x, y))) { continue }
     (dx, dy) = (x - prize.0, y - prize.1)
     if gap < gap_now and max(dx.abs(), dy.abs()) <= 4 and not "RBAC".has(rows[y][x]) {
       ranked.push((gap, dx.pow(2) + dy.pow(2), y, x))
@@ -61,5 +72,8 @@ fn model_spots(picture: Str) -> List<Cell> {
 test "the spots and their order match a slow model's" (seed: u64) {
   var rng = random.new(seed)
   picture = random_marked_picture(edit rng, 11, 7, "CRBA")
-  expect spots_for(picture) == model_spots(picture)
+  casts: List<List<Character>> = [[walker], [swimmer], [walker, swimmer], [swimmer, walker]]
+  for cast in casts {
+    expect spots_for(picture, cast) == model_spots(picture, cast)
+  }
 }
