@@ -862,3 +862,26 @@ test "undo and redo keep my place across a load of another size and cast" with s
     expect_after(editor, "U", ["Imbalance    30.3", "\n6,0 ground", "▸Soldier"])
   })
 }
+
+// The example map, with one more character at the end of the list.
+fn river_with_character(fields: Str) -> Text {
+  river_with(`"water":5}`, "\"water\":5},\{{fields}}")
+}
+
+test "a character with no water field is refused, on l and on opening" with scenarios {
+  medic = `"name":"Medic","ground":9,"mud":18`
+  reason = `"characters[4].water": is needed`
+  scenarios.run(main, autostart: false, () => {
+    editor = start_on_river()
+    write_file("arena.json", river_with_character(medic))
+    press(editor, "l", "\nNot loaded: {reason}")
+    expect_after(editor, "C", ["▸Diver"])
+    outcome = run_command("arena.json")
+    expect outcome.exit_code == 1 and outcome.stderr.contains("characters[4].water")
+    expect saved_file() == river_with_character(medic)
+
+    write_file("arena.json", river_with_character("{medic},\"water\":null"))
+    press(editor, "l", " Medic ")
+    expect shows(start(), " Medic ")
+  })
+}
