@@ -110,6 +110,26 @@ test "a file that isn't a valid map is refused with the reason" {
   expect decode(saved.replace(from, to)) fails Invalid { reason } and reason.contains(expected)
 }
 
+// The table isn't part of the map, and is worked out again.
+test "no field of a saved map can be left out, and the reason says which it is" {
+  file = json.parse(saved)
+  for section in file.root().entries() {
+    if section.name == "arrival_times" { continue }
+    expect_needed([section.name], section.name)
+    for index, row in section.value.items().list() {
+      for field in row.as_object() else continue {
+        expect_needed([section.name, "{index}", field.name], "{section.name}[{index}].{field.name}")
+      }
+    }
+  }
+}
+
+fn expect_needed(path: [Str], place: Str) {
+  var file = json.parse(saved).tree()
+  expect file.remove_at(path) is not none
+  expect decode(file.json()) fails Invalid { reason } and reason == "\"{place}\": is needed"
+}
+
 test "a file needs terrain and a character" {
   expect decode(`{"terrain":["."],"starts":[],"prizes":[],"characters":[]}`) fails Invalid { .. }
   expect decode(saved.replace("\"..~..\",\n    \">v#^<\"", "")) fails Invalid {
