@@ -72,7 +72,7 @@ Editing and saving
 - Undo goes back one cell, marker, tick of pace or load at a time, as far as when the file was opened. What it keeps for an edit depends on the edit, and not on the map's size. Tab lifts the pen.
 - A side is 1 to 65,535 cells and a pace is 1 to 65,535 ticks, which keeps the times from overflowing. A map's size is set when it's made.
 - A new map has 1,048,576 cells at most, counting the default for a side that isn't given. A larger one is refused as a bad option, with the limit. A file that exists opens whatever its size, if there's memory for it.
-- In the file, (0, 0) is the top left cell, and a null time means never. A time that's left out of a row is read as null. An unknown field, or a blank or repeated name, is refused.
+- In the file, (0, 0) is the top left cell, and a null time means never. A time that's left out of a row is read as null. An unknown field, or a blank or repeated name, is refused. So is any other field that's left out, apart from the table, such as a character's `water`. The reason names its place, as in `characters[4].water`.
 - The table is worked out again on opening. If the file's has a wrong time, or a missing, extra or repeated row, the map is unsaved until a save or another load succeeds, whatever is undone. The line under the map says so until the first key. No table is the same as an empty one, and the order of the rows and the file's layout don't matter.
 - Quitting asks about unsaved changes, and doesn't read the file again. Saving asks if something else has changed the file since it was opened, loaded or saved.
 - After a save fails, or finds that something else has changed the file, the map counts as unsaved until a save or a load succeeds, even if the edits are undone. The file may no longer have it.

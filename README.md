@@ -26,7 +26,7 @@ The Fairness panel also shows the imbalance, which adds up how far each characte
 | `l` | Load the file again |
 | `s` `q` `?` | Save, quit or show help |
 
-A map is saved as JSON, with a table of each character's arrival times at each prize. To add or rename characters, or to name prizes, edit that file and press `l`. If that leaves the table out of date, the map loads or opens as unsaved, and `s` writes the new times. Its terrain is `.` ground, `#` wall, `%` mud, `~` water and `^ > v <` jump pads. [NOTES.md](NOTES.md) has the rules for moving and scoring.
+A map is saved as JSON, with a table of each character's arrival times at each prize. To add or rename characters, or to name prizes, edit that file and press `l`. Each character needs a `name`, and a pace for each of `ground`, `mud` and `water`. `"water":null` means that they can't swim. If an edit leaves the table out of date, the map loads or opens as unsaved, and `s` writes the new times. Its terrain is `.` ground, `#` wall, `%` mud, `~` water and `^ > v <` jump pads. [NOTES.md](NOTES.md) has the rules for moving and scoring.
 
 `l` keeps your cursor, character and brush, and lifts the pen. A load that changes the map is one step of undo, so `u` brings back the map that you had, even if the size or the cast differs. If it would replace changes that you haven't saved, it asks first: `d` discards them, and Esc keeps them. If the file can't be loaded, the editor says why and keeps your map, which then counts as unsaved. Mend the file and press `l` again. A load, or undoing one, takes as long as opening, and holds both maps' times for a moment, which is about a second and 200 MB for four characters at 1024 by 1024. Undo then keeps about 4 MB for each load at that size.
 
@@ -95,4 +95,4 @@ Loading
 - That what undo keeps for an edit doesn't grow with the map's size, and that it keeps no times for a load.
 - That a save leaves the old map or the new one after a power cut or a disk error at any point.
 - That unsaved work survives Ctrl-C, a signal, several of those, one that comes while the editor is busy, a failed save, a full disk and a second editor.
-- That a damaged file never causes a panic, and that an invalid one is refused with its reason.
+- That a damaged file never causes a panic, and that an invalid one is refused with its reason. That includes one that leaves out any field of the map.

@@ -2,6 +2,7 @@
 import json { Json }
 import ./arena { Arena, Cast, Marker, Prize, Team }
 import ./grid { Cell, Grid, Side }
+import ./movement { Pace }
 import ./survey { Report, Survey }
 import ./terrain { Terrain, from_symbol, symbol }
 
@@ -157,7 +158,21 @@ pub fn decode(bytes: [u8]) -> (Arena, TimeTable) {
   }
 
   file = json.decode_strict<MapFile>(bytes) catch e { fail Invalid { reason: "{e}" } }
+  check_water_fields(bytes)
   (file.arena(), TimeTable { rows: file.arrival_times })
+}
+
+// A Character reads a missing `water` as null, which means that they can't swim. These tell the two
+// apart.
+data WaterFields is Json { characters: List<WaterField> }
+data WaterField is Json { water: Pace?? }
+
+// The reason is worded as the JSON reader's is for any other field that's missing.
+fn check_water_fields(bytes: [u8]) {
+  fields = json.decode<WaterFields>(bytes) catch e { fail Invalid { reason: "{e}" } }
+  if fields.characters.find_where(character => character.water is none) is some(index) {
+    fail Invalid { reason: "\"characters[{index}].water\": is needed" }
+  }
 }
 
 fn MapFile.arena(self) -> Arena {
