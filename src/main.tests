@@ -877,11 +877,48 @@ test "a character with no water field is refused, on l and on opening" with scen
     press(editor, "l", "\nNot loaded: {reason}")
     expect_after(editor, "C", ["▸Diver"])
     outcome = run_command("arena.json")
-    expect outcome.exit_code == 1 and outcome.stderr.contains("characters[4].water")
+    expect outcome.exit_code == 1 and outcome.stderr.contains(reason)
     expect saved_file() == river_with_character(medic)
 
     write_file("arena.json", river_with_character("{medic},\"water\":null"))
     press(editor, "l", " Medic ")
     expect shows(start(), " Medic ")
+  })
+}
+
+const not_valid = "fair-arena: that file isn't a valid map: "
+
+test "opening a file with a pace of 0 gives the reason plainly" with scenarios {
+  scenarios.run(main, autostart: false, () => {
+    write_file("arena.json", river_with(`"ground":10`, `"ground":0`))
+    outcome = run_command("arena.json")
+    expect outcome.exit_code == 1
+    expect outcome.stderr == "{not_valid}\"characters[0].ground\": must be 1 to 65535\n"
+  })
+}
+
+test "opening gives the reason that l shows, and none of the file's control characters"
+    with scenarios {
+  (from, to) = each(
+    (`"x":2,`, `"x":200,`),
+    (`"mud":20,`, ""),
+    (`"water"`, `"watr"`),
+    (`"water"`, `"a \"b\" \\ é"`),
+    (`"water"`, `"\u001b[2J\u0007\r\n\u009b\u202e"`),
+    (`"red",`, `"\u001b[2J",`),
+    (`"starts"`, "\"\x1b[2J\""),
+    ("~~~", `\u001b[J`),
+  )
+
+  scenarios.run(main, autostart: false, () => {
+    editor = start_on_river()
+    write_file("arena.json", river_with(from, to))
+    message = run_command("arena.json").stderr.trim_suffix("\n")
+    expect message.starts_with(not_valid)
+    expect not message.char_list().any(char => char.is_unsafe_to_print())
+    press(editor, "l", "\nNot loaded: ")
+    shown = screen(editor).cut_text("\nNot loaded: ").1 else panic("it was just shown")
+    expect shown.cut_text("\nground wall").0.words().list()
+      == message[not_valid.size..].words().list()
   })
 }
