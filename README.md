@@ -95,4 +95,4 @@ Loading
 - That what undo keeps for an edit doesn't grow with the map's size, and that it keeps no times for a load.
 - That a save leaves the old map or the new one after a power cut or a disk error at any point.
 - That unsaved work survives Ctrl-C, a signal, several of those, one that comes while the editor is busy, a failed save, a full disk and a second editor.
-- That a damaged file never causes a panic, and that an invalid one is refused with its reason. That includes one that leaves out any field of the map.
+- That a damaged file never causes a panic, and that an invalid one is refused with its reason. That includes one that leaves out any field of the map. Opening gives the same reason as `l`, with none of the file's control characters.

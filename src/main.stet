@@ -5,6 +5,7 @@ import cli
 import io
 import screen_io { ScreenIo }
 import sockets
+import system
 import tasks
 import terminal
 import extra/term_ui as ui
@@ -119,8 +120,10 @@ fn main() -> u8 {
         )
       )
       io.Error(problem) => io.report(1, "fair-arena: {problem}")
-      map_file.Invalid(invalid) =>
-        io.report(1, "fair-arena: that file isn't a valid map: {invalid.reason}")
+      map_file.Invalid(invalid) => io.report(
+        1,
+        "fair-arena: that file isn't a valid map: {system.unquoted_line(invalid.reason)}",
+      )
     }
   }
 
