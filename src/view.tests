@@ -4,7 +4,7 @@ import ./arena { Arena }
 import ./front { is_on_line }
 import ./keys { down, left, random_keys, right, shift_right, up }
 import ./map_file
-import ./movement { Footing, Pace }
+import ./movement { Character, Footing, Pace }
 import ./race { Arrivals }
 import ./sketch { cell, random_marked_picture, random_picture, sketch }
 
@@ -417,4 +417,23 @@ test "a prize that Tank reaches stays out of the water, and one that he doesn't 
   expect screen.contains("No better spot nearby.") and press(edit ashore, "1") == screen
   expect press(edit afloat, "").contains("→1    70    70")
   expect afloat.suggestions() == [cell(3, 0)]
+}
+
+// The rows of the list of prizes, from its heading down, without the border.
+fn prize_rows(screen: Str) -> List<Text> {
+  below = screen.cut_text("╭ Prizes").1 else panic("the list is there")
+  rows = below.lines()[1..].filter_map(line => line.cut_text("││").1)
+  rows.map(row => "{row.trim_suffix("│").trim_end()}").filter(row => not row.is_empty())
+}
+
+test "times of six digits stay under their headings" {
+  var arena = map_file.decode(river).0
+  arena.characters[0] = Character { name: "Soldier", ground: 9000, mud: 9000, water: 9000 }
+  var app = App.new(arena)
+  rows = prize_rows(press(edit app, "\t\t", (100, 24)))
+  expect rows[0] == "        Red   Blue  First"
+  expect rows[1] == " A   145800  99012  Blue +46788"
+  expect rows[2] == "▸B    61200 174600  Red +113400"
+  expect rows[3] == "  →1  93600 131400  Red +37800"
+  expect rows[6] == " C   135012 115200  Blue +19812"
 }
