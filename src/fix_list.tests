@@ -3,6 +3,7 @@ import random
 import ./arena { Arena }
 import ./keys { down, left, random_keys, shift_right, up }
 import ./map_file
+import ./movement { Character }
 import ./sketch { cell, sketch }
 import ./view
 
@@ -242,6 +243,17 @@ test "a prize's name in the list is whole if there's room, and never costs a dig
     expect named.press("").bytes.filter(byte => byte.is_digit())
       == lettered.press("").bytes.filter(byte => byte.is_digit())
   }
+}
+
+// Each Soldier adds as much again to every imbalance.
+test "the list of fixes is in line, however large the imbalances are" {
+  var arena = small_map("R.A...B")
+  soldier = copy arena.characters[0]
+  arena.characters = List.filled_by(each(1, 4, 40, 400), n => Character { ..soldier, name: "{n}" })
+  var editor = Editor(arena)
+  rows = editor.find().replace("  Paint ", "  Move ").lines().filter(row => row.contains("  Move "))
+  columns = rows.map(row => tui.display_width(row.cut_text("  Move ").0))
+  expect columns == [columns[0], columns[0], columns[0]]
 }
 
 test "looking and choosing can be drawn on a screen of any size" (columns: u8, rows: u8) {

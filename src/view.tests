@@ -437,3 +437,31 @@ test "times of six digits stay under their headings" {
   expect rows[3] == "  →1  93600 131400  Red +37800"
   expect rows[6] == " C   135012 115200  Blue +19812"
 }
+
+// Mud and water can be so much slower than ground that short times and long ones share a list.
+test "every time and gap is under its heading, whatever their sizes" (seed: u64) {
+  var rng = random.new(seed), arena = sketch(random_marked_picture(edit rng, 20, 3, "RBACD"))
+  paces = List.filled_by(3, _ => [1, 90, 9000, 30_000, 65_535][rng.below(5)])
+  arena.characters = [Character { name: "Slug", ground: paces[0], mud: paces[1], water: paces[2] }]
+  var app = App.new(arena)
+  for _ in 0..4 {
+    rows = prize_rows(press(edit app, "\t", (100, 24)))
+    [red, blue, first] = word_spans(rows[0]) else panic("there are three headings")
+    for row in rows[1..].filter(row => not row.contains("No better spot")) {
+      // After its label, a row has the two times and then the gap.
+      spans = word_spans(row)
+      expect (spans[1].1, spans[2].1, spans[3].0) == (red.1, blue.1, first.0)
+    }
+  }
+}
+
+// The columns where each word begins and ends.
+fn word_spans(row: Str) -> List<(Int, Int)> {
+  var spans = List<(Int, Int)>(), column = 0
+  for word in row.split(' ') {
+    if not word.is_empty() { spans.push((column, column + tui.display_width(word))) }
+    column += tui.display_width(word) + 1
+  }
+
+  spans
+}
