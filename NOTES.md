@@ -40,6 +40,7 @@ Meeting and scoring
 - A map is "even" if neither the ground nor the prizes tilt by over 3%. A prize that favors Red can be offset by one that favors Blue.
 - A map is "split" if the ground tilts over 3% to one team and the prizes over 3% to the other.
 - The imbalance is the points by which the ground's tilt and the prizes' tilt each go over 3%, either way, added up over every character. The Fairness panel always shows it, to a tenth.
+- In every row of the list of prizes, including the suggested spots', each time ends under the last letter of its heading, and each gap begins under "First". The rows of the list of fixes line up too.
 - The sidebar grows to show each time and gap whole. If the terminal is too narrow for that, the row ends in `…`.
 - The list shows a prize's name whole up to 16 columns, and ends a longer one in `…`. A tab in it shows as a space. The sidebar widens as far as the longest name needs, with the numbers under their headings.
 - On a narrow terminal the names give way, down to three columns, before they cost a number in the list or a suggested spot's digit on the map.

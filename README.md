@@ -89,7 +89,7 @@ Loading
 
 ## What's only tested
 - The score of a map that isn't mirrored, and which suggestions are shown, in what order. These are compared with slow, separate models on random maps, as are the times, the first meeting, the line and the table in the JSON.
-- The screen, what each key does, and how much one undo takes back. That includes that the meeting and the line are always marked, that no number is cut short without a sign, and that a prize's name never costs a digit of a time, a score or a suggested spot. Long random runs of keys are undone and redone, and saved and opened again.
+- The screen, what each key does, and how much one undo takes back. That includes that the meeting and the line are always marked, that no number is cut short without a sign or put out of line, and that a prize's name never costs a digit of a time, a score or a suggested spot. Long random runs of keys are undone and redone, and saved and opened again.
 - Which fixes are offered, and in what order, which is compared with a slow model on random maps. Also the order of the search, that it ends without a panic, the preview, that other keys do nothing meanwhile, and how soon Esc, Ctrl-C or a signal stops it.
 - What the line under the map says after `l`, and that a later save warns about just the changes since the load. After random keys, a load is compared with opening the same file. Random edits, saves, loads, undos and redos are compared with a plain list of maps.
 - That what undo keeps for an edit doesn't grow with the map's size, and that it keeps no times for a load.

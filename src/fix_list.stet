@@ -5,7 +5,7 @@ import ./app { App, Fixing, Offer }
 import ./fix { Fix }
 import ./grid { Cell }
 import ./search { Progress }
-import ./sidebar { min_prize_name_width, tenths_text, without_tabs }
+import ./sidebar { min_number_width, min_prize_name_width, tenths_text, without_tabs }
 import ./terrain { describe }
 
 // As many as there are while editing, so that the map stays where it is.
@@ -54,6 +54,8 @@ fn show_progress(progress: Progress) {
 
 fn show_offer(offer: Offer) {
   rows = max(offer.fixes.size + Int(offer.was_stopped), usual_rows)
+  widest = offer.fixes.map(fix => tenths_text(fix.after.imbalance()).size).max() else 0
+  number_width = max(widest, min_number_width)
   ui.with_size(height: :fixed(rows), (columns, _) => {
     var lines = List<Run>()
     if offer.was_stopped {
@@ -63,7 +65,7 @@ fn show_offer(offer: Offer) {
     for index, fix in offer.fixes {
       is_selected = index == offer.selected
       lines.push(Run {
-        text: fix_row(fix, is_selected, columns),
+        text: fix_row(fix, is_selected, number_width, columns),
         style: Style { bold: is_selected },
       })
     }
@@ -84,9 +86,9 @@ fn show_offer(offer: Offer) {
   })
 }
 
-fn fix_row(fix: Fix, is_selected: Bool, columns: Int) -> Text {
+fn fix_row(fix: Fix, is_selected: Bool, number_width: Int, columns: Int) -> Text {
   pointer = if is_selected { "▸" } else { " " }
-  start = "{pointer}{tenths_text(fix.after.imbalance()).pad_start(5)}  "
+  start = "{pointer}{tenths_text(fix.after.imbalance()).pad_start(number_width)}  "
   match fix.tweak {
     :paint(cell, paint) => "{start}Paint {describe(paint.terrain)} at {cell_text(cell)}"
     :move(from, to) => {

@@ -12,11 +12,15 @@ pub const border_columns = 2
 const name_width = 12
 pub const min_prize_name_width = 3
 const max_prize_name_width = 16
+pub const min_number_width = 5
 const max_character_rows = 5
 const heading_style = Style { dim: true }
 
 // `focus` is the line to keep in view, and `width` is that of a panel that shows every line whole.
 data PrizeList { heading: Run, lines: List<List<Run>>, focus: Int, width: Int }
+
+// How many columns each team's times take in that list.
+data TimeWidths { red: Int, blue: Int }
 
 // It's widened to fit its numbers and the prizes' names. It shares `room` columns with the map's
 // cells.
@@ -85,26 +89,43 @@ fn fit_prize_list(scene: Scene, max_width: Int) -> PrizeList {
 
 fn prize_list(scene: Scene, prizes: [Prize], name_columns: Size) -> PrizeList {
   padding = " ".repeat(name_columns - min_prize_name_width)
+  widths = time_widths(scene, prizes)
   var lines = List<List<Run>>(), focus = 0
   for prize in prizes {
     is_selected = prize.cell == scene.cursor
     name = list_entry(without_tabs(prize.name), name_columns, is_selected)
-    lines.push([name] + arrival_runs(scene.report().race.at(prize.cell)))
+    lines.push([name] + arrival_runs(scene.report().race.at(prize.cell), widths))
     if is_selected {
       focus = lines.size + 1  // Among its suggestions, so that they're in view too.
-      if not scene.is_preview { lines.append(suggestion_lines(scene, padding)) }
+      if not scene.is_preview { lines.append(suggestion_lines(scene, padding, widths)) }
     }
   }
 
-  heading = Run { text: "{padding}       Red  Blue  First", style: heading_style }
+  heading = Run { text: "{padding}     {widths.align("Red", "Blue")}First", style: heading_style }
   width = max(panel_width([[heading]]), panel_width(lines))
   PrizeList { heading, lines, focus, width }
+}
+
+fn time_widths(scene: Scene, prizes: [Prize]) -> TimeWidths {
+  var red = min_number_width, blue = min_number_width
+  for cell in prizes.map(prize => prize.cell) + scene.spots {
+    arrivals = scene.report().race.at(cell)
+    red = max(red, ticks_text(arrivals.red).size)
+    blue = max(blue, ticks_text(arrivals.blue).size)
+  }
+
+  TimeWidths { red, blue }
+}
+
+// The part of a row, or of the heading, between the name and the gap.
+fn TimeWidths.align(self, red: Str, blue: Str) -> Text {
+  "{red.pad_start(@red)} {blue.pad_start(@blue)}  "
 }
 
 // A tab's width depends on where it's drawn, so it would put the numbers out of line.
 pub fn without_tabs(name: Str) -> Text { name.replace("\t", " ") }
 
-fn suggestion_lines(scene: Scene, padding: Str) -> List<List<Run>> {
+fn suggestion_lines(scene: Scene, padding: Str, widths: TimeWidths) -> List<List<Run>> {
   var lines = List<List<Run>>()
   for index, spot in scene.spots {
     key: List<Run> = [
@@ -112,7 +133,7 @@ fn suggestion_lines(scene: Scene, padding: Str) -> List<List<Run>> {
       Run { text: "{index + 1}", style: suggestion_style },
       Run { text: "{padding} " },
     ]
-    lines.push(key + arrival_runs(scene.report().race.at(spot)))
+    lines.push(key + arrival_runs(scene.report().race.at(spot), widths))
   }
 
   if lines.is_empty() {
@@ -140,8 +161,8 @@ fn panel_width(lines: [List<Run>]) -> Int {
 
 fn line_width(line: [Run]) -> Int { line.sum(run => tui.display_width(run.text)) }
 
-fn arrival_runs(arrivals: Arrivals) -> List<Run> {
-  times = "{ticks_text(arrivals.red).pad_start(5)} {ticks_text(arrivals.blue).pad_start(5)}  "
+fn arrival_runs(arrivals: Arrivals, widths: TimeWidths) -> List<Run> {
+  times = widths.align(ticks_text(arrivals.red), ticks_text(arrivals.blue))
   lead = match arrivals.outcome() {
     :unreached => Run { text: "nobody", style: heading_style }
     :tie => Run { text: "tie", style: Style { color: :green } }
