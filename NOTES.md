@@ -1,8 +1,7 @@
 # Notes
 
 ## Open questions about the spec
-- **Should `l` ask before it replaces changes that I haven't saved?** The ticket asks for one key, and doesn't mention them. Here it asks, since rule 6 says that my work isn't thrown away without asking. The alternative is to make `l` an exception to that rule.
-- **Should my map count as unsaved after a load fails?** Here it does, by rule 6, since the screen may have the only good copy. So `q` asks, and Ctrl-C keeps a copy. The alternative is that `q` quits at once, as it does if I haven't pressed `l`.
+None.
 
 ## Rules that must always hold
 1. An arrival time is the exact whole number of ticks along the quickest legal path, and a place has no time only if no path leads there.
@@ -20,6 +19,8 @@
 13. After a load, the map and its times are just those that opening the file would show.
 14. A load that fails leaves my map, undo and redo as they were.
 15. A suggestion never takes a prize out of anyone's reach, and one is offered whenever a free cell within four columns and rows would narrow the gap without doing so.
+16. `l` asks before it replaces changes that I haven't saved.
+17. My map counts as unsaved after a failed load, unless it's a new one that has never been in a file.
 
 ## Other rules
 Moving
@@ -77,8 +78,8 @@ Editing and saving
 - The table is worked out again on opening. If the file's has a wrong time, or a missing, extra or repeated row, the map is unsaved until a save or another load succeeds, whatever is undone. The line under the map says so until the first key. No table is the same as an empty one, and the order of the rows and the file's layout don't matter.
 - Quitting asks about unsaved changes, and doesn't read the file again. Saving asks if something else has changed the file since it was opened, loaded or saved.
 - After a save fails, or finds that something else has changed the file, the map counts as unsaved until a save or a load succeeds, even if the edits are undone. The file may no longer have it.
-- After Ctrl-C or a signal, unsaved changes go to a new file, unsaved-arena-N.json, in the working folder. If they can't be written there, they're printed, and no other folder is tried. Ctrl-C and signals are ignored while that's being done.
-- After a signal, the edit, save or load in hand is finished however long it takes, and any keys still waiting are skipped. It also waits for a terminal that has stopped reading. Only SIGKILL, or a further SIGINT sent during that wait, ends it sooner and loses unsaved work.
+- After Ctrl-C or a signal, unsaved changes go to a new file, unsaved-arena-N.json, in the working folder. In these notes, a signal means SIGINT, SIGTERM, SIGHUP or SIGQUIT, and no other leaves a copy. If they can't be written there, they're printed, and no other folder is tried. Ctrl-C and signals are ignored while that's being done.
+- After a signal, the edit, save or load in hand is finished however long it takes, and any keys still waiting are skipped. It also waits for a terminal that has stopped reading. Only SIGKILL or another that isn't one of those four, or a further SIGINT sent during that wait, ends it sooner and loses unsaved work.
 
 Loading
 - `l` reads the file again, and counts as opening it, even if the size or the cast has changed. The line under the map says "Loaded from the file.", or has the notice about an out-of-date table.

@@ -72,7 +72,7 @@ Saving
 - Both of those are about what the editor sets out to write. Turning that into JSON, getting it into the file and opening it again are only tested.
 - A file that's opened counts as saved only if its table, as read from the JSON, has just the rows that a save would write. That a right table is accepted, in any order, is only tested.
 - `q` only quits if the map counts as saved, or on `n` to discard it. After a save fails, on a disk error or because someone else has changed the file, no map counts as saved.
-- If the editor ends by Ctrl-C, a signal or a terminal error while the map counts as unsaved, it tries to save a copy of that map, unless it's killed first. That the copy gets written is only tested.
+- If the editor ends by Ctrl-C, a signal (SIGINT, SIGTERM, SIGHUP or SIGQUIT) or a terminal error while the map counts as unsaved, it tries to save a copy of that map, unless it's killed first. That the copy gets written is only tested.
 - Only `o` gives a save permission to overwrite someone else's change. That a save notices such a change, and stops to ask, is only tested.
 - Opening and loading only read, the copy of unsaved work never replaces a file, and nothing but those and saving touches one.
 
@@ -94,5 +94,5 @@ Loading
 - What the line under the map says after `l`, and that a later save warns about just the changes since the load. After random keys, a load is compared with opening the same file. Random edits, saves, loads, undos and redos are compared with a plain list of maps.
 - That what undo keeps for an edit doesn't grow with the map's size, and that it keeps no times for a load.
 - That a save leaves the old map or the new one after a power cut or a disk error at any point.
-- That unsaved work survives Ctrl-C, a signal, several of those, one that comes while the editor is busy, a failed save, a full disk and a second editor.
+- That unsaved work survives Ctrl-C, any of those four signals, several of those, one that comes while the editor is busy, a failed save, a full disk and a second editor.
 - That a damaged file never causes a panic, and that an invalid one is refused with its reason. That includes one that leaves out any field of the map. Opening gives the same reason as `l`, with none of the file's control characters.
