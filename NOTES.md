@@ -79,7 +79,7 @@ Editing and saving
 - Quitting asks about unsaved changes, and doesn't read the file again. Saving asks if something else has changed the file since it was opened, loaded or saved.
 - After a save fails, or finds that something else has changed the file, the map counts as unsaved until a save or a load succeeds, even if the edits are undone. The file may no longer have it.
 - After Ctrl-C or a signal, unsaved changes go to a new file, unsaved-arena-N.json, in the working folder. In these notes, a signal means SIGINT, SIGTERM, SIGHUP or SIGQUIT, and no other leaves a copy. If they can't be written there, they're printed, and no other folder is tried. Ctrl-C and signals are ignored while that's being done.
-- After a signal, the edit, save or load in hand is finished however long it takes, and any keys still waiting are skipped. It also waits for a terminal that has stopped reading. Only SIGKILL or another that isn't one of those four, or a further SIGINT sent during that wait, ends it sooner and loses unsaved work.
+- After a signal, the edit, save or load in hand is finished however long it takes, and any keys still waiting are skipped. It also waits for a terminal that has stopped reading. Only a further SIGINT sent during that wait, or a signal outside those four, such as SIGKILL, ends it sooner and loses unsaved work.
 
 Loading
 - `l` reads the file again, and counts as opening it, even if the size or the cast has changed. The line under the map says "Loaded from the file.", or has the notice about an out-of-date table.
