@@ -123,7 +123,6 @@ pub fn App.load(edit self, take arena: Arena) {
 
   if arena == @survey.arena { return @switch_to(arena, @done) }
   step = Step.load(Frozen.of(@survey.arena), Frozen.of(arena))
-  prove step.joins(@timeline[@done], arena)
   @timeline = proof_only(@timeline[..=@done] + [arena])
   @steps.truncate(@done)
   @steps.push(Frozen.of(step))
