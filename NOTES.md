@@ -71,7 +71,7 @@ Fixes
 
 Editing and saving
 - A cell holds one start or prize at most, and a wall can't be painted over one.
-- Undo goes back one cell, marker, tick of pace or load at a time, as far as when the file was opened. What it keeps for an edit depends on the edit, and not on the map's size. Tab lifts the pen.
+- Undo goes back one cell, marker, tick of pace or load at a time, as far as when the file was opened. What it keeps for an edit depends on the edit, and not on the map's size. Tab lifts the pen when it goes to a prize, and does nothing on a map that has none.
 - A side is 1 to 65,535 cells and a pace is 1 to 65,535 ticks, which keeps the times from overflowing. A map's size is set when it's made.
 - A new map has 1,048,576 cells at most, counting the default for a side that isn't given. A larger one is refused as a bad option, with the limit. A file that exists opens whatever its size, if there's memory for it.
 - In the file, (0, 0) is the top left cell, and a null time means never. A time that's left out of a row is read as null. An unknown field, or a blank or repeated name, is refused. So is any other field that's left out, apart from the table, such as a character's `water`. The reason names its place, as in `characters[4].water`.
