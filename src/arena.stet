@@ -21,7 +21,7 @@ pub table Refusal | message: Str {
 
 pub type Cast = List<Character> where it.size > 0, "needs at least one character"
 
-const default_cast: Cast = [
+pub const default_cast: Cast = [
   Character { name: "Soldier", ground: 10, mud: 20, water: 30 },
   Character { name: "Scout", ground: 6, mud: 24, water: 18 },
   Character { name: "Tank", ground: 15, mud: 18, water: none },

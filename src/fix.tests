@@ -2,9 +2,7 @@ import ./movement { Character }
 import ./sketch { cell, sketch, swimmer, walker }
 
 fn is_fix(picture: Str, tweak: Tweak, cast: [Character] = [walker]) -> Bool {
-  var arena = sketch(picture)
-  arena.characters = copy cast
-  var trial = Trial.new(Frozen.of(Survey.of(arena)), tweak)
+  var trial = Trial.new(Frozen.of(Survey.of(sketch(picture, cast))), tweak)
   while not trial.resurvey.is_done() { trial.add_character() }
   trial.finish() is not none
 }

@@ -4,6 +4,7 @@ import ./arena { Arena }
 import ./keys { down, left, random_keys, shift_right, up }
 import ./map_file
 import ./movement { Character }
+import ./river { river_cast, river_map }
 import ./sketch { cell, sketch }
 import ./view
 
@@ -41,16 +42,7 @@ fn Editor.find(edit self) -> Text {
   screen
 }
 
-const river: [u8] = embed "../examples/river.json"
-
-fn river_map() -> Arena { map_file.decode(river).0 }
-
-// A map with just these of the river example's characters.
-fn small_map(picture: Str, names: [Str] = ["Soldier"]) -> Arena {
-  var arena = sketch(picture)
-  arena.characters = river_map().characters.filter(character => names.has(character.name))
-  arena
-}
+const soldier_alone = river_cast(["Soldier"])
 
 // The rows of the list, without the pointer, the padding and the hints.
 fn listed(screen: Str) -> List<Text> {
@@ -108,7 +100,7 @@ test "seven fixes even the river example, and seven undos take them back" {
 }
 
 test "fixes are listed by least imbalance" {
-  var editor = Editor(small_map("R.A...B"))
+  var editor = Editor(sketch("R.A...B", soldier_alone))
   expect editor.press("").contains("Imbalance    30.3")
   expect listed(editor.find()) == [
     "0.0 Move A from 2,0 to 3,0",
@@ -119,13 +111,13 @@ test "fixes are listed by least imbalance" {
 
 test "ties are settled in order, and a wall that cuts a cell off isn't offered" {
   (name, paint) = each(("Soldier", "0.0 Paint water at 3,0"), ("Tank", "8.1 Paint mud at 3,0"))
-  var editor = Editor(small_map("..R.....B", [name]))
+  var editor = Editor(sketch("..R.....B", river_cast([name])))
   expect editor.press("").contains("Imbalance    19.2")
   expect listed(editor.find()) == ["0.0 Move Red start from 2,0 to 0,0", paint]
 }
 
 test "a prize is only moved if that narrows its gap for the selected character" {
-  var editor = Editor(small_map("R...A~B", ["Soldier", "Diver"]))
+  var editor = Editor(sketch("R...A~B", river_cast(["Soldier", "Diver"])))
   expect editor.press("").contains("Imbalance    81.3")
   expect listed(editor.find()) == ["50.6 Paint mud at 5,0"]
   _ = editor.press("\x1bc")
@@ -133,7 +125,7 @@ test "a prize is only moved if that narrows its gap for the selected character" 
 }
 
 test "no fix moves a prize that neither team reaches with the selected character" {
-  var editor = Editor(small_map("R...B~A", ["Tank", "Diver"]))
+  var editor = Editor(sketch("R...B~A", river_cast(["Tank", "Diver"])))
   expect editor.press("").contains("▸Tank")
   expect not listed(editor.find()).any(row => row.contains("Move A"))
   _ = editor.press("\x1bc")
@@ -149,7 +141,7 @@ test "with nothing to offer it says why, and goes back to editing" {
     ("RBA", "No single change helps."),
   )
 
-  var editor = Editor(small_map(picture))
+  var editor = Editor(sketch(picture, soldier_alone))
   expect editor.find().lines()[21].trim_end() == reason
   expect editor.press("u").contains("Nothing to undo.")
 }
@@ -169,7 +161,7 @@ test "Esc stops the search, and offers the best so far if there is one" {
 }
 
 test "Enter is one step of undo, and keeps the prize's name and my brush" {
-  var arena = small_map("R.....B")
+  var arena = sketch("R.....B", soldier_alone)
   arena.place(cell(2, 0), :prize("Gold"))
   var editor = Editor(arena)
   _ = editor.press("g ")
@@ -184,22 +176,22 @@ test "Enter is one step of undo, and keeps the prize's name and my brush" {
 }
 
 test "Esc leaves undo and redo as they were" {
-  var editor = Editor(small_map("R.A...B"))
+  var editor = Editor(sketch("R.A...B", soldier_alone))
   watered = editor.press("ma")
   muddied = editor.press("u")
   expect listed(editor.find()).size > 0
   expect editor.press("{down}\x1b") == muddied and editor.press("U") == watered
   expect not editor.press("uu").contains("Nothing")
-    and editor.app.survey.arena == small_map("R.A...B")
+    and editor.app.survey.arena == sketch("R.A...B", soldier_alone)
 }
 
 test "f lifts the pen, even with nothing to offer" {
-  var editor = Editor(small_map("..."))
+  var editor = Editor(sketch("...", soldier_alone))
   expect editor.press(" f{left}").contains("0,0 ground")
 }
 
 test "a preview hides the numbered spots" {
-  var editor = Editor(small_map("RA......B"))
+  var editor = Editor(sketch("RA......B", soldier_alone))
   expect editor.press("\t").contains("R⚑A · 2 1✕3 - - B⚑")
   screen = editor.find()
   expect screen.contains("R⚑· · · A✕- - - B⚑") and screen.contains("▸A      40    40  tie")
@@ -207,7 +199,7 @@ test "a preview hides the numbered spots" {
 }
 
 test "other keys do nothing while I'm looking or choosing" (seed: u64, is_choosing: Bool) {
-  var rng = random.new(seed), editor = Editor(small_map("R.A...B"))
+  var rng = random.new(seed), editor = Editor(sketch("R.A...B", soldier_alone))
   editing = editor.press("m\t")
   screen = if is_choosing { editor.find() } else { editor.press("f") }
   var keys = "f{random_keys(edit rng, 30)}"
@@ -220,7 +212,7 @@ test "other keys do nothing while I'm looking or choosing" (seed: u64, is_choosi
 
 // The prize is out of sight of the cursor, which begins in the middle.
 fn wide_map(name: Str) -> Arena {
-  var arena = small_map("R{".".repeat(100)}B")
+  var arena = sketch("R{".".repeat(100)}B", soldier_alone)
   arena.place(cell(99, 0), :prize(name))
   arena
 }
@@ -247,17 +239,15 @@ test "a prize's name in the list is whole if there's room, and never costs a dig
 
 // Each Soldier adds as much again to every imbalance.
 test "the list of fixes is in line, however large the imbalances are" {
-  var arena = small_map("R.A...B")
-  soldier = copy arena.characters[0]
-  arena.characters = List.filled_by(each(1, 4, 40, 400), n => Character { ..soldier, name: "{n}" })
-  var editor = Editor(arena)
+  cast = List.filled_by(each(1, 4, 40, 400), n => Character { ..soldier_alone[0], name: "{n}" })
+  var editor = Editor(sketch("R.A...B", cast))
   rows = editor.find().replace("  Paint ", "  Move ").lines().filter(row => row.contains("  Move "))
   columns = rows.map(row => tui.display_width(row.cut_text("  Move ").0))
   expect columns == [columns[0], columns[0], columns[0]]
 }
 
 test "looking and choosing can be drawn on a screen of any size" (columns: u8, rows: u8) {
-  var editor = Editor(small_map("R.A...B"), (Int(columns), Int(rows)))
+  var editor = Editor(sketch("R.A...B", soldier_alone), (Int(columns), Int(rows)))
   _ = editor.press("f")
   _ = editor.wait()
   expect editor.app.previewed_fix() is not none

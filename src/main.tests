@@ -7,6 +7,7 @@ import server/scenarios {
 }
 import ./keys { down, left, random_keys, shift_right, up }
 import ./model { model_team_times }
+import ./river { river_cast, river_file, river_map, river_with }
 import ./sketch { cell, random_marked_picture, sketch }
 import ./survey { Survey }
 
@@ -296,20 +297,13 @@ test "it says why it can't start" with scenarios {
   })
 }
 
-const river: [u8] = embed "../examples/river.json"
 const out_of_date = "The file's arrival times are out of date. Press s to save them."
-
-// The example map, after an edit by hand.
-fn river_with(from: Str, to: Str) -> Text {
-  expect river.contains(from)
-  river.utf8_lossy().replace(from, to)
-}
 
 fn quick_soldier_file() -> Text { river_with(`"ground":10`, `"ground":5`) }
 
 // The example map up to its table, and that table's rows.
 fn river_parts() -> (Text, List<Text>) {
-  text = river.utf8_lossy()
+  text = river_file()
   rows = text.lines().filter(line => line.contains(`"character":`))
   (text.cut_text(",\n  \"arrival_times\"").0, rows.map(row => "{row.trim_suffix(",")}"))
 }
@@ -460,7 +454,7 @@ test "the help gives the limit on a new map's size" with scenarios {
 test "while fixes are listed, s and q do nothing, and after Esc there's nothing to save"
     with scenarios {
   scenarios.run(main, autostart: false, () => {
-    write_file("arena.json", river)
+    write_file("arena.json", river_file())
     editor = start()
     opened = screen(editor)
     press(editor, "fsq", "Move B from 6,5 to 10,5")
@@ -486,13 +480,13 @@ test "a fix that's taken is saved" with scenarios {
 
 test "Ctrl-C in a preview of the river example rescues my wall and no fix" with scenarios {
   has_wall = each(true, false)
-  var walled = map_file.decode(river).0
+  var walled = river_map()
   walled.paint(cell(12, 9), :wall)
   scenarios.run(main, autostart: false, () => {
-    write_file("arena.json", river)
+    write_file("arena.json", river_file())
     editor = start()
     press(editor, if has_wall { "wf" } else { "f" }, "(preview)")
-    expect exit_after(editor, "\x03") == 130 and read_file("arena.json") == river.utf8_lossy()
+    expect exit_after(editor, "\x03") == 130 and read_file("arena.json") == river_file()
     expect read_file("unsaved-arena-1.json")
       == if has_wall { some(map_file.encode(Survey.of(walled))) } else { none }
   })
@@ -517,7 +511,7 @@ const loaded = "Loaded from the file."
 const asks_to_load = "Loading would lose your unsaved changes"
 
 fn start_on_river() -> HostProcess {
-  write_file("arena.json", river)
+  write_file("arena.json", river_file())
   start()
 }
 
@@ -566,8 +560,7 @@ test "l keeps my character, cell and brush, and lifts the pen" with scenarios {
 }
 
 test "l takes a smaller map with another cast, and f finds that map's fixes" with scenarios {
-  var arena = sketch("R.A...B")
-  arena.characters = [copy map_file.decode(river).0.characters[0]]
+  arena = sketch("R.A...B", river_cast(["Soldier"]))
   scenarios.run(main, autostart: false, () => {
     editor = start_on_river()
     press(editor, "C", "▸Diver")
@@ -660,8 +653,8 @@ test "l doesn't ask when I have no work to lose" with scenarios {
   (opened, keys) = each(
     (quick_soldier_file(), ""),
     (quick_soldier_file(), "wu"),
-    (river.utf8_lossy(), "wu"),
-    (river.utf8_lossy(), "ws"),
+    (river_file(), "wu"),
+    (river_file(), "ws"),
   )
 
   scenarios.run(main, autostart: false, () => {
@@ -831,7 +824,7 @@ test "a load is undone after one that failed or on d, and the same map is no ste
     press(editor, "ws", "Saved")
     delete_file()
     press(editor, "l", "Not loaded: ")
-    write_file("arena.json", river)
+    write_file("arena.json", river_file())
     expect_after(editor, "l", ["Imbalance    59.0"])
     expect_after(editor, "u", ["Imbalance    57.8"])
     press(editor, "s", "Saved")
@@ -840,15 +833,14 @@ test "a load is undone after one that failed or on d, and the same map is no ste
     press(editor, "ul", asks_to_load)
     expect_after(editor, "d", ["Imbalance    57.8"])
     expect_after(editor, "u", ["Imbalance    59.0"])
-    write_file("arena.json", river)
+    write_file("arena.json", river_file())
     press(editor, "l", loaded)
     expect_after(editor, "U", ["Imbalance    57.8"])
   })
 }
 
 test "undo and redo keep my place across a load of another size and cast" with scenarios {
-  var row = sketch("R.A...B")
-  row.characters = [copy map_file.decode(river).0.characters[0]]
+  row = sketch("R.A...B", river_cast(["Soldier"]))
   scenarios.run(main, autostart: false, () => {
     editor = start_on_river()
     press(editor, "C", "▸Diver")

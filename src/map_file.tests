@@ -28,14 +28,8 @@ const saved = """
 
   """
 
-fn example() -> Arena {
-  var arena = sketch("RA~.B >v#^<")
-  arena.characters = [walker, swimmer]
-  arena
-}
-
 test "a map is saved with its table of arrival times" {
-  expect encode(Survey.of(example())) == saved
+  expect encode(Survey.of(sketch("RA~.B >v#^<", [walker, swimmer]))) == saved
 }
 
 test "a team that never arrives has a null time" {
@@ -46,8 +40,8 @@ test "a team that never arrives has a null time" {
 test "the saved table matches a slow model's times" (seed: u64, character: Character) {
   var rng = random.new(seed)
   picture = random_marked_picture(edit rng, 1 + rng.below(9), 1 + rng.below(7), "ZDCARRBB")
-  var arena = sketch(picture)
-  arena.characters = [walker, Character { ..character, name: "new {character.name}" }, swimmer]
+  arena =
+    sketch(picture, [walker, Character { ..character, name: "new {character.name}" }, swimmer])
 
   var expected = List<(Text, Text, Int?, Int?)>()
   for runner in arena.characters {

@@ -5,9 +5,7 @@ import ./sketch { cell, random_marked_picture, sketch, swimmer, walker }
 import ./terrain { symbol }
 
 fn new_search(picture: Str, cast: [Character], selected: Size, cursor: Cell) -> Search {
-  var arena = sketch(picture)
-  arena.characters = copy cast
-  Search.new(Frozen.of(Survey.of(arena)), selected, cursor)
+  Search.new(Frozen.of(Survey.of(sketch(picture, cast))), selected, cursor)
 }
 
 test "prizes are tried first, then starts and then paint, each outward from the cursor" {

@@ -1,6 +1,6 @@
 // Builds maps for tests from pictures of them.
 import random
-import ./arena { Arena }
+import ./arena { Arena, default_cast }
 import ./grid { Cell, Side }
 import ./movement { Character }
 import ./terrain { from_symbol }
@@ -12,9 +12,10 @@ pub fn cell(x: Int, y: Int) -> Cell { Cell { x, y } }
 
 // The picture has a word for each row, in the terrain's symbols. R and B are the teams' starts,
 // and any other capital is a prize.
-pub fn sketch(picture: Str) -> Arena {
+pub fn sketch(picture: Str, cast: [Character] = default_cast) -> Arena {
   rows = picture.words().list()
   var arena = Arena.new(rows[0].size, rows.size)
+  arena.characters = copy cast
   for y, row in rows {
     for x, char in row.char_list() {
       match char {

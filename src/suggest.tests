@@ -5,10 +5,8 @@ import ./sketch { cell, random_marked_picture, sketch, swimmer, walker }
 
 // The first of the cast is selected.
 fn spots_for(picture: Str, cast: [Character] = [walker]) -> List<Cell> {
-  var arena = sketch(picture)
-  arena.characters = copy cast
-  survey = Survey.of(arena)
-  suggestions(survey, survey.reports[0].race, arena.prizes()[0].cell)
+  survey = Survey.of(sketch(picture, cast))
+  suggestions(survey, survey.reports[0].race, survey.arena.prizes()[0].cell)
 }
 
 test "the most even spots come first, and among equals the nearest" {

@@ -6,6 +6,7 @@ import ./keys { down, left, random_keys, right, shift_right, up }
 import ./map_file
 import ./movement { Character, Footing, Pace }
 import ./race { Arrivals }
+import ./river { river_cast, river_map }
 import ./sketch { cell, random_marked_picture, random_picture, sketch }
 
 // Types the keys, and returns the text on the screen.
@@ -169,11 +170,9 @@ test "a row that a narrow terminal cuts short says so" (length: u8, pace: Pace, 
   expect shown == expected_row(app.report().race.at(app.cursor)) or shown.ends_with("…")
 }
 
-const river: [u8] = embed "../examples/river.json"
-
 // The example map, with these names for its prizes A, B and C.
 fn river_named(names: [Text]) -> App {
-  var arena = map_file.decode(river).0
+  var arena = river_map()
   for index, prize in arena.prizes() {
     arena.remove_marker(prize.cell)
     arena.place(prize.cell, :prize(names[index]))
@@ -185,7 +184,7 @@ fn river_named(names: [Text]) -> App {
 fn line_under_map(screen: Str) -> Text { screen.lines()[21].trim_end() }
 
 test "the Fairness panel shows the imbalance of the whole cast, whoever is selected" {
-  var app = river_named(["A", "B", "C"])
+  var app = App.new(river_map())
   expect words_after(press(edit app, each("", "c", "\t")), "Imbalance") == "59.0"
   expect words_after(screen_after(""), "Imbalance") == "0.0"
   expect words_after(screen_after("rp"), "Imbalance") == "388.0"
@@ -203,7 +202,7 @@ test "the list shows the prizes' names whole, and so does the line under the map
 }
 
 test "short names leave room for all 24 columns of the map" {
-  var app = river_named(["A", "B", "C"])
+  var app = App.new(river_map())
   screen = press(edit app, "")
   expect screen.contains("│       Red  Blue  First     │")
     and screen.contains("│ A     170   122  Blue +48  │")
@@ -259,7 +258,7 @@ fn digits_by_row(screen: Str) -> List<List<u8>> {
 
 test "no name costs a digit anywhere on the screen, on any terminal" (seed: u64, pace: Pace) {
   var rng = random.new(seed)
-  var named = river_named(random_names(edit rng)), lettered = river_named(["A", "B", "C"])
+  var named = river_named(random_names(edit rng)), lettered = App.new(river_map())
   ticks = if rng.below(2) == 0 { 0 } else { pace - 10 }
   named.adjust_pace(:ground, ticks)
   lettered.adjust_pace(:ground, ticks)
@@ -390,7 +389,7 @@ test "no keys break the editor" (choices: List<u8>) {
 }
 
 test "no spot for B on the river example is in the river, where Tank can't go" {
-  var app = river_named(["A", "B", "C"])
+  var app = App.new(river_map())
   screen = press(edit app, "\t\t")
   expect app.suggestions() == [cell(10, 7), cell(10, 6), cell(10, 5)]
   expect screen.contains("→1   104   146") and screen.contains("→2   100   150")
@@ -403,9 +402,8 @@ test "no spot for B on the river example is in the river, where Tank can't go" {
 
 // One row with water in the middle, for Soldier and Tank, with the cursor on the prize.
 fn ford(prize_x: Int) -> App {
-  var arena = sketch("R.~~~.B")
+  var arena = sketch("R.~~~.B", river_cast(["Soldier", "Tank"]))
   arena.place(cell(prize_x, 0), :prize("A"))
-  arena.characters = [copy arena.characters[0], copy arena.characters[2]]
   var app = App.new(arena)
   app.visit_next_prize()
   app
@@ -427,7 +425,7 @@ fn prize_rows(screen: Str) -> List<Text> {
 }
 
 test "times of six digits stay under their headings" {
-  var arena = map_file.decode(river).0
+  var arena = river_map()
   arena.characters[0] = Character { name: "Soldier", ground: 9000, mud: 9000, water: 9000 }
   var app = App.new(arena)
   rows = prize_rows(press(edit app, "\t\t", (100, 24)))
