@@ -1,30 +1,12 @@
 // The whole view, from `f` onward.
 import random
 import ./arena { Arena }
+import ./driver { Editor, line_under_map }
 import ./keys { down, left, random_keys, shift_right, up }
 import ./map_file
 import ./movement { Character }
 import ./river { river_cast, river_map }
 import ./sketch { cell, sketch }
-import ./view
-
-type Editor { app: App, session: ui.Session }
-
-fn Editor.new(take arena: Arena, size: (Int, Int) = (80, 24)) -> Editor {
-  Editor { app: App.new(arena), session: ui.Session.new(size) }
-}
-
-fn Editor.frame(edit self) -> tui.Frame {
-  @session.render((edit provider) => with ui.View = edit provider {
-    view.show(edit @app, "arena.json")
-  })
-}
-
-// Types the keys with no time passing, and returns the text on the screen.
-fn Editor.press(edit self, keys: Str) -> Text {
-  @session.send_keys(keys, uses_alt: false)
-  @frame().text()
-}
 
 // What the cursor's cell shows, if it's in view.
 fn Editor.under_cursor(edit self) -> Text { ui.highlighted_text(@frame()).trim() }
@@ -142,14 +124,14 @@ test "with nothing to offer it says why, and goes back to editing" {
   )
 
   var editor = Editor(sketch(picture, soldier_alone))
-  expect editor.find().lines()[21].trim_end() == reason
+  expect line_under_map(editor.find()) == reason
   expect editor.press("u").contains("Nothing to undo.")
 }
 
 test "Esc stops the search, and offers the best so far if there is one" {
   var editor = Editor(river_map())
   expect editor.press("f").contains("Looking for fixes: prizes · cell 0 of 456")
-  expect editor.press("\x1b").lines()[21].trim_end() == "Stopped before a fix was found."
+  expect line_under_map(editor.press("\x1b")) == "Stopped before a fix was found."
 
   var screen = editor.press("f")
   while not screen.contains("Looking for fixes: paint") { screen = editor.wait() }
@@ -219,7 +201,8 @@ fn wide_map(name: Str) -> Arena {
 
 test "a preview scrolls to its cell, however long the prize's name is" {
   name = each("A", "Invisibility cloak")
-  var editor = Editor(wide_map(name), (each(80, 44), 24))
+  var editor = Editor(wide_map(name))
+  editor.resize(each(80, 44), 24)
   screen = editor.find()
   expect screen.contains("from 99,0 to 95,0") and screen.contains("Imbalance")
   expect editor.under_cursor().starts_with(name[..1])
@@ -230,8 +213,8 @@ test "a prize's name in the list is whole if there's room, and never costs a dig
   expect listed(named.find()).any(row => row.ends_with("Move Invisibility cloak from 99,0 to 95,0"))
   _ = lettered.find()
   for columns in 20..=80 {
-    named.session.resize((columns, 24))
-    lettered.session.resize((columns, 24))
+    named.resize(columns, 24)
+    lettered.resize(columns, 24)
     expect named.press("").bytes.filter(byte => byte.is_digit())
       == lettered.press("").bytes.filter(byte => byte.is_digit())
   }
@@ -247,7 +230,8 @@ test "the list of fixes is in line, however large the imbalances are" {
 }
 
 test "looking and choosing can be drawn on a screen of any size" (columns: u8, rows: u8) {
-  var editor = Editor(sketch("R.A...B", soldier_alone), (Int(columns), Int(rows)))
+  var editor = Editor(sketch("R.A...B", soldier_alone))
+  editor.resize(columns, rows)
   _ = editor.press("f")
   _ = editor.wait()
   expect editor.app.previewed_fix() is not none

@@ -5,6 +5,7 @@ import extra/tui
 import server/scenarios {
   HostProcess, becomes_true, main_host, read_file, run_command, start_command, write_file,
 }
+import ./driver { line_under_map }
 import ./keys { down, left, random_keys, shift_right, up }
 import ./model { model_team_times }
 import ./river { river_cast, river_file, river_map, river_with }
@@ -517,8 +518,6 @@ fn start_on_river() -> HostProcess {
 
 fn shows(editor: HostProcess, text: Str) -> Bool { screen(editor).contains(text) }
 
-fn line_under_map(editor: HostProcess) -> Text { screen(editor).lines()[21].trim_end() }
-
 fn saved_file() -> Text { read_file("arena.json") else panic("there's no file") }
 
 test "l shows a prize that's been renamed in the file" with scenarios {
@@ -526,7 +525,7 @@ test "l shows a prize that's been renamed in the file" with scenarios {
     editor = start_on_river()
     write_file("arena.json", river_with(`"A"`, `"Rocket"`))
     press(editor, "l", "Rocket   170   122")
-    expect line_under_map(editor) == loaded and not shows(editor, "(unsaved)")
+    expect line_under_map(screen(editor)) == loaded and not shows(editor, "(unsaved)")
     expect exit_after(editor, "q") == 0
   })
 }
@@ -537,7 +536,7 @@ test "a table that's out of date is loaded as it's opened, and s mends it" with 
     write_file("arena.json", river_with(`"water":30`, `"water":15`))
     press(editor, "l", "Imbalance    60.5")
     expect shows(editor, " C     168   138") and shows(editor, "(unsaved)")
-    expect line_under_map(editor) == out_of_date
+    expect line_under_map(screen(editor)) == out_of_date
     press(editor, "s", "Saved")
     expect saved_file().contains(`{"character":"Soldier","prize":"C","red":168,"blue":138}`)
   })
@@ -591,7 +590,7 @@ test "a file that's missing isn't loaded as a new map" with scenarios {
     editor = start_on_river()
     delete_file()
     press(editor, "l", "Not loaded: ")
-    expect line_under_map(editor) == `Not loaded: "arena.json": no such file or folder`
+    expect line_under_map(screen(editor)) == `Not loaded: "arena.json": no such file or folder`
     expect shows(editor, "Imbalance    59.0") and read_file("arena.json") is none
   })
 }
@@ -738,7 +737,7 @@ test "a load that fails says why, changes nothing else, and can be tried again" 
     editing = screen_after(editor, "cm s")
     reason = damage_file(damage)
     press(editor, "l", "\nNot loaded: ")
-    expect line_under_map(editor).contains(reason) and shows(editor, "(unsaved)")
+    expect line_under_map(screen(editor)).contains(reason) and shows(editor, "(unsaved)")
     expect screen_after(editor, "").lines()[1..] == editing.lines()[1..]
 
     main_host().edit_disk(disk => disk.denied = [])

@@ -2,32 +2,14 @@
 import random
 import system { FakeDisk }
 import ./arena { Arena }
+import ./driver { Editor }
 import ./keys { down, left, right, up }
 import ./sketch { random_marked_picture, sketch }
 import ./survey { Survey }
-import ./view
 
 with Fs, Disk, FileInfo, FileControl = FakeDisk.new()
 
-type Editor { app: App, saving: Saving, session: ui.Session }
-
 fn write_map(arena: Arena) { io.save("arena.json", map_file.encode(Survey.of(arena))) }
-
-fn Editor.open(arena: Arena) -> Editor {
-  write_map(arena)
-  document = Document.read("arena.json")
-  var app = App.new(document.arena())
-  saving = Saving.new(document, edit app)
-  Editor { app, saving, session: ui.Session.new((80, 24)) }
-}
-
-fn Editor.press(edit self, keys: Str) {
-  @session.send_keys(keys)
-  _ = @session.render((edit provider) => with ui.View = edit provider {
-    view.show(edit @app, "arena.json")
-    @saving.show(edit @app)
-  })
-}
 
 // It has any size up to 6 by 6, and some of the usual characters in any order.
 fn random_map(edit rng: random.Rng) -> Arena {
@@ -51,29 +33,29 @@ fn History.add(edit self, arena: Arena) {
 fn act(edit rng: random.Rng, edit editor: Editor, edit history: History) {
   match rng.below(10) {
     0..=2 => {
-      editor.press([up, down, left, right, "c"][rng.below(5)])
-      editor.press(["w", "m", "j", "r", "p", "x", "\t1", "e{right}\r"][rng.below(8)])
+      _ = editor.press([up, down, left, right, "c"][rng.below(5)])
+      _ = editor.press(["w", "m", "j", "r", "p", "x", "\t1", "e{right}\r"][rng.below(8)])
       history.add(editor.app.survey.arena)
     }
     3 | 4 => {
-      editor.press("u")
+      _ = editor.press("u")
       history.at = max(history.at - 1, 0)
     }
     5 => {
-      editor.press("U")
+      _ = editor.press("U")
       history.at = min(history.at + 1, history.maps.size - 1)
     }
-    6 => editor.press("so")
+    6 => _ = editor.press("so")
     7 => {
       if rng.below(2) == 0 { io.remove("arena.json") } else { io.save("arena.json", "milk") }
-      editor.press("l")
+      _ = editor.press("l")
     }
     else => {
       // It may be the map on the screen, or another that undo or redo leads to.
       choices = [random_map(edit rng), copy history.maps[rng.below(history.maps.size)]]
       loaded = choices[rng.below(2)]
       write_map(loaded)
-      editor.press("ld")
+      _ = editor.press("ld")
       history.add(loaded)
     }
   }
@@ -81,16 +63,17 @@ fn act(edit rng: random.Rng, edit editor: Editor, edit history: History) {
 
 test "among any edits, saves and loads, undo and redo reach every map with its times" (seed: u64) {
   var rng = random.new(seed), history = History { maps: [random_map(edit rng)] }
-  var editor = Editor.open(history.maps[0])
+  write_map(history.maps[0])
+  var editor = Editor.open("arena.json")
   for _ in 0..40 {
     act(edit rng, edit editor, edit history)
     expect editor.app.survey.value == Survey.of(history.maps[history.at])
   }
 
-  editor.press("U".repeat(history.maps.size))
+  _ = editor.press("U".repeat(history.maps.size))
   for arena in reverse history.maps {
     expect editor.app.survey.value == Survey.of(arena)
-    editor.press("u")
+    _ = editor.press("u")
   }
 
   expect editor.app.notice == "Nothing to undo."

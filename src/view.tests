@@ -1,6 +1,6 @@
-// A Session runs the view with no terminal.
 import random
 import ./arena { Arena }
+import ./driver { Editor, line_under_map }
 import ./front { is_on_line }
 import ./keys { down, left, random_keys, right, shift_right, up }
 import ./map_file
@@ -9,18 +9,9 @@ import ./race { Arrivals }
 import ./river { river_cast, river_map }
 import ./sketch { cell, random_marked_picture, random_picture, sketch }
 
-// Types the keys, and returns the text on the screen.
-fn press(edit app: App, keys: Str, size: (Int, Int) = (80, 24)) -> Text {
-  var session = ui.Session.new(size)
-  session.send_keys(keys)
-  frame =
-    session.render((edit provider) => with ui.View = edit provider { show(edit app, "arena.json") })
-  frame.text()
-}
-
 fn screen_after(keys: Str) -> Text {
-  var app = App.new(Arena.new(9, 5))
-  press(edit app, keys)
+  var editor = Editor(Arena.new(9, 5))
+  editor.press(keys)
 }
 
 test "each paint has a key" {
@@ -43,15 +34,16 @@ test "the cursor stops at the edges" {
 }
 
 test "a map that's larger than the screen scrolls with the cursor" {
-  var app = App.new(Arena.new(120, 60))
-  expect press(edit app, "a").contains("≈≈")
-  screen = press(edit app, shift_right.repeat(20) + "m")
+  var editor = Editor(Arena.new(120, 60))
+  expect editor.press("a").contains("≈≈")
+  screen = editor.press(shift_right.repeat(20) + "m")
   expect screen.contains("░░") and not screen.contains("≈≈")
 }
 
 test "a screen of any size can be drawn" (columns: u8, rows: u8) {
-  var app = App.new(Arena.new(30, 20))
-  _ = press(edit app, "w", (Int(columns), Int(rows)))
+  var editor = Editor(Arena.new(30, 20))
+  editor.resize(columns, rows)
+  _ = editor.press("w")
 }
 
 test "starts and prizes can be placed and removed" {
@@ -72,28 +64,28 @@ test "a marker never shares a cell with a wall or another marker" {
 test "the next key clears a notice" { expect screen_after("rb{up}").contains("4,1 ground") }
 
 test "the ground is shaded by who arrives first, and follows each edit" {
-  var app = App.new(sketch("R.....B"))
-  expect press(edit app, "").contains("R⚑· · ✕ - - B⚑")
-  expect press(edit app, "{left}{left}m").contains("R⚑░░✕ ✕ - - B⚑")
+  var editor = Editor(sketch("R.....B"))
+  expect editor.press("").contains("R⚑· · ✕ - - B⚑")
+  expect editor.press("{left}{left}m").contains("R⚑░░✕ ✕ - - B⚑")
 }
 
 test "each character has their own times" {
-  var app = App.new(sketch("R~..B"))
-  expect press(edit app, "").contains("Red 40, Blue 20")
-  expect press(edit app, "cc").contains("Red never, Blue 30")
-  screen = press(edit app, "CCC")
+  var editor = Editor(sketch("R~..B"))
+  expect editor.press("").contains("Red 40, Blue 20")
+  expect editor.press("cc").contains("Red never, Blue 30")
+  screen = editor.press("CCC")
   expect screen.contains("▸Diver") and screen.contains("Red 17, Blue 24")
 }
 
 test "the line is drawn where the teams meet" {
-  var app = App.new(sketch("R...B ..... ..%.."))
-  screen = press(edit app, "")
+  var editor = Editor(sketch("R...B ..... ..%.."))
+  screen = editor.press("")
   expect screen.contains("R⚑· ✕ - B⚑") and screen.contains("· · ● - - ") and screen.contains("●░")
 }
 
 test "the first meeting is marked when it's at a prize" {
-  var app = App.new(sketch("R.A.B"))
-  expect press(edit app, "").contains("R⚑· A✕- B⚑")
+  var editor = Editor(sketch("R.A.B"))
+  expect editor.press("").contains("R⚑· A✕- B⚑")
 }
 
 test "every cell of the meeting and the line is marked, whatever else is on it" (seed: u64) {
@@ -101,9 +93,9 @@ test "every cell of the meeting and the line is marked, whatever else is on it" 
   var arena = sketch(random_marked_picture(edit rng, 6, 4, "ACDRRBB"))
   spot = cell(rng.below(6), rng.below(4))
   if arena.obstacle(spot) is none { arena.place(spot, :prize(["AB", "Gold"][rng.below(2)])) }
-  var app = App.new(arena)
-  rows = press(edit app, "\t".repeat(rng.below(4))).lines().map(line => line.char_list())
-  report = app.report()
+  var editor = Editor(arena)
+  rows = editor.press("\t".repeat(rng.below(4))).lines().map(line => line.char_list())
+  report = editor.app.report()
   for at in arena.terrain.cells() {
     shown = rows[1 + at.y][1 + 2 * at.x..3 + 2 * at.x]
     is_meeting = report.meeting is some(meeting) and meeting.cells.has(at)
@@ -111,14 +103,17 @@ test "every cell of the meeting and the line is marked, whatever else is on it" 
     expect shown.has('●') == (is_on_line(report.race, at) and not is_meeting)
 
     // Nor does a mark hide anything.
-    if app.suggestions().find(at) is some(index) { expect shown[0] == "123".char_list()[index] }
+    if editor.app.suggestions().find(at) is some(index) {
+      expect shown[0] == "123".char_list()[index]
+    }
+
     if arena.markers.has(at) { expect "RBACDG…".char_list().has(shown[0]) }
   }
 }
 
 test "the sidebar scores every character, and times every prize" {
-  var app = App.new(sketch("CR~A..B"))
-  screen = press(edit app, "")
+  var editor = Editor(sketch("CR~A..B"))
+  screen = editor.press("")
   expect screen.contains("▸A      40    30  Blue +10")
     and screen.contains(" C      10    80  Red +70")
   expect screen.contains("▸Soldier      split") and screen.contains(" Tank         Blue ahead")
@@ -129,15 +124,15 @@ test "the sidebar scores every character, and times every prize" {
 test "a gap of five digits is shown whole" {
   var arena = sketch("R........A.B")
   arena.characters[0].ground = 2000
-  var app = App.new(arena)
-  expect press(edit app, "").contains("18000  4000  Blue +14000")
+  var editor = Editor(arena)
+  expect editor.press("").contains("18000  4000  Blue +14000")
 }
 
 // A corridor of mud with the prize near Blue, whose times have anything from one to eight digits.
-fn corridor(length: u8, pace: Pace) -> App {
+fn corridor(length: u8, pace: Pace) -> Editor {
   var arena = sketch("R{"%".repeat(length)}.A%B")
   arena.characters[0].mud = pace
-  App.new(arena)
+  Editor(arena)
 }
 
 // The words that follow the label, up to the edge of its panel.
@@ -153,69 +148,71 @@ fn expected_row(arrivals: Arrivals) -> Text {
 }
 
 test "the sidebar shows every number whole, however large" (length: u8, pace: Pace) {
-  var app = corridor(length, pace)
-  screen = press(edit app, "\t")
-  report = app.report()
+  var editor = corridor(length, pace)
+  screen = editor.press("\t")
+  report = editor.app.report()
   meeting = report.meeting else panic("they meet")
   expect words_after(screen, "First meet") == "at tick {meeting.ticks}"
-  expect words_after(screen, "▸A") == expected_row(report.race.at(app.cursor))
-  for index, spot in app.suggestions() {
+  expect words_after(screen, "▸A") == expected_row(report.race.at(editor.app.cursor))
+  for index, spot in editor.app.suggestions() {
     expect words_after(screen, "→{index + 1}") == expected_row(report.race.at(spot))
   }
 }
 
 test "a row that a narrow terminal cuts short says so" (length: u8, pace: Pace, narrowing: u8) {
-  var app = corridor(length, pace)
-  shown = words_after(press(edit app, "\t", (50 - narrowing % 40, 24)), "▸A")
-  expect shown == expected_row(app.report().race.at(app.cursor)) or shown.ends_with("…")
+  var editor = corridor(length, pace)
+  editor.resize(50 - narrowing % 40, 24)
+  shown = words_after(editor.press("\t"), "▸A")
+  expect shown == expected_row(editor.app.report().race.at(editor.app.cursor))
+    or shown.ends_with("…")
 }
 
 // The example map, with these names for its prizes A, B and C.
-fn river_named(names: [Text]) -> App {
+fn river_named(names: [Text]) -> Editor {
   var arena = river_map()
   for index, prize in arena.prizes() {
     arena.remove_marker(prize.cell)
     arena.place(prize.cell, :prize(names[index]))
   }
 
-  App.new(arena)
+  Editor(arena)
 }
 
-fn line_under_map(screen: Str) -> Text { screen.lines()[21].trim_end() }
-
 test "the Fairness panel shows the imbalance of the whole cast, whoever is selected" {
-  var app = App.new(river_map())
-  expect words_after(press(edit app, each("", "c", "\t")), "Imbalance") == "59.0"
+  var editor = Editor(river_map())
+  expect words_after(editor.press(each("", "c", "\t")), "Imbalance") == "59.0"
   expect words_after(screen_after(""), "Imbalance") == "0.0"
   expect words_after(screen_after("rp"), "Imbalance") == "388.0"
 }
 
 test "the list shows the prizes' names whole, and so does the line under the map" {
-  var app = river_named(["Gold", "Goblet", "Rocket launcher"])
-  screen = press(edit app, "")
+  var editor = river_named(["Gold", "Goblet", "Rocket launcher"])
+  screen = editor.press("")
   expect screen.contains("│                   Red  Blue  First   │")
     and screen.contains("│ Gold              170   122  Blue +48│")
     and screen.contains("│ Goblet             68   194  Red +126│")
     and screen.contains("│ Rocket launcher   168   156  Blue +12│")
-  expect line_under_map(press(edit app, "\t"))
+  expect line_under_map(editor.press("\t"))
     == "17,4 ground · Red 170, Blue 122 · brush: wall, pen up · Gold"
 }
 
 test "short names leave room for all 24 columns of the map" {
-  var app = App.new(river_map())
-  screen = press(edit app, "")
+  var editor = Editor(river_map())
+  screen = editor.press("")
   expect screen.contains("│       Red  Blue  First     │")
     and screen.contains("│ A     170   122  Blue +48  │")
   expect screen.lines()[0].cut_text("╭ Fairness").0.char_count() == 2 + 2 * 24
 }
 
 test "a name is cut at 16 columns, or sooner on a narrow terminal" {
-  var app = river_named(["A", "B", "Invisibility cloak"])
-  screen = press(edit app, "\t\t\t")
+  var editor = river_named(["A", "B", "Invisibility cloak"])
+  screen = editor.press("\t\t\t")
   expect words_after(screen, "▸Invisibility cl…") == "168 156 Blue +12"
   expect line_under_map(screen).ends_with("· Invisibility cloak")
-  expect line_under_map(press(edit app, "", (70, 24))).ends_with("· Invisibility …")
-  expect words_after(press(edit app, up, (36, 24)), " Invisibi…") == "168 156 Blue +12"
+  editor.resize(70, 24)
+  expect line_under_map(editor.press("")).ends_with("· Invisibility …")
+  editor.resize(36, 24)
+  expect words_after(editor.press(up), " Invisibi…") == "168 156 Blue +12"
 }
 
 // Three names without digits, which are listed in this order. Some of their characters take two
@@ -238,8 +235,9 @@ fn end_column(line: Str, text: Str) -> Int {
 test "any name is shown as far as 16 columns allow, with the numbers lined up" (seed: u64) {
   var rng = random.new(seed)
   names = random_names(edit rng)
-  var app = river_named(names)
-  lines = press(edit app, "\t", (62 + rng.below(80), 24)).lines()
+  var editor = river_named(names)
+  editor.resize(62 + rng.below(80), 24)
+  lines = editor.press("\t").lines()
   rows = lines[12..19].map(line => "{line.cut_text("││").1 else panic("the sidebar is there")}")
   for index, row in [rows[1], rows[5], rows[6]] {
     name = names[index].replace("\t", " ").replace("\n", "?")
@@ -258,35 +256,36 @@ fn digits_by_row(screen: Str) -> List<List<u8>> {
 
 test "no name costs a digit anywhere on the screen, on any terminal" (seed: u64, pace: Pace) {
   var rng = random.new(seed)
-  var named = river_named(random_names(edit rng)), lettered = App.new(river_map())
+  var named = river_named(random_names(edit rng)), lettered = Editor(river_map())
   ticks = if rng.below(2) == 0 { 0 } else { pace - 10 }
-  named.adjust_pace(:ground, ticks)
-  lettered.adjust_pace(:ground, ticks)
+  named.app.adjust_pace(:ground, ticks)
+  lettered.app.adjust_pace(:ground, ticks)
   for _ in 0..8 {
     keys = ["\t", "\t", "c", up][rng.below(4)]
-    size = (20 + rng.below(50), 12 + rng.below(13))
-    expect digits_by_row(press(edit named, keys, size))
-      == digits_by_row(press(edit lettered, keys, size))
+    (columns, rows) = (20 + rng.below(50), 12 + rng.below(13))
+    named.resize(columns, rows)
+    lettered.resize(columns, rows)
+    expect digits_by_row(named.press(keys)) == digits_by_row(lettered.press(keys))
   }
 }
 
 test "Tab goes to each prize in turn, and shows its suggestions" {
-  var app = App.new(sketch("RA......B#C"))
-  screen = press(edit app, "\t")
+  var editor = Editor(sketch("RA......B#C"))
+  screen = editor.press("\t")
   expect screen.contains("R⚑A · 2 1✕3 - - B⚑") and screen.contains("→1    40    40  tie")
-  expect press(edit app, "\t").contains("No better spot") and app.cursor == cell(10, 0)
-  expect press(edit app, "\t").contains("▸A")
+  expect editor.press("\t").contains("No better spot") and editor.app.cursor == cell(10, 0)
+  expect editor.press("\t").contains("▸A")
 }
 
 test "a digit takes a suggestion, and does nothing if there isn't one" {
-  var app = App.new(sketch("RA......B"))
-  expect press(edit app, "1\t2").contains("▸A      30    50  Red +20")
-  expect press(edit app, "31").contains("▸A      40    40  tie")
+  var editor = Editor(sketch("RA......B"))
+  expect editor.press("1\t2").contains("▸A      30    50  Red +20")
+  expect editor.press("31").contains("▸A      40    40  tie")
 }
 
 test "a long list of prizes scrolls to the one that's selected" {
-  var app = App.new(Arena.new(80, 1))
-  screen = press(edit app, "p{right}".repeat(30) + "\t".repeat(28))
+  var editor = Editor(Arena.new(80, 1))
+  screen = editor.press("p{right}".repeat(30) + "\t".repeat(28))
   expect screen.contains("▸AB ") and not screen.contains("│ A ")
 }
 
@@ -294,22 +293,22 @@ test "taking a suggestion narrows the gap" (seed: u64) {
   var rng = random.new(seed)
   var rows = random_picture(edit rng, 9, 9).words().map(row => copy row.bytes)
   for y, marker in "RAB".bytes { rows[3 * y + rng.below(3)][rng.below(9)] = marker }
-  var app = App.new(sketch(rows.map(row => row.utf8_lossy()).join(" ")))
-  _ = press(edit app, "c".repeat(rng.below(4)) + "\t")
-  while not app.suggestions().is_empty() {
-    before = app.report().race.at(app.cursor).gap()
-    _ = press(edit app, "{1 + rng.below(app.suggestions().size)}")
-    after = app.report().race.at(app.survey.arena.prizes()[0].cell).gap()
+  var editor = Editor(sketch(rows.map(row => row.utf8_lossy()).join(" ")))
+  _ = editor.press("c".repeat(rng.below(4)) + "\t")
+  while not editor.app.suggestions().is_empty() {
+    before = editor.app.report().race.at(editor.app.cursor).gap()
+    _ = editor.press("{1 + rng.below(editor.app.suggestions().size)}")
+    after = editor.app.report().race.at(editor.app.survey.arena.prizes()[0].cell).gap()
     expect after is some(gap) and gap < (before else Int.max_value())
   }
 }
 
 test "undo and redo bring back the map and its times" {
-  var app = App.new(sketch("RA......B"))
-  first = press(edit app, "")
-  painted = press(edit app, "w")
-  expect painted != first and press(edit app, "u") == first and press(edit app, "U") == painted
-  expect press(edit app, "u\t1u").contains(" A      10    70  Red +60")
+  var editor = Editor(sketch("RA......B"))
+  first = editor.press("")
+  painted = editor.press("w")
+  expect painted != first and editor.press("u") == first and editor.press("U") == painted
+  expect editor.press("u\t1u").contains(" A      10    70  Red +60")
 }
 
 test "a key that changes nothing isn't a step to undo, and an edit ends redo" {
@@ -336,34 +335,34 @@ fn edits_between(a: Arena, b: Arena) -> Int {
 test "a long run of keys is undone one edit at a time, and redone the same way" (seed: u64) {
   var rng = random.new(seed)
   opened = sketch(random_marked_picture(edit rng, 7, 5, "RBAC"))
-  var app = App.new(opened), undone = List<Arena>()
-  _ = press(edit app, random_keys(edit rng, 150))
+  var editor = Editor(opened), undone = List<Arena>()
+  _ = editor.press(random_keys(edit rng, 150))
   loop {
-    before = app.survey.arena
-    if press(edit app, "u").contains("Nothing to undo") { break }
-    expect edits_between(before, app.survey.arena) == 1
+    before = editor.app.survey.arena
+    if editor.press("u").contains("Nothing to undo") { break }
+    expect edits_between(before, editor.app.survey.arena) == 1
     undone.push(before)
   }
 
-  expect app.survey.value == App.new(opened).survey.value
+  expect editor.app.survey.value == App.new(opened).survey.value
   while undone.pop() is some(later) {
-    _ = press(edit app, "U")
-    expect app.survey.arena == later
-    expect map_file.encode(app.survey.value) == map_file.encode(App.new(later).survey.value)
+    _ = editor.press("U")
+    expect editor.app.survey.arena == later
+    expect map_file.encode(editor.app.survey.value) == map_file.encode(App.new(later).survey.value)
   }
 }
 
 test "a character's paces can be changed, and the times follow" {
-  var app = App.new(sketch("RA%~B"))
-  expect press(edit app, "e{right}{right}{down}{left}\r").contains(" A      12    61")
-  expect press(edit app, "uuu").contains(" A      10    60")
+  var editor = Editor(sketch("RA%~B"))
+  expect editor.press("e{right}{right}{down}{left}\r").contains(" A      12    61")
+  expect editor.press("uuu").contains(" A      10    60")
 }
 
 test "no pace goes below one tick, but a character can stop swimming and start again" {
-  var app = App.new(sketch("RA%~B"))
-  expect press(edit app, "e" + left.repeat(20) + "\r").contains(" A       1    51")
-  expect press(edit app, "e{up}" + left.repeat(40) + "\r").contains(" A       1 never")
-  expect press(edit app, "e{up}{right}\r").contains(" A       1    22")
+  var editor = Editor(sketch("RA%~B"))
+  expect editor.press("e" + left.repeat(20) + "\r").contains(" A       1    51")
+  expect editor.press("e{up}" + left.repeat(40) + "\r").contains(" A       1 never")
+  expect editor.press("e{up}{right}\r").contains(" A       1    22")
 }
 
 test "the hints and the help fit on a small terminal" {
@@ -379,42 +378,42 @@ test "the hints and the help fit on a small terminal" {
 }
 
 test "no keys break the editor" (choices: List<u8>) {
-  var app = App.new(sketch("R.A~. .#%>B")), session = ui.Session.new((80, 24))
+  var editor = Editor(sketch("R.A~. .#%>B"))
   for choice in choices.first_items(60) {
-    _ = session.render((edit provider) => with ui.View = edit provider { show(edit app, "") })
-    events = session.active_events()
-    session.send_event(events[choice % events.size])
-    expect app.survey.arena.terrain.has(app.cursor)
+    _ = editor.frame()
+    events = editor.session.active_events()
+    editor.session.send_event(events[choice % events.size])
+    expect editor.app.survey.arena.terrain.has(editor.app.cursor)
   }
 }
 
 test "no spot for B on the river example is in the river, where Tank can't go" {
-  var app = App.new(river_map())
-  screen = press(edit app, "\t\t")
-  expect app.suggestions() == [cell(10, 7), cell(10, 6), cell(10, 5)]
+  var editor = Editor(river_map())
+  screen = editor.press("\t\t")
+  expect editor.app.suggestions() == [cell(10, 7), cell(10, 6), cell(10, 5)]
   expect screen.contains("→1   104   146") and screen.contains("→2   100   150")
   expect screen.contains("→3    96   154")
-  expect words_after(press(edit app, "1"), "Imbalance") == "37.4"
-  expect press(edit app, "cc").contains("▸B     156   219")
-  _ = press(edit app, "cc\t")
-  expect app.suggestions() == [cell(7, 14), cell(9, 13), cell(10, 12)]
+  expect words_after(editor.press("1"), "Imbalance") == "37.4"
+  expect editor.press("cc").contains("▸B     156   219")
+  _ = editor.press("cc\t")
+  expect editor.app.suggestions() == [cell(7, 14), cell(9, 13), cell(10, 12)]
 }
 
 // One row with water in the middle, for Soldier and Tank, with the cursor on the prize.
-fn ford(prize_x: Int) -> App {
+fn ford(prize_x: Int) -> Editor {
   var arena = sketch("R.~~~.B", river_cast(["Soldier", "Tank"]))
   arena.place(cell(prize_x, 0), :prize("A"))
-  var app = App.new(arena)
-  app.visit_next_prize()
-  app
+  var editor = Editor(arena)
+  editor.app.visit_next_prize()
+  editor
 }
 
 test "a prize that Tank reaches stays out of the water, and one that he doesn't may move in it" {
   var ashore = ford(1), afloat = ford(2)
-  screen = press(edit ashore, "")
-  expect screen.contains("No better spot nearby.") and press(edit ashore, "1") == screen
-  expect press(edit afloat, "").contains("→1    70    70")
-  expect afloat.suggestions() == [cell(3, 0)]
+  screen = ashore.press("")
+  expect screen.contains("No better spot nearby.") and ashore.press("1") == screen
+  expect afloat.press("").contains("→1    70    70")
+  expect afloat.app.suggestions() == [cell(3, 0)]
 }
 
 // The rows of the list of prizes, from its heading down, without the border.
@@ -427,8 +426,9 @@ fn prize_rows(screen: Str) -> List<Text> {
 test "times of six digits stay under their headings" {
   var arena = river_map()
   arena.characters[0] = Character { name: "Soldier", ground: 9000, mud: 9000, water: 9000 }
-  var app = App.new(arena)
-  rows = prize_rows(press(edit app, "\t\t", (100, 24)))
+  var editor = Editor(arena)
+  editor.resize(100, 24)
+  rows = prize_rows(editor.press("\t\t"))
   expect rows[0] == "        Red   Blue  First"
   expect rows[1] == " A   145800  99012  Blue +46788"
   expect rows[2] == "▸B    61200 174600  Red +113400"
@@ -441,9 +441,10 @@ test "every time and gap is under its heading, whatever their sizes" (seed: u64)
   var rng = random.new(seed), arena = sketch(random_marked_picture(edit rng, 20, 3, "RBACD"))
   paces = List.filled_by(3, _ => [1, 90, 9000, 30_000, 65_535][rng.below(5)])
   arena.characters = [Character { name: "Slug", ground: paces[0], mud: paces[1], water: paces[2] }]
-  var app = App.new(arena)
+  var editor = Editor(arena)
+  editor.resize(100, 24)
   for _ in 0..4 {
-    rows = prize_rows(press(edit app, "\t", (100, 24)))
+    rows = prize_rows(editor.press("\t"))
     [red, blue, first] = word_spans(rows[0]) else panic("there are three headings")
     for row in rows[1..].filter(row => not row.contains("No better spot")) {
       // After its label, a row has the two times and then the gap.
