@@ -14,6 +14,8 @@ pub const left = "\x1b[D"
 pub const shift_left = "\x1b[1;2D"
 pub const shift_right = "\x1b[1;2C"
 
+pub const river: [u8] = embed "../examples/river.json"
+
 // `screen` is a terminal emulator, on which the program's output is played.
 pub type Editor { child: exec.Child, screen: tui.Pane }
 
@@ -103,6 +105,12 @@ pub fn Editor.wait_for_end(self) -> exec.StopResult {
   // Read to the end, since it can't end while the terminal's buffer is full.
   while @next_output() is not none {}
   exec.wait_for_end(@child)
+}
+
+// Quits with the map saved, so that there's no question to answer.
+pub fn Editor.quit(self) {
+  @type_keys("q")
+  if @wait_for_end() is not :exited(0) { panic("it didn't end cleanly") }
 }
 
 // Quits, and returns the most memory that the program ever had, in bytes. The system only says if

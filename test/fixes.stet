@@ -1,8 +1,6 @@
 // Times the search for fixes on the river example, and stopping it on large maps.
 import io
-import ./editor { Editor, down, left, right, up }
-
-const river: [u8] = embed "../examples/river.json"
+import ./editor { Editor, down, left, right, river, up }
 
 fn main() {
   search_large_map()
@@ -43,8 +41,7 @@ fn search_largest_map() {
   editor.press("p{right}r{right.repeat(9)}bf", "Looking for fixes: starts")
   editor.press("\x1b", "Move A from 512,512 to 516,")
   editor.press("\rs", "Saved")
-  editor.type_keys("q")
-  if not editor.wait_for_end() is :exited(0) { panic("it didn't end cleanly") }
+  editor.quit()
 }
 
 fn word_after(screen: Str, label: Str) -> Text {

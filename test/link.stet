@@ -9,7 +9,6 @@ fn main() {
   file_details.make_symlink("../real.json", "work/arena.json")
   var editor = Editor.on_large_map("work")
   editor.press("ws", "Saved")
-  editor.type_keys("q")
-  if not editor.wait_for_end() is :exited(0) { panic("it didn't end cleanly") }
+  editor.quit()
   if not io.read_text("real.json").has('#') { panic("the linked file lacks the wall") }
 }

@@ -2,9 +2,7 @@
 // again. Each file is a new one that's renamed into place, as text editors save them.
 import file_details
 import io
-import ./editor { Editor, blank_map, left }
-
-const river: [u8] = embed "../examples/river.json"
+import ./editor { Editor, blank_map, left, river }
 
 fn main() {
   var editor = Editor.on_file(river)
@@ -31,6 +29,5 @@ fn main() {
 
   io.save("arena.json", river)
   editor.press("l", "Imbalance    59.0")
-  editor.type_keys("q")
-  if not editor.wait_for_end() is :exited(0) { panic("it didn't end cleanly") }
+  editor.quit()
 }

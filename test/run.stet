@@ -8,8 +8,7 @@ fn main() {
   // Red starts 100 cells to the left of the prize, and Blue starts 105 cells to its right.
   editor.press("p{shift_left.repeat(20)}r{shift_right.repeat(41)}b\t", "1000  1050  Red +50")
   editor.press("1s", "Saved")
-  editor.type_keys("q")
-  if not editor.wait_for_end() is :exited(0) { panic("it didn't end cleanly") }
+  editor.quit()
   row = `{"character":"Soldier","prize":"A","red":1020,"blue":1030}`
   if not io.read_text("arena.json").contains(row) { panic("the saved table lacks {row}") }
 }

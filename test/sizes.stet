@@ -10,8 +10,7 @@ fn main() {
 
 fn paint_and_save(take editor: Editor, cells: Int) {
   editor.press("ws", "Saved")
-  editor.type_keys("q")
-  if not editor.wait_for_end() is :exited(0) { panic("it didn't end cleanly") }
+  editor.quit()
   file = io.read_text("arena.json")
   if file.count("#") != 1 or file.count(".") != cells - 1 { panic("the file has the wrong cells") }
   io.remove("arena.json")
