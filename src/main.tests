@@ -12,6 +12,9 @@ import ./river { river_cast, river_file, river_map, river_with }
 import ./sketch { cell, random_marked_picture, sketch }
 import ./survey { Survey }
 
+// Runs the scene on a machine that has the editor installed, and an empty working folder.
+fn on_machine(scene: fn()) { scenarios.run(main, autostart: false, scene) }
+
 fn screen(editor: HostProcess) -> Text {
   var pane = tui.Pane.new(80, 24, 0)
   _ = pane.push(editor.terminal_output().bytes)
@@ -21,7 +24,7 @@ fn screen(editor: HostProcess) -> Text {
 // Types the keys, and waits for the screen to show the text.
 fn press(editor: HostProcess, keys: Str, expected: Str) {
   editor.type_text(keys)
-  expect becomes_true(1s, () => screen(editor).contains(expected))
+  expect becomes_true(1s, () => shows(editor, expected))
 }
 
 fn start(arguments: Str = "arena.json") -> HostProcess {
@@ -38,11 +41,11 @@ fn exit_after(editor: HostProcess, keys: Str) -> Int? {
 fn file_for(picture: Str) -> Text { map_file.encode(Survey.of(sketch(picture))) }
 
 test "a new map is saved, and opens again" with scenarios {
-  scenarios.run(main, autostart: false, () => {
+  on_machine(() => {
     first = start("arena.json --width 3 --height 1")
     press(first, "p\x1b[Dr\x1b[C\x1b[Cb", "(unsaved)")
     press(first, "s", "Saved")
-    expect exit_after(first, "q") == 0 and read_file("arena.json") == file_for("RAB")
+    expect exit_after(first, "q") == 0 and saved_file() == file_for("RAB")
     press(start(), "", "10    10  tie")
   })
 }
@@ -51,7 +54,7 @@ test "a new map is saved, and opens again" with scenarios {
 fn screen_after(editor: HostProcess, keys: Str) -> Text {
   press(editor, "{keys}?", "Help (Esc")
   editor.type_text("\r")
-  expect becomes_true(1s, () => not screen(editor).contains("Help (Esc"))
+  expect becomes_true(1s, () => not shows(editor, "Help (Esc"))
   screen(editor)
 }
 
@@ -68,9 +71,8 @@ test "after a long run of keys, the saved file opens as the map on the screen" (
   var rng = random.new(seed)
   opened = file_for(random_marked_picture(edit rng, 7, 5, "RBAC"))
   keys = "{random_keys(edit rng, 50)}s{random_keys(edit rng, 50)}s"
-  scenarios.run(main, autostart: false, () => {
-    write_file("arena.json", opened)
-    editor = start()
+  on_machine(() => {
+    editor = start_on(opened)
     editor.type_text(keys)
     before_quitting = views_of_map(editor)
     expect exit_after(editor, "q") == 0
@@ -79,7 +81,7 @@ test "after a long run of keys, the saved file opens as the map on the screen" (
 }
 
 test "a long file name doesn't hide that the map is unsaved" with scenarios {
-  scenarios.run(main, autostart: false, () => {
+  on_machine(() => {
     editor = start_command("second-draft-of-the-lopsided-river-arena.json", has_terminal: true)
     press(editor, "w", "(unsaved)")
   })
@@ -89,73 +91,66 @@ test "the title says whether the map is unsaved, for any name and terminal" (
   letters: u8,
   more_columns: u8,
 ) with scenarios {
-  scenarios.run(main, autostart: false, () => {
+  on_machine(() => {
     editor = start_command("{"a".repeat(1 + letters % 200)}.json", has_terminal: true)
     editor.resize(50 + more_columns % 31, 24)
     press(editor, "", "Fairness")
-    expect not screen(editor).contains("(unsaved)")
+    expect not shows(editor, "(unsaved)")
     press(editor, "w", "(unsaved)")
     press(editor, "s", "Saved")
-    expect not screen(editor).contains("(unsaved)")
+    expect not shows(editor, "(unsaved)")
   })
 }
 
 test "quitting asks about unsaved changes" with scenarios {
   (keys, kept) = each(("y", "R#B"), ("n", "R.B"))
-  scenarios.run(main, autostart: false, () => {
-    write_file("arena.json", file_for("R.B"))
-    editor = start()
+  on_machine(() => {
+    editor = start_on_row()
     press(editor, "wq", "Save your changes?")
     press(editor, "\x1bp", "can't be in a wall")
-    expect exit_after(editor, "q{keys}") == 0 and read_file("arena.json") == file_for(kept)
+    expect exit_after(editor, "q{keys}") == 0 and saved_file() == file_for(kept)
   })
 }
 
 test "two editors don't overwrite each other without asking" with scenarios {
-  scenarios.run(main, autostart: false, () => {
-    write_file("arena.json", file_for("R.B"))
-    (first, second) = (start(), start())
+  on_machine(() => {
+    (first, second) = (start_on_row(), start())
     first.type_text("ws")
     second.type_text("ms")
-    expect becomes_true(
-      5s,
-      () => [screen(first), screen(second)].any(text => text.contains("Something else")),
-    )
-    (late, kept, replacement) = if screen(first).contains("Saved") {
+    expect becomes_true(5s, () => shows(first, "Something else") or shows(second, "Something else"))
+    (late, kept, replacement) = if shows(first, "Saved") {
       (second, "R#B", "R%B")
     } else {
       (first, "R%B", "R#B")
     }
 
-    expect read_file("arena.json") == file_for(kept)
+    expect saved_file() == file_for(kept)
     press(late, "o", "Saved")
-    expect read_file("arena.json") == file_for(replacement)
+    expect saved_file() == file_for(replacement)
   })
 }
 
 test "Esc leaves someone else's change in the file, and my own unsaved" with scenarios {
   keys = each("s", "qy")
-  scenarios.run(main, autostart: false, () => {
-    write_file("arena.json", file_for("R.B"))
-    editor = start()
+  on_machine(() => {
+    editor = start_on_row()
     write_file("arena.json", file_for("R~B"))
     press(editor, "w{keys}", "Something else")
     press(editor, "\x1bq", "Save your changes?")
-    expect exit_after(editor, "n") == 0 and read_file("arena.json") == file_for("R~B")
+    expect exit_after(editor, "n") == 0 and saved_file() == file_for("R~B")
   })
 }
 
 test "work that someone else wrote over isn't given up without asking" with scenarios {
   uses_ctrl_c = each(false, true)
-  scenarios.run(main, autostart: false, () => {
-    write_file("arena.json", file_for("R.B"))
-    editor = start()
+  on_machine(() => {
+    editor = start_on_row()
     press(editor, "ws", "Saved")
     write_file("arena.json", file_for("R~B"))
     press(editor, "s", "Something else")
     if uses_ctrl_c {
       expect exit_after(editor, "\x03") == 130
-      expect read_file("unsaved-arena-1.json") == file_for("R#B")
+      expect rescued_file() == walled_row_file()
     } else {
       press(editor, "\x1bq", "Save your changes?")
     }
@@ -163,40 +158,37 @@ test "work that someone else wrote over isn't given up without asking" with scen
 }
 
 test "a save that fails says so, and doesn't quit" with scenarios {
-  scenarios.run(main, autostart: false, () => {
+  on_machine(() => {
     editor = start("{"missing/".repeat(8)}arena.json")
     press(editor, "wqy", "Not saved")
-    expect screen(editor).contains("such file or folder")
-    expect screen(editor).contains("(unsaved)") and editor.wait_for_exit(1s) is none
+    expect shows(editor, "such file or folder")
+    expect shows(editor, "(unsaved)") and editor.wait_for_exit(1s) is none
   })
 }
 
 test "Ctrl-C or a signal keeps unsaved work in a file of its own" with scenarios {
   uses_signal = each(false, true)
-  scenarios.run(main, autostart: false, () => {
-    write_file("arena.json", file_for("R.B"))
+  on_machine(() => {
     write_file("unsaved-arena-1.json", "older work")
-    editor = start()
+    editor = start_on_row()
     press(editor, "w", "(unsaved)")
     if uses_signal { editor.signal(:term) } else { editor.type_text("\x03") }
     expect editor.wait_for_exit(5s) == if uses_signal { 143 } else { 130 }
-    expect read_file("unsaved-arena-2.json") == file_for("R#B")
-    expect read_file("arena.json") == file_for("R.B")
-      and read_file("unsaved-arena-1.json") == "older work"
+    expect read_file("unsaved-arena-2.json") == walled_row_file()
+    expect saved_file() == row_file() and read_file("unsaved-arena-1.json") == "older work"
   })
 }
 
 test "a second Ctrl-C doesn't stop the copy of unsaved work from being made" with scenarios {
-  scenarios.run(main, autostart: false, () => {
-    write_file("arena.json", file_for("R.B"))
-    editor = start()
+  on_machine(() => {
+    editor = start_on_row()
     press(editor, "w", "(unsaved)")
     main_host().set_disk_fault(:slow(1s))
     editor.type_text("\x03")
     expect editor.wait_for_exit(500ms) is none
     editor.signal(:int)
     expect editor.wait_for_exit(60s) == 130
-    expect read_file("unsaved-arena-1.json") == file_for("R#B")
+    expect rescued_file() == walled_row_file()
   })
 }
 
@@ -216,9 +208,8 @@ test "unsaved work is kept, however and whenever the editor is interrupted" (
   first: Interruption,
   later: List<(u8, Interruption)>,
 ) with scenarios {
-  scenarios.run(main, autostart: false, () => {
-    write_file("arena.json", file_for("R.B"))
-    editor = start()
+  on_machine(() => {
+    editor = start_on_row()
     press(editor, "w", "(unsaved)")
     main_host().set_disk_fault(:slow(1s))
     interrupt(editor, first)
@@ -228,7 +219,7 @@ test "unsaved work is kept, however and whenever the editor is interrupted" (
     }
 
     expect editor.wait_for_exit(60s) is not none
-    expect read_file("unsaved-arena-1.json") == file_for("R#B")
+    expect rescued_file() == walled_row_file()
   })
 }
 
@@ -238,9 +229,8 @@ test "work is kept, however long the editor is busy after an interruption" (
   how: Interruption,
   busy_seconds: u8,
 ) with scenarios {
-  scenarios.run(main, autostart: false, () => {
-    write_file("arena.json", file_for("R.B"))
-    editor = start()
+  on_machine(() => {
+    editor = start_on_row()
     press(editor, "w", "(unsaved)")
     main_host().set_disk_fault(:stalled("arena.json"))
     editor.type_text("s")
@@ -249,25 +239,24 @@ test "work is kept, however long the editor is busy after an interruption" (
     _ = editor.wait_for_exit(1s * Int(busy_seconds))
     main_host().set_disk_fault(:ok)
     expect editor.wait_for_exit(5s) is not none
-    expect ["arena.json", "unsaved-arena-1.json"].any(name => read_file(name) == file_for("R#B"))
+    expect ["arena.json", "unsaved-arena-1.json"].any(name => read_file(name) == walled_row_file())
   })
 }
 
 test "unsaved work is printed if the disk is too full to keep it" with scenarios {
-  scenarios.run(main, autostart: false, () => {
-    write_file("arena.json", file_for("R.B"))
-    editor = start()
+  on_machine(() => {
+    editor = start_on_row()
     press(editor, "w", "(unsaved)")
     main_host().edit_disk(disk => disk.free_bytes = 0)
     expect exit_after(editor, "\x03") == 130
-    expect editor.terminal_output().replace("\r", "").contains(file_for("R#B"))
-    expect read_file("unsaved-arena-1.json") is none and read_file("arena.json") == file_for("R.B")
+    expect editor.terminal_output().replace("\r", "").contains(walled_row_file())
+    expect rescued_file() is none and saved_file() == row_file()
   })
 }
 
 test "a file that can't be read isn't taken for a new map" with scenarios {
-  scenarios.run(main, autostart: false, () => {
-    write_file("arena.json", file_for("R.B"))
+  on_machine(() => {
+    write_file("arena.json", row_file())
     main_host().edit_disk(disk => disk.denied = ["arena.json"])
     editor = start_command("arena.json", has_terminal: true)
     expect editor.wait_for_exit(1s) == 1 and editor.stderr().contains("arena.json")
@@ -275,9 +264,9 @@ test "a file that can't be read isn't taken for a new map" with scenarios {
 }
 
 test "Ctrl-C with nothing unsaved leaves no file" with scenarios {
-  scenarios.run(main, autostart: false, () => {
+  on_machine(() => {
     expect exit_after(start(), "\x03") == 130
-    expect read_file("unsaved-arena-1.json") is none and read_file("arena.json") is none
+    expect rescued_file() is none and read_file("arena.json") is none
   })
 }
 
@@ -290,8 +279,8 @@ test "it says why it can't start" with scenarios {
     ("new.json --height 0", 2, "--height"),
   )
 
-  scenarios.run(main, autostart: false, () => {
-    write_file("arena.json", file_for("R.B"))
+  on_machine(() => {
+    write_file("arena.json", row_file())
     write_file("notes.txt", "milk")
     outcome = run_command(arguments)
     expect outcome.exit_code == exit_code and outcome.stderr.contains(reason)
@@ -300,6 +289,10 @@ test "it says why it can't start" with scenarios {
 
 const out_of_date = "The file's arrival times are out of date. Press s to save them."
 
+// The river example with prize A renamed, in the table too.
+fn rocket_file() -> Text { river_with(`"A"`, `"Rocket"`) }
+
+// The river example with a pace changed, which leaves its table out of date.
 fn quick_soldier_file() -> Text { river_with(`"ground":10`, `"ground":5`) }
 
 // The example map up to its table, and that table's rows.
@@ -313,26 +306,24 @@ fn with_table(map: Str, rows: [Text]) -> Text { "{map},\"arrival_times\":[{rows.
 
 // Opens the file, and expects the title, the line under the map and `q` to agree on the answer.
 fn opens_as_saved(file: Str) -> Bool {
-  write_file("arena.json", file)
-  editor = start()
-  is_saved = not screen(editor).contains("(unsaved)")
-  expect screen(editor).contains(out_of_date) == not is_saved
+  editor = start_on(file)
+  is_saved = not shows(editor, "(unsaved)")
+  expect shows(editor, out_of_date) == not is_saved
   if not is_saved { press(editor, "q", "Save your changes?") }
   expect exit_after(editor, if is_saved { "q" } else { "n" }) == 0
-  expect read_file("arena.json") == file
+  expect saved_file() == file
   is_saved
 }
 
 test "a file whose times are out of date is unsaved, whatever is undone" with scenarios {
-  scenarios.run(main, autostart: false, () => {
-    write_file("arena.json", quick_soldier_file())
-    editor = start()
-    expect screen(editor).contains("(unsaved)") and screen(editor).contains(out_of_date)
+  on_machine(() => {
+    editor = start_on(quick_soldier_file())
+    expect shows(editor, "(unsaved)") and shows(editor, out_of_date)
     press(editor, "w", "12,9 wall")
     press(editor, "u", "12,9 water")
-    expect screen(editor).contains("(unsaved)") and not screen(editor).contains(out_of_date)
+    expect shows(editor, "(unsaved)") and not shows(editor, out_of_date)
     press(editor, "q", "Save your changes?")
-    expect exit_after(editor, "n") == 0 and read_file("arena.json") == quick_soldier_file()
+    expect exit_after(editor, "n") == 0 and saved_file() == quick_soldier_file()
   })
 }
 
@@ -340,21 +331,20 @@ test "saving or Ctrl-C writes the times that were out of date" with scenarios {
   (keys, exit_code, written) =
     each(("qy", 0, "arena.json"), ("sq", 0, "arena.json"), ("\x03", 130, "unsaved-arena-1.json"))
 
-  scenarios.run(main, autostart: false, () => {
-    write_file("arena.json", quick_soldier_file())
-    expect exit_after(start(), keys) == exit_code
+  on_machine(() => {
+    expect exit_after(start_on(quick_soldier_file()), keys) == exit_code
     file = read_file(written) else panic("nothing was written")
     expect file.contains(`{"character":"Soldier","prize":"A","red":85,"blue":67}`)
       and file.contains(`{"character":"Soldier","prize":"B","red":34,"blue":97}`)
       and file.contains(`{"character":"Soldier","prize":"C","red":90,"blue":93}`)
-    expect written == "arena.json" or read_file("arena.json") == quick_soldier_file()
+    expect written == "arena.json" or saved_file() == quick_soldier_file()
     expect opens_as_saved(file)
   })
 }
 
 test "the order of the table's rows and the file's layout don't matter" with scenarios {
   (map, rows) = river_parts()
-  scenarios.run(main, autostart: false, () => {
+  on_machine(() => {
     expect rows.size == 12 and opens_as_saved(with_table(map.replace("\n", ""), rows.reversed()))
   })
 }
@@ -368,13 +358,13 @@ test "a table that's missing, or has a row that's repeated or wrong, is unsaved"
     river_with(`"name":"A"`, `"name":"Gold"`),
   )
 
-  scenarios.run(main, autostart: false, () => { expect not opens_as_saved(file) })
+  on_machine(() => { expect not opens_as_saved(file) })
 }
 
 test "a map with no prizes needs no table" with scenarios {
   lines = river_parts().0.lines().map(line => "{line}")
   map = lines.filter(line => not (line.contains(`"name"`) and line.contains(`"x"`))).join("\n")
-  scenarios.run(main, autostart: false, () => { expect opens_as_saved("{map}}") })
+  on_machine(() => { expect opens_as_saved("{map}}") })
 }
 
 data TableRow { character: Text, prize: Text, red: Int?, blue: Int? }
@@ -428,7 +418,7 @@ test "a file opens as saved just when its table has a slow model's rows, once ea
   is_right = rows.size == right.size and right.all(row => rows.count(each => each == row) == 1)
   map = file_for(picture).cut_text(",\n  \"arrival_times\"").0
   file = with_table(map, rows.map(row => json.encode(row)))
-  scenarios.run(main, autostart: false, () => { expect opens_as_saved(file) == is_right })
+  on_machine(() => { expect opens_as_saved(file) == is_right })
 }
 
 test "a new map of over 1,048,576 cells is refused, with the limit" with scenarios {
@@ -439,7 +429,7 @@ test "a new map of over 1,048,576 cells is refused, with the limit" with scenari
     "--width 65535",
     "--height 65535",
   )
-  scenarios.run(main, autostart: false, () => {
+  on_machine(() => {
     outcome = run_command("arena.json {size}")
     expect outcome.exit_code == 2 and outcome.stderr.contains("1,048,576")
     expect read_file("arena.json") is none
@@ -447,35 +437,33 @@ test "a new map of over 1,048,576 cells is refused, with the limit" with scenari
 }
 
 test "the help gives the limit on a new map's size" with scenarios {
-  scenarios.run(main, autostart: false, () => {
+  on_machine(() => {
     expect run_command("--help").stdout.contains("1,048,576 cells at most")
   })
 }
 
 test "while fixes are listed, s and q do nothing, and after Esc there's nothing to save"
     with scenarios {
-  scenarios.run(main, autostart: false, () => {
-    write_file("arena.json", river_file())
-    editor = start()
+  on_machine(() => {
+    editor = start_on_river()
     opened = screen(editor)
     press(editor, "fsq", "Move B from 6,5 to 10,5")
     write_file("arena.json", "someone else's")
     press(editor, "sq{down}", "▸ 38.1")
-    expect not screen(editor).contains("(unsaved)")
+    expect not shows(editor, "(unsaved)")
     press(editor, "\x1b", "12,9 water")
     expect screen(editor) == opened
     press(editor, "u", "Nothing to undo.")
-    expect exit_after(editor, "q") == 0 and read_file("arena.json") == "someone else's"
+    expect exit_after(editor, "q") == 0 and saved_file() == "someone else's"
   })
 }
 
 test "a fix that's taken is saved" with scenarios {
-  scenarios.run(main, autostart: false, () => {
-    write_file("arena.json", file_for("R.A...B"))
-    editor = start()
+  on_machine(() => {
+    editor = start_on(file_for("R.A...B"))
     press(editor, "f", "(preview) arena.json")
     press(editor, "\r", "(unsaved)")
-    expect exit_after(editor, "sq") == 0 and read_file("arena.json") == file_for("R..A..B")
+    expect exit_after(editor, "sq") == 0 and saved_file() == file_for("R..A..B")
   })
 }
 
@@ -483,47 +471,54 @@ test "Ctrl-C in a preview of the river example rescues my wall and no fix" with 
   has_wall = each(true, false)
   var walled = river_map()
   walled.paint(cell(12, 9), :wall)
-  scenarios.run(main, autostart: false, () => {
-    write_file("arena.json", river_file())
-    editor = start()
+  on_machine(() => {
+    editor = start_on_river()
     press(editor, if has_wall { "wf" } else { "f" }, "(preview)")
-    expect exit_after(editor, "\x03") == 130 and read_file("arena.json") == river_file()
-    expect read_file("unsaved-arena-1.json")
-      == if has_wall { some(map_file.encode(Survey.of(walled))) } else { none }
+    expect exit_after(editor, "\x03") == 130 and saved_file() == river_file()
+    expect rescued_file() == if has_wall { some(map_file.encode(Survey.of(walled))) } else { none }
   })
 }
 
 test "any interruption, while looking or choosing, rescues my map and no fix" with scenarios {
   (how, is_choosing) = (each(Interruption.all), each(false, true))
   walls = " {"#".repeat(16)}".repeat(if is_choosing { 0 } else { 100 })
-  scenarios.run(main, autostart: false, () => {
-    write_file("arena.json", file_for("R.A............B{walls}"))
-    editor = start()
+  on_machine(() => {
+    editor = start_on(file_for("R.A............B{walls}"))
     editor.type_text("{up.repeat(100)}mf")
     shown = if is_choosing { "(preview)" } else { "fixes: paint" }
-    while not screen(editor).contains(shown) { expect editor.wait_for_exit(10ms) is none }
+    while not shows(editor, shown) { expect editor.wait_for_exit(10ms) is none }
     interrupt(editor, how)
     expect editor.wait_for_exit(100ms) is not none
-    expect read_file("unsaved-arena-1.json") == file_for("R.A.....%......B{walls}")
+    expect rescued_file() == file_for("R.A.....%......B{walls}")
   })
 }
 
 const loaded = "Loaded from the file."
 const asks_to_load = "Loading would lose your unsaved changes"
 
-fn start_on_river() -> HostProcess {
-  write_file("arena.json", river_file())
+fn start_on(file: Str) -> HostProcess {
+  write_file("arena.json", file)
   start()
 }
 
+fn start_on_river() -> HostProcess { start_on(river_file()) }
+
+// The cursor begins on the middle cell, so `w` makes the first of these into the second.
+fn row_file() -> Text { file_for("R.B") }
+fn walled_row_file() -> Text { file_for("R#B") }
+
+fn start_on_row() -> HostProcess { start_on(row_file()) }
+
 fn shows(editor: HostProcess, text: Str) -> Bool { screen(editor).contains(text) }
+
+fn rescued_file() -> Text? { read_file("unsaved-arena-1.json") }
 
 fn saved_file() -> Text { read_file("arena.json") else panic("there's no file") }
 
 test "l shows a prize that's been renamed in the file" with scenarios {
-  scenarios.run(main, autostart: false, () => {
+  on_machine(() => {
     editor = start_on_river()
-    write_file("arena.json", river_with(`"A"`, `"Rocket"`))
+    write_file("arena.json", rocket_file())
     press(editor, "l", "Rocket   170   122")
     expect line_under_map(screen(editor)) == loaded and not shows(editor, "(unsaved)")
     expect exit_after(editor, "q") == 0
@@ -531,7 +526,7 @@ test "l shows a prize that's been renamed in the file" with scenarios {
 }
 
 test "a table that's out of date is loaded as it's opened, and s mends it" with scenarios {
-  scenarios.run(main, autostart: false, () => {
+  on_machine(() => {
     editor = start_on_river()
     write_file("arena.json", river_with(`"water":30`, `"water":15`))
     press(editor, "l", "Imbalance    60.5")
@@ -543,7 +538,7 @@ test "a table that's out of date is loaded as it's opened, and s mends it" with 
 }
 
 test "l keeps my character, cell and brush, and lifts the pen" with scenarios {
-  scenarios.run(main, autostart: false, () => {
+  on_machine(() => {
     editor = start_on_river()
     press(editor, "ccm s", "Saved")
     var (arena, _) = map_file.decode(saved_file())
@@ -560,19 +555,19 @@ test "l keeps my character, cell and brush, and lifts the pen" with scenarios {
 
 test "l takes a smaller map with another cast, and f finds that map's fixes" with scenarios {
   arena = sketch("R.A...B", river_cast(["Soldier"]))
-  scenarios.run(main, autostart: false, () => {
+  on_machine(() => {
     editor = start_on_river()
     press(editor, "C", "▸Diver")
     write_file("arena.json", map_file.encode(Survey.of(arena)))
     press(editor, "l", loaded)
     expect shows(editor, "▸Soldier") and shows(editor, "Imbalance    30.3")
-    expect screen_after(editor, "").contains("\n6,0 ground")
+    expect_after(editor, "", ["\n6,0 ground"])
     press(editor, "f", "▸  0.0  Move A from 2,0 to 3,0")
   })
 }
 
 test "a file that's cut off isn't loaded, and leaves my map, undo and redo" with scenarios {
-  scenarios.run(main, autostart: false, () => {
+  on_machine(() => {
     editor = start_on_river()
     press(editor, "ms", "Saved")
     half = copy saved_file().first_bytes(saved_file().size / 2)
@@ -586,7 +581,7 @@ test "a file that's cut off isn't loaded, and leaves my map, undo and redo" with
 }
 
 test "a file that's missing isn't loaded as a new map" with scenarios {
-  scenarios.run(main, autostart: false, () => {
+  on_machine(() => {
     editor = start_on_river()
     delete_file()
     press(editor, "l", "Not loaded: ")
@@ -596,9 +591,9 @@ test "a file that's missing isn't loaded as a new map" with scenarios {
 }
 
 test "a save still warns about a change that came after the load" with scenarios {
-  scenarios.run(main, autostart: false, () => {
+  on_machine(() => {
     editor = start_on_river()
-    write_file("arena.json", river_with(`"A"`, `"Rocket"`))
+    write_file("arena.json", rocket_file())
     press(editor, "l", loaded)
     write_file("arena.json", river_with(`"A"`, `"Armor"`))
     press(editor, "ws", "Something else has changed the file")
@@ -609,9 +604,9 @@ test "a save still warns about a change that came after the load" with scenarios
 }
 
 test "l does nothing while I'm looking for a fix or choosing one" with scenarios {
-  scenarios.run(main, autostart: false, () => {
+  on_machine(() => {
     editor = start_on_river()
-    write_file("arena.json", river_with(`"A"`, `"Rocket"`))
+    write_file("arena.json", rocket_file())
     press(editor, "fl", "▸ 37.3")
     press(editor, "l{down}", "▸ 38.1")
     press(editor, "\x1b", "12,9 water")
@@ -621,10 +616,10 @@ test "l does nothing while I'm looking for a fix or choosing one" with scenarios
 }
 
 test "l asks before it loses my changes, and Esc keeps them, with undo and redo" with scenarios {
-  scenarios.run(main, autostart: false, () => {
+  on_machine(() => {
     editor = start_on_river()
     editing = screen_after(editor, "m wu")
-    write_file("arena.json", river_with(`"A"`, `"Rocket"`))
+    write_file("arena.json", rocket_file())
     press(editor, "l", asks_to_load)
     expect shows(editor, "d discard and load") and shows(editor, "keep them")
     expect screen_after(editor, "lynoswq\r\x1b") == editing
@@ -635,15 +630,16 @@ test "l asks before it loses my changes, and Esc keeps them, with undo and redo"
 }
 
 test "d discards my changes, and loads the file as it is by then" with scenarios {
-  scenarios.run(main, autostart: false, () => {
+  on_machine(() => {
     editor = start_on_river()
     press(editor, "wl", asks_to_load)
     write_file("arena.json", "")
     press(editor, "d", "Not loaded: ")
-    expect screen_after(editor, "").contains("12,9 wall")
-    write_file("arena.json", river_with(`"A"`, `"Rocket"`))
+    expect_after(editor, "", ["12,9 wall"])
+    write_file("arena.json", rocket_file())
     press(editor, "ld", loaded)
-    expect shows(editor, "Rocket") and screen_after(editor, "").contains("12,9 water")
+    expect shows(editor, "Rocket")
+    expect_after(editor, "", ["12,9 water"])
     expect exit_after(editor, "q") == 0
   })
 }
@@ -656,11 +652,10 @@ test "l doesn't ask when I have no work to lose" with scenarios {
     (river_file(), "ws"),
   )
 
-  scenarios.run(main, autostart: false, () => {
-    write_file("arena.json", opened)
-    editor = start()
+  on_machine(() => {
+    editor = start_on(opened)
     _ = screen_after(editor, keys)
-    write_file("arena.json", river_with(`"A"`, `"Rocket"`))
+    write_file("arena.json", rocket_file())
     press(editor, "l", loaded)
     press(editor, "U", "Nothing to redo.")
     expect exit_after(editor, "q") == 0
@@ -668,7 +663,7 @@ test "l doesn't ask when I have no work to lose" with scenarios {
 }
 
 test "of two editors, one that loads the other's save can save over it" with scenarios {
-  scenarios.run(main, autostart: false, () => {
+  on_machine(() => {
     (first, second) = (start("arena.json --width 3 --height 1"), start())
     press(first, "rs", "Saved")
     press(second, "l", loaded)
@@ -681,9 +676,8 @@ test "of two editors, one that loads the other's save can save over it" with sce
 
 test "a load during another editor's save gets one whole map, and guards the other" with scenarios {
   pause = each(0..8)
-  scenarios.run(main, autostart: false, () => {
-    write_file("arena.json", file_for("R.B"))
-    (saver, loader) = (start(), start())
+  on_machine(() => {
+    (saver, loader) = (start_on_row(), start())
     main_host().set_disk_fault(:slow(10ms))
     saver.type_text("ms")
     _ = saver.wait_for_exit(30ms * pause)
@@ -696,17 +690,15 @@ test "a load during another editor's save gets one whole map, and guards the oth
 }
 
 test "l asks about work that a save found written over, even after a failed load" with scenarios {
-  scenarios.run(main, autostart: false, () => {
-    write_file("arena.json", file_for("R.B"))
-    editor = start()
+  on_machine(() => {
+    editor = start_on_row()
     press(editor, "ws", "Saved")
     write_file("arena.json", "milk")
     press(editor, "s", "Something else")
     press(editor, "\x1bl", "Not loaded: ")
     write_file("arena.json", file_for("R~B"))
     press(editor, "l", asks_to_load)
-    expect exit_after(editor, "\x03") == 130
-      and read_file("unsaved-arena-1.json") == file_for("R#B")
+    expect exit_after(editor, "\x03") == 130 and rescued_file() == walled_row_file()
   })
 }
 
@@ -718,7 +710,7 @@ fn damage_file(damage: Damage) -> Str {
     :missing => delete_file()
     :denied => main_host().edit_disk(disk => disk.denied = ["arena.json"])
     :empty => write_file("arena.json", "")
-    :invalid => write_file("arena.json", file_for("R.B").replace("...", "..#"))
+    :invalid => write_file("arena.json", row_file().replace("...", "..#"))
   }
 
   match damage {
@@ -731,9 +723,8 @@ fn damage_file(damage: Damage) -> Str {
 
 test "a load that fails says why, changes nothing else, and can be tried again" with scenarios {
   damage = each(Damage.all)
-  scenarios.run(main, autostart: false, () => {
-    write_file("arena.json", file_for("R.B"))
-    editor = start()
+  on_machine(() => {
+    editor = start_on_row()
     editing = screen_after(editor, "cm s")
     reason = damage_file(damage)
     press(editor, "l", "\nNot loaded: ")
@@ -749,15 +740,14 @@ test "a load that fails says why, changes nothing else, and can be tried again" 
 
 test "after a load fails, the only good copy of my map isn't given up" with scenarios {
   (damage, uses_ctrl_c) = (each(Damage.all), each(false, true))
-  scenarios.run(main, autostart: false, () => {
-    write_file("arena.json", file_for("R.B"))
-    editor = start()
+  on_machine(() => {
+    editor = start_on_row()
     press(editor, "ws", "Saved")
     _ = damage_file(damage)
     press(editor, "l", "Not loaded: ")
     if uses_ctrl_c {
       expect exit_after(editor, "\x03") == 130
-      expect read_file("unsaved-arena-1.json") == file_for("R#B")
+      expect rescued_file() == walled_row_file()
     } else {
       press(editor, "q", "Save your changes?")
     }
@@ -766,10 +756,9 @@ test "after a load fails, the only good copy of my map isn't given up" with scen
 
 test "l does nothing while a dialog is open" with scenarios {
   (key, title) = each(("?", "Help (Esc"), ("e", "ticks for a step"), ("q", "Save your changes?"))
-  scenarios.run(main, autostart: false, () => {
-    write_file("arena.json", quick_soldier_file())
-    editor = start()
-    write_file("arena.json", river_with(`"A"`, `"Rocket"`))
+  on_machine(() => {
+    editor = start_on(quick_soldier_file())
+    write_file("arena.json", rocket_file())
     press(editor, key, title)
     expect not screen_after(editor, "l\x1b").contains("Rocket")
   })
@@ -783,12 +772,11 @@ test "after any keys, a load shows just what opening the file does" (seed: u64) 
 
   later = if rng.below(2) == 0 { copy files[1] } else { files[1].replace(":10,", ":7,") }
   keys = random_keys(edit rng, 40)
-  scenarios.run(main, autostart: false, () => {
-    write_file("arena.json", files[0])
-    editor = start()
+  on_machine(() => {
+    editor = start_on(files[0])
     _ = screen_after(editor, keys)
     write_file("arena.json", later)
-    expect screen_after(editor, "ld").contains("pen up")  // `d` does nothing unless it has asked.
+    expect_after(editor, "ld", ["pen up"])  // `d` does nothing unless it has asked.
     expect views_of_map(editor) == views_of_map(start()) and saved_file() == later
   })
 }
@@ -804,10 +792,10 @@ fn delete_file() {
 }
 
 test "u brings back saved work that a load replaced, with its earlier steps" with scenarios {
-  scenarios.run(main, autostart: false, () => {
+  on_machine(() => {
     editor = start_on_river()
     expect_after(editor, "ws", ["Imbalance    57.8"])
-    write_file("arena.json", river_with(`"A"`, `"Rocket"`))
+    write_file("arena.json", rocket_file())
     expect_after(editor, "l", ["│ Rocket ", "Imbalance    59.0"])
     expect_after(editor, "u", ["│ A ", "12,9 wall", "Imbalance    57.8", "(unsaved)"])
     press(editor, "q", "Save your changes?")
@@ -818,7 +806,7 @@ test "u brings back saved work that a load replaced, with its earlier steps" wit
 }
 
 test "a load is undone after one that failed or on d, and the same map is no step" with scenarios {
-  scenarios.run(main, autostart: false, () => {
+  on_machine(() => {
     editor = start_on_river()
     press(editor, "ws", "Saved")
     delete_file()
@@ -840,7 +828,7 @@ test "a load is undone after one that failed or on d, and the same map is no ste
 
 test "undo and redo keep my place across a load of another size and cast" with scenarios {
   row = sketch("R.A...B", river_cast(["Soldier"]))
-  scenarios.run(main, autostart: false, () => {
+  on_machine(() => {
     editor = start_on_river()
     press(editor, "C", "▸Diver")
     write_file("arena.json", map_file.encode(Survey.of(row)))
@@ -862,7 +850,7 @@ fn river_with_character(fields: Str) -> Text {
 test "a character with no water field is refused, on l and on opening" with scenarios {
   medic = `"name":"Medic","ground":9,"mud":18`
   reason = `"characters[4].water": is needed`
-  scenarios.run(main, autostart: false, () => {
+  on_machine(() => {
     editor = start_on_river()
     write_file("arena.json", river_with_character(medic))
     press(editor, "l", "\nNot loaded: {reason}")
@@ -880,7 +868,7 @@ test "a character with no water field is refused, on l and on opening" with scen
 const not_valid = "fair-arena: that file isn't a valid map: "
 
 test "opening a file with a pace of 0 gives the reason plainly" with scenarios {
-  scenarios.run(main, autostart: false, () => {
+  on_machine(() => {
     write_file("arena.json", river_with(`"ground":10`, `"ground":0`))
     outcome = run_command("arena.json")
     expect outcome.exit_code == 1
@@ -901,7 +889,7 @@ test "opening gives the reason that l shows, and none of the file's control char
     ("~~~", `\u001b[J`),
   )
 
-  scenarios.run(main, autostart: false, () => {
+  on_machine(() => {
     editor = start_on_river()
     write_file("arena.json", river_with(from, to))
     message = run_command("arena.json").stderr.trim_suffix("\n")
