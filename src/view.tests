@@ -185,6 +185,25 @@ test "the Fairness panel shows the imbalance of the whole cast, whoever is selec
   expect words_after(screen_after("rp"), "Imbalance") == "388.0"
 }
 
+// What the five rows at the top of the Fairness panel begin with.
+fn listed_characters(screen: Str) -> List<Text> {
+  rows = screen.lines()[1..6].filter_map(line => line.cut_text("││").1)
+  rows.map(row => "{row.words().list()[0]}")
+}
+
+test "the Fairness panel lists five characters, and scrolls to the one that's selected" {
+  var arena = river_map()
+  arena.characters.push(Character { ..arena.characters[0], name: "Medic" })
+  arena.characters.push(Character { ..arena.characters[2], name: "Heavy Gunner B" })
+  var editor = Editor(arena)
+  opened = editor.press("")
+  expect listed_characters(opened) == ["▸Soldier", "Scout", "Tank", "Diver", "Medic"]
+  expect opened.lines()[6].contains("Imbalance    98.9")
+  scrolled = editor.press("C")
+  expect listed_characters(scrolled) == ["Scout", "Tank", "Diver", "Medic", "▸Heavy"]
+  expect scrolled.contains("▸Heavy Gunne… Red ahead")
+}
+
 test "the list shows the prizes' names whole, and so does the line under the map" {
   var editor = river_named(["Gold", "Goblet", "Rocket launcher"])
   screen = editor.press("")
@@ -277,6 +296,21 @@ test "Tab goes to each prize in turn, and shows its suggestions" {
   expect editor.press("\t").contains("▸A")
 }
 
+test "Tab lifts the pen as it goes to a prize" {
+  var editor = Editor(river_map())
+  expect editor.press(" ").contains("Imbalance    57.8")
+  expect line_under_map(editor.press("\t"))
+    == "17,4 ground · Red 170, Blue 122 · brush: wall, pen up · A"
+  expect editor.press(right).contains("\n18,4 ground")
+  expect editor.press("u").contains("Imbalance    59.0")
+}
+
+test "Tab does nothing on a map with no prizes" {
+  var editor = Editor(Arena.new(24, 19))
+  expect line_under_map(editor.press(" \t"))
+    == "12,9 wall · Red never, Blue never · brush: wall, pen down"
+}
+
 test "a digit takes a suggestion, and does nothing if there isn't one" {
   var editor = Editor(sketch("RA......B"))
   expect editor.press("1\t2").contains("▸A      30    50  Red +20")
@@ -356,6 +390,14 @@ test "a character's paces can be changed, and the times follow" {
   var editor = Editor(sketch("RA%~B"))
   expect editor.press("e{right}{right}{down}{left}\r").contains(" A      12    61")
   expect editor.press("uuu").contains(" A      10    60")
+}
+
+test "undoing a tick of one character's pace leaves another selected" {
+  var editor = Editor(river_map())
+  expect editor.press("e{right}{right}\r").contains("Imbalance    59.7")
+  screen = editor.press("ccu")
+  expect screen.contains("▸Tank") and screen.contains("Imbalance    59.2")
+  expect editor.press("CC").contains(" A     190   136")
 }
 
 test "no pace goes below one tick, but a character can stop swimming and start again" {

@@ -269,6 +269,21 @@ test "a save still warns about a change that came after the load" {
   })
 }
 
+test "after a save finds the same map laid out differently, l asks nothing and s saves" {
+  on_machine(() => {
+    editor = start_on_river()
+    write_file("arena.json", "{river_file()}\n")
+    press(editor, "s", "Something else has changed the file")
+    press(editor, "\x1b", "12,9 water")
+    expect_after(editor, "", ["(unsaved)"])
+    press(editor, "l", loaded)
+    expect not shows(editor, "(unsaved)")
+    press(editor, "u", "Nothing to undo.")
+    press(editor, "s", "Saved")
+    expect saved_file() == river_file()
+  })
+}
+
 test "of two editors, one that loads the other's save can save over it" {
   on_machine(() => {
     (first, second) = (start("arena.json --width 3 --height 1"), start())
@@ -346,5 +361,22 @@ test "undo and redo keep my place across a load of another size and cast" {
     ])
     delete_file()
     expect_after(editor, "U", ["Imbalance    30.3", "\n6,0 ground", "▸Soldier"])
+  })
+}
+
+test "a fix that's taken after undoing a load is for that map, and clears redo" {
+  on_machine(() => {
+    editor = start_on_river()
+    press(editor, "ws", "Saved")
+    write_file("arena.json", river_file())
+    expect_after(editor, "lu", ["Imbalance    57.8"])
+    press(editor, "f", "\n▸ 36.1  Move B from 6,5 to 10,5")
+    expect screen(editor).lines()[22].starts_with("  37.2  Move Blue start from 21,16 to 23,12")
+    expect screen(editor).lines()[23].starts_with("  48.7  Paint water at 6,3")
+    expect_after(editor, "\r", ["Imbalance    36.1"])
+    press(editor, "U", "Nothing to redo.")
+    expect_after(editor, "u", ["Imbalance    57.8"])
+    expect_after(editor, "u", ["Imbalance    59.0"])
+    expect not shows(editor, "(unsaved)")
   })
 }

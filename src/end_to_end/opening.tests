@@ -3,9 +3,11 @@ import json { Json }
 import random
 import server/scenarios { main_host, read_file, run_command, start_command, write_file }
 import ../main { on_machine }
+import ../map_file
 import ../model { model_team_times }
-import ../river { river_file, river_with }
+import ../river { river_cast, river_file, river_with }
 import ../sketch { random_marked_picture, sketch }
+import ../survey { Survey }
 import ./files { file_for, quick_soldier_file, river_with_character, row_file, saved_file }
 import ./terminal {
   exit_after, expect_after, out_of_date, press, screen, shows, start, start_on, start_on_river,
@@ -15,11 +17,14 @@ with scenarios
 
 const not_valid = "fair-arena: that file isn't a valid map: "
 
+// A saved file, up to its table.
+fn map_part(file: Str) -> Text { file.cut_text(",\n  \"arrival_times\"").0 }
+
 // The example map up to its table, and that table's rows.
 fn river_parts() -> (Text, List<Text>) {
   text = river_file()
   rows = text.lines().filter(line => line.contains(`"character":`))
-  (text.cut_text(",\n  \"arrival_times\"").0, rows.map(row => "{row.trim_suffix(",")}"))
+  (map_part(text), rows.map(row => "{row.trim_suffix(",")}"))
 }
 
 fn with_table(map: Str, rows: [Text]) -> Text { "{map},\"arrival_times\":[{rows.join(",")}]}" }
@@ -180,6 +185,15 @@ test "a table that's missing, or has a row that's repeated or wrong, is unsaved"
   on_machine(() => { expect not opens_as_saved(file) })
 }
 
+test "a time that's left out of a row is read as never" {
+  map = map_part(map_file.encode(Survey.of(sketch("RA#B", river_cast(["Soldier"])))))
+  on_machine(() => {
+    expect opens_as_saved(with_table(map, [`{"character":"Soldier","prize":"A","red":10}`]))
+    expect shows(start(), " A      10 never  Red only")
+    expect not opens_as_saved(with_table(map, [`{"character":"Soldier","prize":"A","blue":null}`]))
+  })
+}
+
 test "a map with no prizes needs no table" {
   lines = river_parts().0.lines().map(line => "{line}")
   map = lines.filter(line => not (line.contains(`"name"`) and line.contains(`"x"`))).join("\n")
@@ -234,7 +248,7 @@ test "a file opens as saved just when its table has a slow model's rows, once ea
   for _ in 0..rng.below(3) { tamper(edit rng, edit rows) }
   rng.shuffle(edit rows)
   is_right = rows.size == right.size and right.all(row => rows.count(each => each == row) == 1)
-  map = file_for(picture).cut_text(",\n  \"arrival_times\"").0
+  map = map_part(file_for(picture))
   file = with_table(map, rows.map(row => json.encode(row)))
   on_machine(() => { expect opens_as_saved(file) == is_right })
 }

@@ -6,7 +6,7 @@ import ../map_file
 import ../river { river_file, river_map }
 import ../sketch { cell }
 import ../survey { Survey }
-import ./files { file_for, rescued_file, row_file, saved_file, walled_row_file }
+import ./files { file_for, rescued_file, rocket_file, row_file, saved_file, walled_row_file }
 import ./terminal { exit_after, press, shows, start, start_on, start_on_river, start_on_row }
 
 with scenarios
@@ -21,6 +21,13 @@ fn interrupt(editor: HostProcess, how: Interruption) {
     :hang_up => editor.signal(:hup)
     :quit_signal => editor.signal(:quit)
   }
+}
+
+// What `w` makes of the river example.
+fn walled_river_file() -> Text {
+  var arena = river_map()
+  arena.paint(cell(12, 9), :wall)
+  map_file.encode(Survey.of(arena))
 }
 
 test "Ctrl-C or a signal keeps unsaved work in a file of its own" {
@@ -106,15 +113,24 @@ test "unsaved work is printed if the disk is too full to keep it" {
   })
 }
 
+test "Ctrl-C after undoing a load rescues the map that was replaced, with its own times" {
+  on_machine(() => {
+    editor = start_on_river()
+    press(editor, "ws", "Saved")
+    write_file("arena.json", rocket_file())
+    expect exit_after(editor, "lu\x03") == 130
+    expect editor.stderr().contains("fair-arena: your unsaved map is in unsaved-arena-1.json\n")
+    expect rescued_file() == walled_river_file() and saved_file() == rocket_file()
+  })
+}
+
 test "Ctrl-C in a preview of the river example rescues my wall and no fix" {
   has_wall = each(true, false)
-  var walled = river_map()
-  walled.paint(cell(12, 9), :wall)
   on_machine(() => {
     editor = start_on_river()
     press(editor, if has_wall { "wf" } else { "f" }, "(preview)")
     expect exit_after(editor, "\x03") == 130 and saved_file() == river_file()
-    expect rescued_file() == if has_wall { some(map_file.encode(Survey.of(walled))) } else { none }
+    expect rescued_file() == if has_wall { some(walled_river_file()) } else { none }
   })
 }
 

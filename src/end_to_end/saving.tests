@@ -6,7 +6,8 @@ import ../main { on_machine }
 import ../sketch { random_marked_picture }
 import ./files { file_for, rescued_file, saved_file, walled_row_file }
 import ./terminal {
-  exit_after, press, screen, shows, start, start_on, start_on_river, start_on_row, views_of_map,
+  exit_after, expect_after, press, screen, shows, start, start_on, start_on_river, start_on_row,
+  views_of_map,
 }
 
 with scenarios
@@ -62,6 +63,16 @@ test "the title says whether the map is unsaved, for any name and terminal" (
     press(editor, "w", "(unsaved)")
     press(editor, "s", "Saved")
     expect not shows(editor, "(unsaved)")
+  })
+}
+
+test "a map that's painted back as it was counts as saved" {
+  on_machine(() => {
+    editor = start_on_river()
+    expect_after(editor, "wa", ["Imbalance    59.0"])
+    expect not shows(editor, "(unsaved)")
+    expect_after(editor, "u", ["Imbalance    57.8", "(unsaved)"])
+    expect exit_after(editor, "Uq") == 0
   })
 }
 
