@@ -1,4 +1,5 @@
-// The editor's state, and what the designer can do to it. It knows nothing about the screen.
+// The editor's state, and how it goes from one map to another. The parts in app/ have the rest of
+// what the designer can do. None of it knows about the screen.
 import ./arena { Arena, Team }
 import ./change { Change, leads_to_one_map }
 import ./fix { Fix, cuts_nobody_off }
@@ -10,21 +11,10 @@ import ./suggest { is_candidate, suggestions }
 import ./survey { Report, Survey, same_times }
 import ./terrain { Heading, Terrain, clockwise }
 
+part app/editing, app/suggesting, app/fixing
+
 // A dialog that's open over the map.
 pub type Dialog = help | paces(selected: Footing)
-
-// The fixes that are on offer, and the one that's previewed.
-pub data Offer { fixes: List<Fix>, selected: Size = 0, was_stopped: Bool }
-  where selected < fixes.size
-
-pub type Fixing = looking(Search) | choosing(Offer)
-
-spec fn Fixing.is_for(self, survey: Frozen<Survey>) -> Bool {
-  match self {
-    :looking(search) => identical(search.survey, survey)
-    :choosing(offer) => every fix in offer.fixes { identical(fix.before, survey) }
-  }
-}
 
 // A load keeps both maps whole, since they may have nothing in common, but not their times.
 type Step = change(undo: Change, redo: Change) | load(before: Frozen<Arena>, after: Frozen<Arena>)
@@ -104,6 +94,13 @@ spec fn App.keeps_place_of(self, earlier: App) -> Bool {
   is_nearest and keeps_character and @brush == earlier.brush and not @is_pen_down
 }
 
+// The map, the history, the cursor and the brush are all as they were.
+pub spec fn App.has_same_work(self, earlier: App) -> Bool {
+  identical(@survey, earlier.survey)
+    and identical(@steps, earlier.steps)
+    and (@done, @cursor, @brush) == (earlier.done, earlier.cursor, earlier.brush)
+}
+
 // It shows this map, with her place kept. That took one step and cleared redo, unless it's the map
 // that she had.
 pub spec fn App.has_loaded(self, arena: Arena, earlier: App) -> Bool {
@@ -160,22 +157,6 @@ pub fn App.report(self) -> read Report {
 // Selects the character that's this many places further on, going around at the ends.
 pub fn App.select_character(edit self, places: Int) {
   @character_index = (@character_index + places).floor_mod(@survey.reports.size)
-}
-
-pub fn App.adjust_pace(edit self, footing: Footing, ticks: Int) {
-  var character = @survey.arena.characters[@character_index]
-  character.adjust_pace(footing, ticks)
-  @change(:set_character(@character_index, character))
-}
-
-// Tries an edit, and says why if it's refused.
-fn App.change(edit self, take change: Change) {
-  edited = change.applied_to(@survey.arena) catch refusal {
-    @notice = "Not changed: {refusal.message}."
-    return
-  }
-
-  if edited != @survey.arena { @keep(change, Frozen.of(Survey.of(edited))) }
 }
 
 // Every edit to the map ends here.
@@ -240,202 +221,4 @@ fn App.replay(edit self, change: Change, done: Size) {
   @survey = Frozen.of(Survey.of(edited))
   @fixing = none
   @done = done
-}
-
-// The cursor stops at the edge of the map.
-pub fn App.move_cursor(edit self, heading: Heading, distance: Size) {
-  for _ in 0..distance {
-    next = @cursor.shifted(heading.dx, heading.dy)
-    if not @survey.arena.terrain.has(next) { return }
-    @cursor = next
-    if @is_pen_down { @paint(@brush) }
-  }
-}
-
-// Paints the cell under the cursor, and keeps that paint on the brush.
-pub fn App.paint(edit self, brush: Terrain) {
-  @brush = brush
-  @change(:paint(@cursor, brush))
-}
-
-// Paints a jump pad, or turns the one that's there.
-pub fn App.paint_pad(edit self) {
-  heading = if @survey.arena.terrain.at(@cursor) is :pad(current) {
-    clockwise(current)
-  } else {
-    :east
-  }
-
-  @paint(:pad(heading))
-}
-
-pub fn App.toggle_pen(edit self) {
-  @is_pen_down = not @is_pen_down
-  if @is_pen_down { @paint(@brush) }
-}
-
-pub fn App.place_start(edit self, team: Team) { @change(:place(@cursor, :start(team))) }
-
-pub fn App.place_prize(edit self) {
-  @change(:place(@cursor, :prize(@survey.arena.unused_prize_name())))
-}
-
-pub fn App.remove_marker(edit self) { @change(:remove(@cursor)) }
-
-// Moves the cursor to the prize after the one that it's on, or else to the first.
-pub fn App.visit_next_prize(edit self) {
-  prizes = @survey.arena.prizes()
-  if prizes.is_empty() { return }
-  next = if prizes.find_where(prize => prize.cell == @cursor) is some(at) { at + 1 } else { 0 }
-  @cursor = prizes[next % prizes.size].cell
-  @is_pen_down = false
-}
-
-// Better spots for the prize under the cursor, for the selected character.
-pub fn App.suggestions(self) -> List<Cell> {
-  claim never panics
-  claim terminates
-
-  // Offering nothing would keep the rule that suggestions narrow the gap, but not this.
-  claim if @survey.arena.markers.get(@cursor) is some(:prize(_)) {
-    every spot: Cell {
-      if is_candidate(@survey.value, @survey.reports[@character_index].race, @cursor, spot) {
-        result.size > 0
-      }
-    }
-  }
-
-  if @survey.arena.markers.get(@cursor) is not some(:prize(_)) { return [] }
-  suggestions(@survey.value, @report().race, @cursor)
-}
-
-// Moves the prize under the cursor to one of its suggested spots, and the cursor with it.
-pub fn App.take_suggestion(edit self, index: Size) {
-  claim never panics
-
-  // The prize's gap on the new map is narrower than it was on the old one.
-  claim if index < (old self).suggestions().size {
-    @survey.arena.markers.get(@cursor) == (old @survey).arena.markers.get(old @cursor)
-      and narrows_gap((old self).report().race.at(old @cursor), @report().race.at(@cursor))
-  }
-
-  // Everyone who could get the prize still can, whoever is selected.
-  claim every i, report in (old @survey).reports {
-    loses_no_team(report.race.at(old @cursor), @survey.reports[i].race.at(@cursor))
-  }
-
-  // It gets there by moving that prize, and by nothing else.
-  claim @survey.arena.terrain == (old @survey).arena.terrain
-  claim @survey.arena.characters == (old @survey).arena.characters
-  claim if index < (old self).suggestions().size {
-    @cursor == (old self).suggestions()[index]
-      and not (old @survey).arena.markers.has(@cursor)
-      and not @survey.arena.markers.has(old @cursor)
-  }
-
-  claim every cell: Cell {
-    cell == @cursor
-      or cell == old @cursor
-      or @survey.arena.markers.get(cell) == (old @survey).arena.markers.get(cell)
-  }
-
-  spot = @suggestions().get(index) else return
-  spec before = @survey.value
-  var edited = @survey.arena
-  edited.move_marker(@cursor, spot)
-  @keep(:move(@cursor, spot), Frozen.of(Survey.of(edited)))
-  prove every i, report in before.reports {
-    report.race.at(spot) == @survey.reports[i].race.at(spot)
-  } by {
-    same_times(before, @survey.value, i, spot)
-  }
-
-  @cursor = spot
-}
-
-// The map, the history, the cursor and the brush are all as they were.
-pub spec fn App.has_same_work(self, earlier: App) -> Bool {
-  identical(@survey, earlier.survey)
-    and identical(@steps, earlier.steps)
-    and (@done, @cursor, @brush) == (earlier.done, earlier.cursor, earlier.brush)
-}
-
-pub fn App.look_for_fixes(edit self) {
-  claim @has_same_work(old self)
-
-  @is_pen_down = false
-  if Team.all.any(team => @survey.arena.starts(team).is_empty()) {
-    @notice = "Place a start for each team first."
-  } else if @survey.imbalance() == 0 {
-    @notice = "Already even for everyone."
-  } else {
-    @fixing = :looking(Search.new(@survey, @character_index, @cursor))
-  }
-}
-
-// Searches for a moment longer.
-pub fn App.keep_looking(edit self) {
-  claim @has_same_work(old self)
-
-  some(:looking(search)) = edit @fixing else return
-  search.advance()
-  if search.is_done() { @stop_looking() }
-}
-
-// Offers the best fixes that have been found.
-pub fn App.stop_looking(edit self) {
-  claim @has_same_work(old self)
-
-  some(:looking(search)) = @fixing else return
-  (fixes, was_stopped) = (search.fixes(), not search.is_done())
-  if fixes.is_empty() {
-    @fixing = none
-    @notice = if was_stopped {
-      "Stopped before a fix was found."
-    } else {
-      "No single change helps."
-    }
-  } else {
-    @fixing = :choosing(Offer { fixes, was_stopped })
-  }
-}
-
-// Selects the fix that's this many rows further down, stopping at the ends.
-pub fn App.select_fix(edit self, rows: Int) {
-  claim @has_same_work(old self)
-
-  some(:choosing(offer)) = @fixing else return
-  selected = (offer.selected + rows).clamp(0, offer.fixes.size - 1)
-  @fixing = :choosing(Offer { ..offer, selected })
-}
-
-pub fn App.decline_fixes(edit self) {
-  claim @has_same_work(old self)
-
-  @fixing = none
-}
-
-pub fn App.previewed_fix(self) -> read Fix? {
-  some(:choosing(offer)) = @fixing else return none
-  offer.fixes[offer.selected]
-}
-
-// Makes the previewed fix's change, and leaves the cursor on it.
-pub fn App.take_fix(edit self) {
-  claim never panics
-  claim @brush == old @brush
-  claim if (old self).previewed_fix() is some(fix) {
-    fix.tweak.change().leads((old @survey).arena, @survey.arena)
-      and @survey.imbalance() == fix.after.imbalance()
-      and @survey.imbalance() < (old @survey).imbalance()
-      and cuts_nobody_off(fix.tweak, (old @survey).value, @survey.value)
-      and @cursor == fix.tweak.new_cell()
-      and @done == old @done + 1
-  } else {
-    @has_same_work(old self)
-  }
-
-  fix = copy (@previewed_fix() else return)
-  @keep(fix.tweak.change(), fix.after)
-  @cursor = fix.tweak.new_cell()
 }
