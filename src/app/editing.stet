@@ -8,7 +8,7 @@ fn App.change(edit self, take change: Change) {
     return
   }
 
-  if edited != @survey.arena { @keep(change, Frozen.of(Survey.of(edited))) }
+  if edited != @survey.arena { @apply_edit(change, Frozen.of(Survey.of(edited))) }
 }
 
 // The cursor stops at the edge of the map.

@@ -84,12 +84,12 @@ pub fn App.take_fix(edit self) {
       and @survey.imbalance() < (old @survey).imbalance()
       and cuts_nobody_off(fix.tweak, (old @survey).value, @survey.value)
       and @cursor == fix.tweak.new_cell()
-      and @done == old @done + 1
+      and @history.position == (old @history).position + 1
   } else {
     @has_same_work(old self)
   }
 
   fix = copy (@previewed_fix() else return)
-  @keep(fix.tweak.change(), fix.after)
+  @apply_edit(fix.tweak.change(), fix.after)
   @cursor = fix.tweak.new_cell()
 }

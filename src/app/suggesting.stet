@@ -51,14 +51,17 @@ pub fn App.take_suggestion(edit self, index: Size) {
 
   spot = @suggestions().get(index) else return
   spec before = @survey.value
+  spec race = before.reports[@character_index].race
+  prove is_candidate(before, race, @cursor, spot)
   var edited = @survey.arena
   edited.move_marker(@cursor, spot)
-  @keep(:move(@cursor, spot), Frozen.of(Survey.of(edited)))
+  @apply_edit(:move(@cursor, spot), Frozen.of(Survey.of(edited)))
   prove every i, report in before.reports {
     report.race.at(spot) == @survey.reports[i].race.at(spot)
   } by {
     same_times(before, @survey.value, i, spot)
   }
 
+  prove narrows_gap(race.at(@cursor), @survey.reports[@character_index].race.at(spot))
   @cursor = spot
 }
