@@ -66,7 +66,7 @@ pub fn Document.open_again(edit self) -> Document {
   }
 
   claim if fails and not @is_new() {
-    every arena: Arena { not @holds(arena) }
+    every arena: Arena { not @counts_as_saved(arena) }
   }
 
   {
@@ -99,15 +99,16 @@ pub fn Document.is_new(self) -> Bool { @contents is none }
 
 pub fn Document.arena(self) -> Arena { @saved_arena.value }
 
-pub fn Document.holds(self, arena: Arena) -> Bool {
+// If not, the title says "(unsaved)", `q` asks first and Ctrl-C keeps a copy.
+pub fn Document.counts_as_saved(self, arena: Arena) -> Bool {
   claim if result { arena == @arena() and @suspect_table is none }
 
-  not @is_lost and @suspect_table is none and not @has_missed_edits(arena)
+  not @is_lost and @suspect_table is none and not @load_could_lose_edits(arena)
 }
 
-// Whether this map has work of hers that may never have reached the file. A table that's out of
-// date is no work of hers, and nor is damage to the file.
-pub fn Document.has_missed_edits(self, arena: Arena) -> Bool {
+// Whether this map has work of hers that may never have reached the file, so that `l` has to ask
+// before it replaces it. A table that's out of date is no work of hers, and nor is a damaged file.
+pub fn Document.load_could_lose_edits(self, arena: Arena) -> Bool {
   claim if not result { arena == @arena() }
 
   @is_in_doubt or @saved_arena.value != arena
@@ -122,11 +123,11 @@ fn Document.knows(self, bytes: [u8]) -> Bool {
 // Unless `overwrites` is set, this refuses to replace what someone else has put in the file.
 pub fn Document.save(edit self, survey: Survey, overwrites: Bool) {
   claim never uses files except [io.update]
-  claim if succeeds { @holds(survey.arena) and io.update returned _ }
+  claim if succeeds { @counts_as_saved(survey.arena) and io.update returned _ }
 
   // Whatever stopped the save, the file can no longer be trusted to have her work.
   claim if fails {
-    every arena: Arena { not @holds(arena) }
+    every arena: Arena { not @counts_as_saved(arena) }
   }
 
   contents = map_file.encode(survey).into_bytes()

@@ -10,7 +10,7 @@ fn opened() -> Document {
   survey = Survey.of(sketch(before))
   io.save("arena.json", map_file.encode(survey))
   var document = Document.open("arena.json", () => Arena.new(1, 1))
-  expect document.check_table(survey) and document.holds(survey.arena)
+  expect document.check_table(survey) and document.counts_as_saved(survey.arena)
   document
 }
 
@@ -34,9 +34,9 @@ test "wherever a save fails, no map counts as saved unless it's the one in the f
   var document = opened()
   Fs.failing_changes = [each(0..12)]
   is_saved = try_save(edit document, after)
-  expect document.holds(sketch(after)) == is_saved
+  expect document.counts_as_saved(sketch(after)) == is_saved
   expect on_disk() == sketch(after) or (not is_saved and on_disk() == sketch(before))
-  expect not document.holds(sketch(before)) or on_disk() == sketch(before)
+  expect not document.counts_as_saved(sketch(before)) or on_disk() == sketch(before)
 }
 
 test "a save can be tried again, without mistaking the one that failed for someone else's" {
@@ -45,7 +45,7 @@ test "a save can be tried again, without mistaking the one that failed for someo
   _ = try_save(edit document, after)
   Fs.failing_changes = []
   expect try_save(edit document, "R~AB")
-  expect document.holds(sketch("R~AB")) and on_disk() == sketch("R~AB")
+  expect document.counts_as_saved(sketch("R~AB")) and on_disk() == sketch("R~AB")
 }
 
 test "someone else's change is still noticed after a save has failed" {
@@ -72,14 +72,15 @@ test "a map whose file can't be opened again is unsaved until it's saved, but ha
   var document = opened()
   io.remove("arena.json")
   expect document.open_again() fails io.Error { reason: :missing, .. }
-  expect not document.holds(sketch(before)) and not document.has_missed_edits(sketch(before))
-  expect try_save(edit document, before) and document.holds(sketch(before))
+  expect not document.counts_as_saved(sketch(before))
+    and not document.load_could_lose_edits(sketch(before))
+  expect try_save(edit document, before) and document.counts_as_saved(sketch(before))
 }
 
 test "a blank map that has never had a file has nothing to lose" {
   var document = Document.open("arena.json", () => Arena.new(1, 1))
   expect document.open_again() fails io.Error { reason: :missing, .. }
-  expect document.holds(Arena.new(1, 1))
+  expect document.counts_as_saved(Arena.new(1, 1))
 }
 
 test "a folder in the file's place is refused as one" {

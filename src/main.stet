@@ -73,14 +73,15 @@ fn run_on_screen(edit state: State) -> ui.Ending {
 
 // There's no chance to ask after Ctrl-C or a hangup, so neither version of the map is given up.
 fn rescue(state: State) {
-  claim (last Document.holds(_, held) returned true and identical(held, state.app.survey.arena))
+  claim (last Document.counts_as_saved(_, held) returned true
+      and identical(held, state.app.survey.arena))
     or save_rescue_copy(state.app.survey.value) called
 
   // The copy is of her own map, and never of a preview.
   claim before save_rescue_copy(rescued) { identical(rescued, state.app.survey.value) }
 
   survey = state.app.survey.value
-  if state.saving.document.holds(survey.arena) { return }
+  if state.saving.document.counts_as_saved(survey.arena) { return }
   name = save_rescue_copy(survey) catch e {
     Log.line("fair-arena: can't keep your unsaved map, so it's printed instead: {e}")
     Console.print(map_file.encode(survey))

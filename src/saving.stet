@@ -22,7 +22,7 @@ pub fn Saving.new(take document: Document, edit app: App) -> Saving {
 
 // The mark comes first, since a title that's too long loses its end.
 pub fn Saving.title(self, app: App) -> Text {
-  mark = if @document.holds(app.survey.arena) { "" } else { "(unsaved) " }
+  mark = if @document.counts_as_saved(app.survey.arena) { "" } else { "(unsaved) " }
   path = @document.path.display()
   (whole, after_slash) = path.cut_last('/')
   "{mark}{after_slash else whole}"
@@ -31,7 +31,8 @@ pub fn Saving.title(self, app: App) -> Text {
 pub fn Saving.show(edit self, edit app: App) {
   // It only quits with the map saved, or when she answers that she wants to discard it.
   claim before ui.quit() {
-    (last Document.holds(_, held) returned true and identical(held, (old app).survey.arena))
+    (last Document.counts_as_saved(_, held) returned true
+        and identical(held, (old app).survey.arena))
       or (last Document.save(_, saved, _) returned _ and identical(saved, (old app).survey.value))
       or last ui.is_pressed(:char('n')) returned true
   }
@@ -46,7 +47,7 @@ pub fn Saving.show(edit self, edit app: App) {
 
   // A load only replaces work of hers that never reached the file when she answers that it should.
   claim app.survey.arena == (old app).survey.arena
-    or not (old @document).has_missed_edits((old app).survey.arena)
+    or not (old @document).load_could_lose_edits((old app).survey.arena)
     or Document.save returned _
     or ui.is_pressed(:char('d')) returned true
 
@@ -59,7 +60,11 @@ pub fn Saving.show(edit self, edit app: App) {
   if app.fixing is not none { return }  // The fixes have keys of their own.
   if ui.is_pressed(:char('s')) { _ = @try_save(edit app, overwrites: false) }
   if ui.is_pressed(:char('q')) {
-    if @document.holds(app.survey.arena) { ui.quit() } else { @question = :save_before_quitting }
+    if @document.counts_as_saved(app.survey.arena) {
+      ui.quit()
+    } else {
+      @question = :save_before_quitting
+    }
   }
 
   match @question {
@@ -141,7 +146,8 @@ fn Saving.try_load(edit self, edit app: App, discards: Bool) {
     return
   }
 
-  loses_work = @document.has_missed_edits(app.survey.arena) and opened.arena() != app.survey.arena
+  loses_work =
+    @document.load_could_lose_edits(app.survey.arena) and opened.arena() != app.survey.arena
   if loses_work and not discards {
     @question = :discard_before_loading
     return
