@@ -1,68 +1,116 @@
-// The file that's being edited.
+// The file that's being edited, and whether the map on the screen is saved in it.
 import io
 import ./arena { Arena }
 import ./map_file { TimeTable }
 import ./survey { Survey }
+
+// What was found at a path. It becomes a Document once its map has been timed, which is slow enough
+// to wait until the map is known to be wanted.
+pub type Reading {
+  path: Path,
+  pub readonly arena: Frozen<Arena>,
+  // Both of these are none if there's no file yet.
+  contents: Frozen<List<u8>>?,
+  times: TimeTable?,
+}
+
+// Opening and loading both come here, so they can't differ over a file.
+pub fn Reading.of(take path: Path) -> Reading {
+  claim never uses files except [files.read]
+  claim if succeeds {
+    not result.is_new()
+      and any map_file.decode(_) returned decoded { result.has(decoded.0, decoded.1) }
+  }
+
+  contents = io.read(path)
+  (arena, times) = map_file.decode(contents)
+  Reading { path, arena: Frozen.of(arena), contents: Frozen.of(contents), times }
+}
+
+// Starts from `blank()` if there's no such file yet.
+pub fn Reading.or_blank<E>(take path: Path, blank: fn() -> Arena fails E) -> Reading {
+  claim never uses files except [files.read]
+  claim if succeeds and not result.is_new() {
+    any map_file.decode(_) returned decoded { result.has(decoded.0, decoded.1) }
+  }
+
+  Reading.of(path) catch io.Error { reason: :missing, .. } {
+    Reading { path, arena: Frozen.of(blank()), contents: none, times: none }
+  }
+}
+
+pub fn Reading.is_new(self) -> Bool { @contents is none }
+
+spec fn Reading.has(self, arena: Arena, times: TimeTable) -> Bool {
+  identical(@arena.value, arena) and @times is some(ours) and identical(ours, times)
+}
+
+// How far the file can be trusted. Only a save or a load that succeeds leads back to `trusted`.
+type Status =
+  // As far as the editor knows, the file has the saved map and its times, or is still to be made.
+  | trusted
+  // It has the saved map, but with a table that's out of date.
+  | stale_table
+  // It couldn't be read again, so the editor may have the only good copy of the map.
+  | load_failed
+  // It may not have the saved map any more. A save can fail after it has replaced the file, so that
+  // may hold what any of the failed saves was writing.
+  | save_failed(attempts: List<Frozen<List<u8>>>)
 
 pub type Document {
   pub readonly path: Path,
   // What the file held when it was last read or written, or none if there was no file.
   contents: Frozen<List<u8>>?,
   saved_arena: Frozen<Arena>,
-  // The table that the file had when it was opened, until that's found to be right or is replaced.
-  suspect_table: Frozen<TimeTable>? = none,
-  // What each save since then was writing when it failed. A save can fail after it has replaced the
-  // file, so that may hold any of these instead.
-  failed_saves: List<Frozen<List<u8>>> = [],
-  // From when a save is begun until one succeeds, the file may not have `saved_arena` any more.
-  is_in_doubt: Bool = false,
-  // The file couldn't be opened again, so the editor may have the only good copy of its map.
-  is_lost: Bool = false,
+  status: Status,
 }
 
 pub data ChangedOnDisk {}
 
-// Starts from `blank()` if there's no such file yet. Otherwise nothing counts as saved until
-// `check_table` has been called.
-pub fn Document.open<E>(take path: Path, blank: fn() -> Arena fails E) -> Document {
-  claim never uses files except [files.read]
-  claim if succeeds and not result.is_new() {
-    result.suspect_table is some(ours) and any map_file.decode(_) returned decoded {
-      identical(result.arena(), decoded.0) and identical(ours.value, decoded.1)
-    }
+// Checks the file's table. It takes the editor's survey because a large map is slow to time twice.
+pub fn Document.new(take reading: Reading, survey: Survey) -> Document {
+  proved require identical(survey.arena, reading.arena.value)
+  claim identical(result.arena(), (old reading).arena.value),
+    result.is_new() == (old reading).is_new()
+  claim if result.status is :trusted and (old reading).times is some(times) {
+    times.is_exact(survey)
   }
 
-  Document.read(path) catch io.Error { reason: :missing, .. } {
-    Document { path, contents: none, saved_arena: Frozen.of(blank()) }
-  }
-}
-
-// Opening and loading both come here, so they can't differ over a file.
-pub fn Document.read(take path: Path) -> Document {
-  claim never uses files except [files.read]
-  claim if succeeds {
-    not result.is_new() and any map_file.decode(_) returned decoded {
-      identical(result.arena(), decoded.0)
-        and result.suspect_table is some(ours)
-        and identical(ours.value, decoded.1)
-    }
-  }
-
-  contents = io.read(path)
-  (arena, times) = map_file.decode(contents)
+  is_stale = reading.times is some(times) and not times.matches(survey)
   Document {
-    path,
-    contents: Frozen.of(contents),
-    saved_arena: Frozen.of(arena),
-    suspect_table: Frozen.of(times),
+    path: reading.path,
+    contents: reading.contents,
+    saved_arena: reading.arena,
+    status: if is_stale { :stale_table } else { :trusted },
   }
 }
 
-// Opens the file as it is now. A missing one is a failure here, and not a new map.
-pub fn Document.open_again(edit self) -> Document {
+pub fn Document.is_new(self) -> Bool { @contents is none }
+
+pub fn Document.arena(self) -> Arena { @saved_arena.value }
+
+pub fn Document.has_stale_table(self) -> Bool { @status is :stale_table }
+
+// If not, the title says "(unsaved)", `q` asks first and Ctrl-C keeps a copy.
+pub fn Document.counts_as_saved(self, arena: Arena) -> Bool {
+  claim if result { arena == @arena() and @status is :trusted }
+
+  @status is :trusted and @saved_arena.value == arena
+}
+
+// Whether this map has work of hers that may never have reached the file, so that `l` has to ask
+// before it replaces it. A table that's out of date is no work of hers, and nor is a damaged file.
+pub fn Document.load_could_lose_edits(self, arena: Arena) -> Bool {
+  claim if not result { arena == @arena() }
+
+  @status is :save_failed(_) or @saved_arena.value != arena
+}
+
+// Reads the file as it is now. A missing one is a failure here, and not a new map.
+pub fn Document.read_again(edit self) -> Reading {
   claim never uses files except [files.read]
   claim if succeeds {
-    any Document.read(_) returned opened { identical(result, opened) }
+    any Reading.of(_) returned reading { identical(result, reading) }
   }
 
   claim if fails and not @is_new() {
@@ -75,49 +123,12 @@ pub fn Document.open_again(edit self) -> Document {
       fail io.error(@path, :not_file)
     }
 
-    Document.read(@path)
+    Reading.of(@path)
   } catch e {
-    @is_lost = not @is_new()
+    // A failed save mustn't be forgotten, since `l` still has to ask about it.
+    if not @is_new() and @status is not :save_failed(_) { @status = :load_failed }
     fail e
   }
-}
-
-// Returns false if the file's table is out of date. It takes the editor's survey because a large
-// map is slow to time twice.
-pub fn Document.check_table(edit self, survey: Survey) -> Bool {
-  proved require identical(survey.arena, @arena())
-  claim identical(self, Document { ..old self, suspect_table: @suspect_table })
-  claim result == (@suspect_table is none)
-  claim if result and old @suspect_table is some(times) { times.value.is_exact(survey) }
-
-  if @suspect_table is some(times) and not times.matches(survey) { return false }
-  @suspect_table = none
-  true
-}
-
-pub fn Document.is_new(self) -> Bool { @contents is none }
-
-pub fn Document.arena(self) -> Arena { @saved_arena.value }
-
-// If not, the title says "(unsaved)", `q` asks first and Ctrl-C keeps a copy.
-pub fn Document.counts_as_saved(self, arena: Arena) -> Bool {
-  claim if result { arena == @arena() and @suspect_table is none }
-
-  not @is_lost and @suspect_table is none and not @load_could_lose_edits(arena)
-}
-
-// Whether this map has work of hers that may never have reached the file, so that `l` has to ask
-// before it replaces it. A table that's out of date is no work of hers, and nor is a damaged file.
-pub fn Document.load_could_lose_edits(self, arena: Arena) -> Bool {
-  claim if not result { arena == @arena() }
-
-  @is_in_doubt or @saved_arena.value != arena
-}
-
-// Whether this editor read these bytes from the file, or may have written them.
-fn Document.knows(self, bytes: [u8]) -> Bool {
-  (@contents is some(ours) and bytes == ours.value)
-    or @failed_saves.any(ours => bytes == ours.value)
 }
 
 // Unless `overwrites` is set, this refuses to replace what someone else has put in the file.
@@ -131,21 +142,29 @@ pub fn Document.save(edit self, survey: Survey, overwrites: Bool) {
   }
 
   contents = map_file.encode(survey).into_bytes()
-  @is_in_doubt = true
   io.update(@path, found => {
     if found is some(bytes) and not @knows(bytes) and not overwrites { fail ChangedOnDisk {} }
     contents
-  }) catch io.Error(problem) {
-    @failed_saves.push_unique(Frozen.of(contents))
-    fail problem
+  }) catch e {
+    var attempts = @failed_attempts()
+    if e is io.Error(_) { attempts.push_unique(Frozen.of(contents)) }
+    @status = :save_failed(attempts)
+    fail e
   }
 
   @contents = Frozen.of(contents)
   @saved_arena = Frozen.of(survey.arena)
-  @suspect_table = none
-  @failed_saves.clear()
-  @is_in_doubt = false
-  @is_lost = false
+  @status = :trusted
+}
+
+// Whether this editor read these bytes from the file, or may have written them.
+fn Document.knows(self, bytes: [u8]) -> Bool {
+  (@contents is some(ours) and bytes == ours.value)
+    or @failed_attempts().any(ours => bytes == ours.value)
+}
+
+fn Document.failed_attempts(self) -> List<Frozen<List<u8>>> {
+  if @status is :save_failed(attempts) { attempts } else { [] }
 }
 
 // Saves the map under a new name in the working folder, and returns that name.

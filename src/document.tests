@@ -6,15 +6,20 @@ with Fs, Disk, FileInfo, FileControl = FakeDisk.new()
 const before = "R.AB"
 const after = "R%AB"
 
+fn read_or_blank() -> Reading { Reading.or_blank("arena.json", () => Arena.new(1, 1)) }
+
+fn document_for(reading: Reading) -> Document {
+  Document.new(reading, Survey.of(reading.arena.value))
+}
+
 fn opened() -> Document {
-  survey = Survey.of(sketch(before))
-  io.save("arena.json", map_file.encode(survey))
-  var document = Document.open("arena.json", () => Arena.new(1, 1))
-  expect document.check_table(survey) and document.counts_as_saved(survey.arena)
+  io.save("arena.json", map_file.encode(Survey.of(sketch(before))))
+  document = document_for(read_or_blank())
+  expect not document.has_stale_table() and document.counts_as_saved(sketch(before))
   document
 }
 
-fn on_disk() -> Arena { Document.open("arena.json", () => Arena.new(1, 1)).arena() }
+fn on_disk() -> Arena { read_or_blank().arena.value }
 
 // Returns false if the save failed.
 fn try_save(edit document: Document, picture: Str) -> Bool {
@@ -61,9 +66,9 @@ test "someone else's change is still noticed after a save has failed" {
 test "a file that's opened again has someone else's change, and a save only minds a later one" {
   var document = opened()
   io.save("arena.json", map_file.encode(Survey.of(sketch(after))))
-  document = document.open_again()
+  document = document_for(document.read_again())
   expect document.arena() == sketch(after) and try_save(edit document, "R~AB")
-  document = document.open_again()
+  document = document_for(document.read_again())
   io.save("arena.json", map_file.encode(Survey.of(sketch(after))))
   expect try_save(edit document, before) fails ChangedOnDisk {}
 }
@@ -71,15 +76,15 @@ test "a file that's opened again has someone else's change, and a save only mind
 test "a map whose file can't be opened again is unsaved until it's saved, but has no edits" {
   var document = opened()
   io.remove("arena.json")
-  expect document.open_again() fails io.Error { reason: :missing, .. }
+  expect document.read_again() fails io.Error { reason: :missing, .. }
   expect not document.counts_as_saved(sketch(before))
     and not document.load_could_lose_edits(sketch(before))
   expect try_save(edit document, before) and document.counts_as_saved(sketch(before))
 }
 
 test "a blank map that has never had a file has nothing to lose" {
-  var document = Document.open("arena.json", () => Arena.new(1, 1))
-  expect document.open_again() fails io.Error { reason: :missing, .. }
+  var document = document_for(read_or_blank())
+  expect document.read_again() fails io.Error { reason: :missing, .. }
   expect document.counts_as_saved(Arena.new(1, 1))
 }
 
@@ -87,5 +92,5 @@ test "a folder in the file's place is refused as one" {
   var document = opened()
   io.remove("arena.json")
   io.make_folders("arena.json")
-  expect document.open_again() fails io.Error { reason: :is_folder, .. }
+  expect document.read_again() fails io.Error { reason: :is_folder, .. }
 }

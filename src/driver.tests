@@ -3,8 +3,8 @@ import extra/term_ui as ui
 import extra/tui
 import ./app { App }
 import ./arena { Arena }
-import ./document { Document }
-import ./saving { Saving }
+import ./document { Reading }
+import ./saving { Saving, open_editor }
 import ./view
 
 // Without `saving`, the keys that save, load and quit do nothing, and a test needs no disk.
@@ -14,9 +14,7 @@ pub fn Editor.new(take arena: Arena) -> Editor { Editor { app: App.new(arena) } 
 
 // Opens a file on the test's fake disk.
 pub fn Editor.open(take path: Path) -> Editor {
-  document = Document.read(path)
-  var app = App.new(document.arena())
-  saving = Saving.new(document, edit app)
+  (app, saving) = open_editor(Reading.of(path))
   Editor { app, saving }
 }
 

@@ -11,10 +11,10 @@ import terminal
 import extra/term_ui as ui
 import ./app { App }
 import ./arena { Arena }
-import ./document { Document, save_rescue_copy }
+import ./document { Document, Reading, save_rescue_copy }
 import ./grid { Side }
 import ./map_file
-import ./saving { Saving }
+import ./saving { Saving, open_editor }
 import ./view
 
 // Paints the multiplayer map in FILE, or a new one, and shows how fair it is.
@@ -47,7 +47,7 @@ fn Options.blank_map(self) -> Arena {
 const time_to_stop = forever
 
 // No other code touches a file, so none can write over her work.
-claim never uses files except [Document.read, Document.open_again, Document.save, save_rescue_copy]
+claim never uses files except [Reading.of, Document.read_again, Document.save, save_rescue_copy]
 
 type State { app: App, saving: Saving }
 
@@ -107,12 +107,12 @@ fn edit_and_rescue(edit state: State) -> u8 {
 
 fn main() -> u8 {
   // Whatever the options are, no new map is larger than the limit.
-  claim every Document.open(_, _) returned opened {
-    not opened.is_new() or opened.arena().terrain.width * opened.arena().terrain.height <= 1_048_576
+  claim every Reading.or_blank(_, _) returned reading {
+    not reading.is_new() or reading.arena.terrain.width * reading.arena.terrain.height <= 1_048_576
   }
 
   options = cli.read<Options>("fair-arena") catch e { return cli.report(e) }
-  document = Document.open(options.file.path(), () => options.blank_map()) catch e {
+  reading = Reading.or_blank(options.file.path(), () => options.blank_map()) catch e {
     return match e {
       TooLarge(_) => cli.report(
         cli.invalid(
@@ -128,12 +128,11 @@ fn main() -> u8 {
     }
   }
 
-  if not document.is_new() and (options.width is not none or options.height is not none) {
+  if not reading.is_new() and (options.width is not none or options.height is not none) {
     return cli.report(cli.invalid("fair-arena", "--width and --height are only for a new map"))
   }
 
-  var app = App.new(document.arena())
-  saving = Saving.new(document, edit app)
+  (app, saving) = open_editor(reading)
   var state = State { app, saving }
 
   // The screen catches these itself. Once it has closed, they mustn't cut the rescue short.

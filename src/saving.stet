@@ -2,22 +2,21 @@
 import io
 import extra/term_ui as ui
 import ./app { App }
-import ./document { ChangedOnDisk, Document }
+import ./document { ChangedOnDisk, Document, Reading }
 import ./map_file
 
 type Question = save_before_quitting | overwrite | discard_before_loading
 
 pub type Saving { pub readonly document: Document, question: Question? = none }
 
-// Begins with the map that was opened, and tells the designer if the file's table isn't that map's.
-pub fn Saving.new(take document: Document, edit app: App) -> Saving {
-  proved require identical(app.survey.arena, document.arena())
+const stale_table_notice = "The file's arrival times are out of date. Press s to save them."
 
-  if not document.check_table(app.survey.value) {
-    app.notice = "The file's arrival times are out of date. Press s to save them."
-  }
-
-  Saving { document }
+// Begins editing what was read, and tells the designer if the file's table isn't that map's.
+pub fn open_editor(take reading: Reading) -> (App, Saving) {
+  var app = App.new(reading.arena.value)
+  document = Document.new(reading, app.survey.value)
+  if document.has_stale_table() { app.notice = stale_table_notice }
+  (app, Saving { document })
 }
 
 // The mark comes first, since a title that's too long loses its end.
@@ -128,16 +127,17 @@ fn Saving.try_load(edit self, edit app: App, discards: Bool) {
   claim never uses files except [files.read]
 
   // The map is the file's, with its own times, unless she has to be asked first.
-  claim every Document.open_again(_) returned opened {
+  claim every Document.read_again(_) returned reading {
     @question == :discard_before_loading
-      or (app.has_loaded(opened.arena(), old app) and identical(@document.arena(), opened.arena()))
+      or (app.has_loaded(reading.arena.value, old app)
+        and identical(@document.arena(), reading.arena.value))
   }
 
   // Failing or asking leaves her map, undo, redo and place as they were.
-  claim (Document.open_again returned _ and @question is none) or app.has_same_work(old app)
+  claim (Document.read_again returned _ and @question is none) or app.has_same_work(old app)
 
   @question = none
-  opened = @document.open_again() catch e {
+  reading = @document.read_again() catch e {
     app.notice = match e {
       io.Error(problem) => "Not loaded: {problem}"
       map_file.Invalid(invalid) => "Not loaded: {invalid.reason}"
@@ -147,13 +147,17 @@ fn Saving.try_load(edit self, edit app: App, discards: Bool) {
   }
 
   loses_work =
-    @document.load_could_lose_edits(app.survey.arena) and opened.arena() != app.survey.arena
+    @document.load_could_lose_edits(app.survey.arena) and reading.arena.value != app.survey.arena
   if loses_work and not discards {
     @question = :discard_before_loading
     return
   }
 
-  app.load(opened.arena())
-  app.notice = "Loaded from the file."
-  self = Saving.new(opened, edit app)
+  app.load(reading.arena.value)
+  @document = Document.new(reading, app.survey.value)
+  app.notice = if @document.has_stale_table() {
+    stale_table_notice
+  } else {
+    "Loaded from the file."
+  }
 }
