@@ -5,8 +5,8 @@ import ./app { App, Fixing, Offer }
 import ./fix { Fix }
 import ./grid { Cell }
 import ./search { Progress }
-import ./sidebar { min_number_width, min_prize_name_width, tenths_text, without_tabs }
 import ./terrain { describe }
+import ./wording { min_number_width, min_prize_name_width, tenths_text, without_tabs }
 
 // As many as there are while editing, so that the map stays where it is.
 const usual_rows = 3

@@ -6,8 +6,9 @@ import ./board
 import ./dialogs
 import ./fix_list
 import ./scene { Scene }
-import ./sidebar { ticks_text }
+import ./sidebar
 import ./terrain { Heading, describe }
+import ./wording { ticks_text }
 
 // How many cells the cursor moves with Shift.
 const stride = 5
@@ -27,7 +28,7 @@ pub fn show(edit app: App, title: Str) {
       width: :fill,
       () => ui.canvas((edit frame) => board.draw(edit frame, scene)),
     )
-    sidebar.show(scene, columns - sidebar.border_columns)
+    sidebar.show(scene, columns)
   }))
 
   if app.fixing is some(fixing) {
