@@ -28,9 +28,12 @@ pub fn team_run(team: Team, detail: Str) -> Run {
   Run { text: "{team.title} {detail}", style: Style { color: team_color(team) } }
 }
 
+// A name that takes just this many columns, with room for a pointer before it and a space after.
 pub fn list_entry(name: Str, columns: Size, is_selected: Bool) -> Run {
   shown = tui.truncate(name, columns)
   padding = " ".repeat(columns - tui.display_width(shown))
   pointer = if is_selected { "▸" } else { " " }
   Run { text: "{pointer}{shown}{padding} ", style: Style { bold: is_selected } }
 }
+
+pub fn entry_width(name_columns: Size) -> Int { line_width([list_entry("", name_columns, false)]) }
