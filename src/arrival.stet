@@ -55,10 +55,10 @@ fn is_sooner(a: Visit, b: Visit) -> Bool { a.ticks < b.ticks }
 
 // Dijkstra's algorithm. `waiting` has the cells whose moves haven't been tried from their best
 // time.
-type Search { times: Times, waiting: Heap<Visit> }
+type PathFinder { times: Times, waiting: Heap<Visit> }
 
 // Records a path to the cell, if it's the quickest so far.
-fn Search.offer(edit self, cell: Cell, ticks: Ticks) {
+fn PathFinder.offer(edit self, cell: Cell, ticks: Ticks) {
   require @times.ticks.has(cell)
   claim @times.ticks.width == old @times.ticks.width, @times.ticks.height == old @times.ticks.height
   claim @times.is_reached_by(cell, ticks)
@@ -89,55 +89,55 @@ pub fn arrival_times(map: Grid<Terrain>, character: Character, starts: [Cell]) -
   claim result.is_exact(map, character, starts)
 
   unreached: Ticks? = none
-  var search = Search {
+  var finder = PathFinder {
     times: Times { ticks: Grid.filled(map.width, map.height, unreached) },
     waiting: Heap(),
   }
 
   for start in starts {
-    // Each start waits to have its moves tried, which is what the search below begins from.
-    invariant every cell: Cell { search.is_on_track(map, character, cell) }
+    // Each start waits to have its moves tried, which is what the loop below begins from.
+    invariant every cell: Cell { finder.is_on_track(map, character, cell) }
 
-    search.offer(start, 0)
+    finder.offer(start, 0)
   }
 
   loop {
     // Every time is that of a real path, and every cell's moves have been tried or will be. So once
     // nothing is waiting, no path can improve on any time.
-    invariant search.times.is_sound(map, character, starts) and search.times.has_starts(starts)
-    invariant every cell: Cell { search.is_on_track(map, character, cell) }
-    invariant search.times.is_bounded()
-    decreases search.work_left()
+    invariant finder.times.is_sound(map, character, starts) and finder.times.has_starts(starts)
+    invariant every cell: Cell { finder.is_on_track(map, character, cell) }
+    invariant finder.times.is_bounded()
+    decreases finder.work_left()
 
-    visit = search.waiting.pop(is_sooner) else break
-    if search.times.at(visit.cell) != visit.ticks { continue }  // A quicker path was found since.
-    spec work_left = search.work_left()
+    visit = finder.waiting.pop(is_sooner) else break
+    if finder.times.at(visit.cell) != visit.ticks { continue }  // A quicker path was found since.
+    spec work_left = finder.work_left()
     for done, (dx, dy) in move_offsets {
-      invariant search.times.is_bounded() and search.work_left() <= work_left
-      invariant search.times.is_sound(map, character, starts)
-      invariant search.times.at(visit.cell) == visit.ticks
+      invariant finder.times.is_bounded() and finder.work_left() <= work_left
+      invariant finder.times.is_sound(map, character, starts)
+      invariant finder.times.at(visit.cell) == visit.ticks
       invariant every cell: Cell {
-        cell == visit.cell or search.is_on_track(map, character, cell)
+        cell == visit.cell or finder.is_on_track(map, character, cell)
       }
 
       invariant every to: Cell {
         if move_offsets[..done].any(
           ((x, y)) => to.x == visit.cell.x + x and to.y == visit.cell.y + y
         ) {
-          search.times.is_tried(map, character, visit.cell, to)
+          finder.times.is_tried(map, character, visit.cell, to)
         }
       }
 
       next = visit.cell.shifted(dx, dy)
       if move_ticks(map, character, visit.cell, next) is some(ticks) {
-        search.offer(next, visit.ticks + ticks)
+        finder.offer(next, visit.ticks + ticks)
       }
     }
   }
 
-  prove search.times.is_exact(map, character, starts) by {
-    finished_search_is_exact(search.times, map, character, starts)
+  prove finder.times.is_exact(map, character, starts) by {
+    finished_times_are_exact(finder.times, map, character, starts)
   }
 
-  search.times
+  finder.times
 }

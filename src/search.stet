@@ -1,7 +1,7 @@
 // Looks for the best fix of each kind, a little at a time so that it can be stopped.
+import ./distance { squared_distance }
 import ./fix { Fix, Trial }
 import ./grid { Cell }
-import ./suggest { squared_distance }
 import ./survey { Survey }
 import ./tweak { Kind, Tweak, kind_at, tweaks_at }
 

@@ -1,10 +1,9 @@
 // Finds nearby spots where a prize would be more evenly contested.
+import ./distance { nearby, squared_distance }
 import ./grid { Cell }
 import ./race { Race, drops_a_team, loses_no_team, narrows_gap }
 import ./survey { Survey }
 
-// A spot is nearby if it's at most this many columns and rows away.
-pub const reach = 4
 pub const max_suggestions = 3
 
 // This says for itself what's nearby and what's free, so that one slip can't change both it and the
@@ -48,27 +47,4 @@ pub fn suggestions(survey: Survey, race: Race, prize: Cell) -> List<Cell> {
 // Whether any character, on either team, reaches the prize but not the spot.
 fn shuts_out(survey: Survey, prize: Cell, spot: Cell) -> Bool {
   survey.reports.any(report => drops_a_team(report.race.at(prize), report.race.at(spot)))
-}
-
-pub fn nearby(center: Cell) -> List<Cell> {
-  claim every cell: Cell {
-    result.has(cell)
-      == (-reach <= cell.x - center.x <= reach and -reach <= cell.y - center.y <= reach)
-  }
-
-  side = 2 * reach + 1
-  cells =
-    List.filled_by(side * side, index => center.shifted(index % side - reach, index / side - reach))
-  prove every cell: Cell {
-    if -reach <= cell.x - center.x <= reach and -reach <= cell.y - center.y <= reach {
-      cells[(cell.y - center.y + reach) * side + cell.x - center.x + reach] == cell
-    }
-  }
-
-  cells
-}
-
-pub fn squared_distance(a: Cell, b: Cell) -> Int {
-  (dx, dy) = (a.x - b.x, a.y - b.y)
-  dx * dx + dy * dy
 }

@@ -1,9 +1,9 @@
 // The changes that may be tried as fixes, and their order when they're equally good.
 import ./arena { Arena }
 import ./change { Change }
+import ./distance { nearby, squared_distance }
 import ./grid { Cell }
 import ./race { Race, narrows_gap }
-import ./suggest { nearby, squared_distance }
 import ./terrain { Terrain }
 
 // The kinds are tried in this order, and listed in it on a tie.

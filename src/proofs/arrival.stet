@@ -1,4 +1,4 @@
-// Why the search ends, and why its times are exact and never overflow.
+// Why the path finder ends, and why its times are exact and never overflow.
 part of arrival
 
 // Every time so far is that of a real path.
@@ -27,12 +27,12 @@ spec fn Times.is_tried(
   }
 }
 
-spec fn Search.is_waiting(self, cell: Cell) -> Bool {
+spec fn PathFinder.is_waiting(self, cell: Cell) -> Bool {
   any visit in @waiting.items() { visit.cell == cell and @times.at(cell) == visit.ticks }
 }
 
 // All of the cell's moves have been tried, or will be.
-spec fn Search.is_on_track(self, map: Grid<Terrain>, character: Character, cell: Cell) -> Bool {
+spec fn PathFinder.is_on_track(self, map: Grid<Terrain>, character: Character, cell: Cell) -> Bool {
   @is_waiting(cell) or every to: Cell { @times.is_tried(map, character, cell, to) }
 }
 
@@ -46,12 +46,12 @@ spec fn Times.is_bounded(self) -> Bool {
 }
 
 // A visit only joins the queue when a time gets smaller, and no time at all counts as the largest.
-spec fn Search.work_left(self) -> Int {
+spec fn PathFinder.work_left(self) -> Int {
   @waiting.size
     + @times.ticks.values().sum(ticks => if ticks is some(best) { best } else { 1 << 51 })
 }
 
-proof fn finished_search_is_exact(
+proof fn finished_times_are_exact(
   times: Times,
   map: Grid<Terrain>,
   character: Character,
