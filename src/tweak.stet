@@ -45,10 +45,28 @@ pub fn Tweak.new_cell(self) -> Cell {
 }
 
 // Of two tweaks of one kind that leave the same imbalance, the one with the lower rank is better.
-pub fn Tweak.rank(self) -> (Int, (Int, Int), (Int, Int), Int) {
+// The fields are compared in this order.
+pub data Rank {
+  squared_distance: Int,
+  new_row: Int,
+  new_column: Int,
+  old_row: Int,
+  old_column: Int,
+  paint_order: Int,
+}
+
+Rank is Ordered
+
+pub fn Tweak.rank(self) -> Rank {
   (from, to) = (@old_cell(), @new_cell())
-  paint_order = if self is :paint(_, paint) { Int(paint) } else { 0 }
-  (squared_distance(from, to), (to.y, to.x), (from.y, from.x), paint_order)
+  Rank {
+    squared_distance: squared_distance(from, to),
+    new_row: to.y,
+    new_column: to.x,
+    old_row: from.y,
+    old_column: from.x,
+    paint_order: if self is :paint(_, paint) { Int(paint) } else { 0 },
+  }
 }
 
 // What a cell holds decides which kind of tweak can be made to it.
