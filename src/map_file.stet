@@ -163,7 +163,8 @@ pub fn decode(bytes: [u8]) -> (Arena, TimeTable) {
 }
 
 // A Character reads a missing `water` as null, which means that they can't swim. These tell the two
-// apart.
+// apart, in a second reading of the file. MapFile can't do that itself, because it's a saved type,
+// and making `water` doubly optional there would need a version number in every file.
 data WaterFields is Json { characters: List<WaterField> }
 data WaterField is Json { water: Pace?? }
 

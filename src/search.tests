@@ -22,7 +22,7 @@ test "prizes are tried first, then starts and then paint, each outward from the 
   expect tried[8..] == [(6, 6), (5, 5), (7, 7), (3, 3), (2, 2)]
 }
 
-// The rest is a slow model, which follows the ticket's words on a picture's text.
+// The rest is a slow model, which follows the rules for fixes in NOTES.md on a picture's text.
 
 type Spot = (Int, Int)
 type Rows = List<List<u8>>

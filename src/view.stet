@@ -1,4 +1,5 @@
-// What the screen shows, and what each key does.
+// What the screen shows, and the keys for editing the map. The other keys are in dialogs.stet,
+// fix_list.stet and saving.stet.
 import extra/term_ui as ui
 import extra/tui { Key, Run, Style }
 import ./app { App }
