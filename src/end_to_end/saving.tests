@@ -12,6 +12,18 @@ import ./terminal {
 
 with scenarios
 
+test "the example in README.md runs as shown" {
+  on_machine(() => {
+    editor = start_on_river()
+    expect_after(editor, "\t\t", ["Imbalance    59.0", "▸B      68   194  Red +126", "→3"])
+    expect_after(editor, "1", ["\n10,7 ", "▸B     104   146  Red +42", "Imbalance    37.4"])
+    expect_after(editor, "1", ["\n12,7 ", "▸B     124   126  Red +2 ", "Imbalance    40.8"])
+    press(editor, "s", "Saved, with the table of arrival times.")
+    expect exit_after(editor, "q") == 0
+    expect saved_file().contains(`{"character":"Soldier","prize":"B","red":124,"blue":126}`)
+  })
+}
+
 test "a new map is saved, and opens again" {
   on_machine(() => {
     first = start("arena.json --width 3 --height 1")
