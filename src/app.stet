@@ -112,7 +112,6 @@ pub spec fn App.has_loaded(self, arena: Arena, earlier: App) -> Bool {
 
 // Every edit ends here, and becomes one step of undo.
 fn App.apply_edit(edit self, take change: Change, take edited: Frozen<Survey>) {
-  require edited.arena.is_shaped_like(@survey.arena)
   proved require change.leads(@survey.arena, edited.arena)
   claim identical(
     @history.timeline,
