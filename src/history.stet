@@ -33,11 +33,18 @@ pub fn History.new(opened: Arena) -> History {
 }
 
 // The furthest that redo can go.
-pub fn History.last_position(self) -> Size { @steps.size }
+pub fn History.last_position(self) -> Size {
+  claim result == @timeline.size - 1
+
+  @steps.size
+}
 
 // Whether the step from this position to the next is a load, and not an edit.
 pub fn History.is_load(self, position: Size) -> Bool {
   require position < @steps.size
+
+  // The claims of undo and redo use this too, so a slip in it mustn't go unnoticed.
+  claim result == (@steps[position].value is not :change(_, _))
 
   @steps[position].value is :load(_, _)
 }
