@@ -59,7 +59,6 @@ pub fn History.add_edit(edit self, take change: Change, current: Arena, edited: 
   claim @has_added(edited, old self)
 
   step = Step.change(change.inverse(current), change)
-  prove step.joins(@timeline[@position], edited)
   @add(step, edited)
 }
 
