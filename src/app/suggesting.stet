@@ -55,13 +55,14 @@ pub fn App.take_suggestion(edit self, index: Size) {
   prove is_candidate(before, race, @cursor, spot)
   var edited = @survey.arena
   edited.move_marker(@cursor, spot)
-  @apply_edit(:move(@cursor, spot), Frozen.of(Survey.of(edited)))
+  after = Survey.of(edited)
   prove every i, report in before.reports {
-    report.race.at(spot) == @survey.reports[i].race.at(spot)
+    report.race.at(spot) == after.reports[i].race.at(spot)
   } by {
-    same_times(before, @survey.value, i, spot)
+    same_times(before, after, i, spot)
   }
 
-  prove narrows_gap(race.at(@cursor), @survey.reports[@character_index].race.at(spot))
+  prove narrows_gap(race.at(@cursor), after.reports[@character_index].race.at(spot))
+  @apply_edit(:move(@cursor, spot), Frozen.of(after))
   @cursor = spot
 }
